@@ -1,0 +1,20 @@
+# Notes
+
+## Open questions
+- **What if the picture has no room for the minimum size** at some angle, turn or ratio? The spec
+  doesn't say which gives way. Here the crop stays inside the picture and the dial keeps turning.
+  `output` then fails, and the editor can choose to upscale, or to stop its dial earlier.
+- **May a rotation move the crop to save zoom?** "Only as much as necessary" is taken strictly: the
+  crop slides first, and the picture is enlarged only if the crop fits nowhere.
+- **Does a ratio turn with the picture?** A photo editor wants that, and a banner editor doesn't, so
+  there's an aspect for each. The minimum size belongs to the output, and never turns.
+
+## Rules that must always hold
+1. My crop never includes anything outside the picture, within rounding.
+2. Straightening zooms in only as much as it has to.
+3. If I turn the dial away and back, I get the crop that I had.
+4. Four quarter turns, or the same flip twice, give me exactly the crop that I had.
+5. I never get an output that's smaller than the minimum, or of another shape than I chose.
+6. What I see in the frame is what I get in the output.
+
+## Other rules
