@@ -18,3 +18,5 @@
 6. What I see in the frame is what I get in the output.
 
 ## Other rules
+- The dial keeps the crop's shape, with one exception: once a side of a free crop is down to the
+  minimum, that side stays, and the other one gives way.

@@ -1,0 +1,62 @@
+// Fits a tilted rectangle inside the picture.
+//
+// On screen the frame is upright and the picture is tilted. Here it's the other way around, which
+// makes the limits simple: a rectangle is inside the picture exactly when the upright box around it
+// is. The picture runs from (0, 0) to `bounds`.
+
+import vectors { vec2 }
+import ./geometry { Extent, Point, Tilt }
+
+// A part of the picture, in its pixels. It's upright once the picture has been rotated by `tilt`.
+pub data Region { center: Point, size: Extent, tilt: Tilt }
+
+// The corners, clockwise from the top left, as arguments for `Region.point`.
+pub const corners: [Point; 4] = [vec2(-1.0, -1.0), vec2(1.0, -1.0), vec2(1.0, 1.0), vec2(-1.0, 1.0)]
+
+// Finds a point of the region in the picture. Each part of `side` runs from -1 to 1 across it.
+pub fn Region.point(self, side: Point) -> Point { @center + @tilt.undo(@size * side / 2) }
+
+// Returns the region inside the picture that's most like this one. It only shrinks if sliding isn't
+// enough, and only goes below `least` if that fits nowhere.
+pub fn Region.fitted(self, least: Extent, bounds: Extent) -> Region {
+  size = shrunk_to_fit(shape_to_fit(@size, least, @tilt, bounds), @tilt, bounds)
+  Region { ..self, size }.slid_inside(bounds)
+}
+
+// Moves a region that's small enough to the nearest place inside the picture. On screen, that
+// slides it along the slanted edges.
+pub fn Region.slid_inside(self, bounds: Extent) -> Region {
+  margin = @tilt.span(@size) / 2
+  x = @center.x.clamp(margin.x, bounds.x - margin.x)
+  y = @center.y.clamp(margin.y, bounds.y - margin.y)
+  Region { ..self, center: vec2(x, y) }
+}
+
+pub fn has_room(size: Extent, tilt: Tilt, bounds: Extent) -> Bool {
+  span = tilt.span(size)
+  span.x <= bounds.x and span.y <= bounds.y
+}
+
+fn shrunk_to_fit(size: Extent, tilt: Tilt, bounds: Extent) -> Extent {
+  if has_room(size, tilt, bounds) { return size }
+  span = tilt.span(size)
+  size / max(span.x / bounds.x, span.y / bounds.y)
+}
+
+// Returns `wanted`, unless shrinking it would take a side below `least`. That side then stays at
+// its minimum, and the other one gives way.
+fn shape_to_fit(wanted: Extent, least: Extent, tilt: Tilt, bounds: Extent) -> Extent {
+  shrunk = shrunk_to_fit(wanted, tilt, bounds)
+  if shrunk.x >= least.x and shrunk.y >= least.y { return wanted }
+  if not has_room(least, tilt, bounds) { return least }
+
+  extra = shrunk.max(least) - least
+  needed = tilt.span(extra)
+  spare = bounds - tilt.span(least)
+  least + extra * min(share_met(needed.x, spare.x), share_met(needed.y, spare.y))
+}
+
+// Returns how much of a need can be met, from 0 to 1. `spare` mustn't be negative.
+pub fn share_met(needed: F64, spare: F64) -> F64 {
+  if needed > spare { spare / needed } else { 1.0 }
+}
