@@ -1,0 +1,39 @@
+// What the person asked for, and the crop that follows from it.
+//
+// The crop is never stored, and is worked out afresh from the intent. That's why undoing a change
+// restores it: no rounding builds up, and a limit that's gone leaves no trace.
+
+import ./geometry { Extent, PixelSize, Point, Tilt }
+import ./region { Region }
+
+pub data Framing {
+  picture: PixelSize,
+  minimum: PixelSize,
+  // These two are in the picture's pixels, and needn't fit inside it.
+  intended_center: Point,
+  intended_size: Extent,
+  tilt_degrees: F64 = 0.0,
+}
+
+pub fn Framing.new(picture: PixelSize, minimum: PixelSize) -> Framing {
+  Framing {
+    picture,
+    minimum,
+    intended_center: picture.extent() / 2,
+    intended_size: picture.extent(),
+  }
+}
+
+// Returns the part of the picture that's in the frame.
+pub fn Framing.region(self) -> Region {
+  wanted = Region {
+    center: @intended_center,
+    size: @intended_size.max(@least()),
+    tilt: Tilt(@tilt_degrees),
+  }
+
+  wanted.fitted(@least(), @picture.extent())
+}
+
+// Returns the size of the smallest region that has enough pixels.
+pub fn Framing.least(self) -> Extent { @minimum.extent() }

@@ -1,0 +1,24 @@
+import cropframe { Crop, Cropper, PixelSize, Pixels, Point }
+import vectors { vec2 }
+
+pub fn pixels(width: Pixels, height: Pixels) -> PixelSize { PixelSize { width, height } }
+
+pub fn crop_at(x: F64, y: F64, width: F64, height: F64) -> Crop {
+  Crop { center: vec2(x, y), width, height }
+}
+
+// A picture of 400 by 300, with a minimum of 40 by 30.
+pub fn photo() -> Cropper { Cropper(pixels(400, 300), pixels(40, 30)) }
+
+pub fn photo_with(crop: Crop, degrees: F64 = 0.0) -> Cropper {
+  var cropper = photo()
+  cropper.set_crop(crop)
+  cropper.set_angle(degrees)
+  cropper
+}
+
+pub fn is_near(a: Point, b: Point) -> Bool { (a - b).length() <= 1e-3 }
+
+pub fn is_about(a: Crop, b: Crop) -> Bool {
+  is_near(a.center, b.center) and is_near(vec2(a.width, a.height), vec2(b.width, b.height))
+}
