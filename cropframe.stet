@@ -7,13 +7,19 @@ import vectors { vec2 }
 import ./src/framing { Framing }
 import ./src/geometry
 import ./src/input { check_number, check_point, check_positive }
+import ./src/orientation
+
+pub type QuarterTurns = orientation.QuarterTurns
 
 pub type BadNumber = input.BadNumber
+pub type Flip = orientation.Flip
+pub type Orientation = orientation.Orientation
 pub type PixelSize = geometry.PixelSize
 pub type Pixels = geometry.Pixels
 pub type Point = geometry.Point
+pub type Turn = orientation.Turn
 
-// What's in the frame, in the source picture's pixels.
+// What's in the frame, in the source picture's pixels. The width runs across the screen.
 pub data Crop { center: Point, width: F64, height: F64 }
 
 // The state of one crop editor. It's a small, plain value, so keep copies of it for undo.
@@ -29,7 +35,8 @@ pub fn Cropper.new(
 
 pub fn Cropper.crop(self) -> Crop {
   region = @framing.region()
-  Crop { center: region.center, width: region.size.x, height: region.size.y }
+  size = @framing.orientation.convert_size(region.size)
+  Crop { center: region.center, width: size.x, height: size.y }
 }
 
 // Asks for a crop, such as a saved one or a detected face. The frame gets as near as it can.
@@ -38,14 +45,26 @@ pub fn Cropper.set_crop(edit self, crop: Crop) fails BadNumber {
   check_positive("the crop's width", crop.width)
   check_positive("the crop's height", crop.height)
   @framing.intended_center = crop.center
-  @framing.intended_size = vec2(crop.width, crop.height)
+  @framing.intended_size = @framing.orientation.convert_size(vec2(crop.width, crop.height))
 }
 
-// Returns the dial's angle, in degrees clockwise.
-pub fn Cropper.angle(self) -> F64 { @framing.tilt_degrees }
+// Returns the dial's angle, in degrees clockwise on screen. Quarter turns aren't part of it.
+pub fn Cropper.angle(self) -> F64 { @framing.angle() }
 
 // Rotates the picture under the frame. Going back to an earlier angle restores the earlier crop.
 pub fn Cropper.set_angle(edit self, degrees: F64) fails BadNumber {
   check_number("the angle", degrees)
-  @framing.tilt_degrees = degrees
+  @framing.set_angle(degrees)
+}
+
+pub fn Cropper.orientation(self) -> Orientation { @framing.orientation }
+
+// Gives the picture and the frame a quarter turn together.
+pub fn Cropper.turn(edit self, turn: Turn) {
+  @framing.orientation = @framing.orientation.turned(turn)
+}
+
+// Mirrors what's on screen. The dial's angle changes sign, so that a level horizon stays level.
+pub fn Cropper.flip(edit self, flip: Flip) {
+  @framing.orientation = @framing.orientation.flipped(flip)
 }

@@ -4,12 +4,16 @@
 // restores it: no rounding builds up, and a limit that's gone leaves no trace.
 
 import ./geometry { Extent, PixelSize, Point, Tilt }
+import ./orientation { Orientation }
 import ./region { Region }
 
 pub data Framing {
   picture: PixelSize,
   minimum: PixelSize,
-  // These two are in the picture's pixels, and needn't fit inside it.
+  orientation: Orientation = Orientation {},
+
+  // These are in the source's own axes and pixels, so turns and flips leave them alone. The intent
+  // needn't fit inside the picture.
   intended_center: Point,
   intended_size: Extent,
   tilt_degrees: F64 = 0.0,
@@ -36,4 +40,10 @@ pub fn Framing.region(self) -> Region {
 }
 
 // Returns the size of the smallest region that has enough pixels.
-pub fn Framing.least(self) -> Extent { @minimum.extent() }
+pub fn Framing.least(self) -> Extent { @orientation.convert_size(@minimum.extent()) }
+
+pub fn Framing.angle(self) -> F64 { @orientation.convert_angle(@tilt_degrees) }
+
+pub fn Framing.set_angle(edit self, degrees: F64) {
+  @tilt_degrees = @orientation.convert_angle(degrees)
+}
