@@ -20,3 +20,5 @@
 ## Other rules
 - The dial keeps the crop's shape, with one exception: once a side of a free crop is down to the
   minimum, that side stays, and the other one gives way.
+- Choosing a ratio keeps the intended center and area, as far as they fit. Going back to free keeps
+  the ratio's shape until the next resize.

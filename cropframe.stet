@@ -4,6 +4,7 @@
 pub module
 
 import vectors { vec2 }
+import ./src/aspect
 import ./src/framing { Framing }
 import ./src/geometry
 import ./src/input { check_number, check_point, check_positive }
@@ -11,6 +12,7 @@ import ./src/orientation
 
 pub type QuarterTurns = orientation.QuarterTurns
 
+pub type Aspect = aspect.Aspect
 pub type BadNumber = input.BadNumber
 pub type Flip = orientation.Flip
 pub type Orientation = orientation.Orientation
@@ -60,11 +62,15 @@ pub fn Cropper.set_angle(edit self, degrees: F64) fails BadNumber {
 pub fn Cropper.orientation(self) -> Orientation { @framing.orientation }
 
 // Gives the picture and the frame a quarter turn together.
-pub fn Cropper.turn(edit self, turn: Turn) {
-  @framing.orientation = @framing.orientation.turned(turn)
-}
+pub fn Cropper.turn(edit self, turn: Turn) { @framing.turn(turn) }
 
 // Mirrors what's on screen. The dial's angle changes sign, so that a level horizon stays level.
 pub fn Cropper.flip(edit self, flip: Flip) {
   @framing.orientation = @framing.orientation.flipped(flip)
 }
+
+pub fn Cropper.aspect(self) -> Aspect { @framing.aspect }
+
+// Holds the frame to a shape. It keeps the intended center and area, so trying one ratio after
+// another doesn't wear the crop down.
+pub fn Cropper.set_aspect(edit self, aspect: Aspect) { @framing.set_aspect(aspect) }

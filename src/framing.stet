@@ -3,13 +3,15 @@
 // The crop is never stored, and is worked out afresh from the intent. That's why undoing a change
 // restores it: no rounding builds up, and a limit that's gone leaves no trace.
 
+import ./aspect { Aspect, covering, reshaped }
 import ./geometry { Extent, PixelSize, Point, Tilt }
-import ./orientation { Orientation }
+import ./orientation { Orientation, Turn }
 import ./region { Region }
 
 pub data Framing {
   picture: PixelSize,
   minimum: PixelSize,
+  aspect: Aspect = :free,
   orientation: Orientation = Orientation {},
 
   // These are in the source's own axes and pixels, so turns and flips leave them alone. The intent
@@ -30,17 +32,43 @@ pub fn Framing.new(picture: PixelSize, minimum: PixelSize) -> Framing {
 
 // Returns the part of the picture that's in the frame.
 pub fn Framing.region(self) -> Region {
-  wanted = Region {
-    center: @intended_center,
-    size: @intended_size.max(@least()),
-    tilt: Tilt(@tilt_degrees),
-  }
+  wanted = Region { center: @intended_center, size: @wanted_size(), tilt: Tilt(@tilt_degrees) }
 
   wanted.fitted(@least(), @picture.extent())
 }
 
-// Returns the size of the smallest region that has enough pixels.
-pub fn Framing.least(self) -> Extent { @orientation.convert_size(@minimum.extent()) }
+// Returns the size of the smallest region that has enough pixels and an allowed shape.
+pub fn Framing.least(self) -> Extent {
+  minimum = @orientation.convert_size(@minimum.extent())
+  if @proportions() is some(proportions) { covering(minimum, proportions) } else { minimum }
+}
+
+// Returns the size that the region would have if the picture had no edges.
+fn Framing.wanted_size(self) -> Extent {
+  shaped = @proportions().map(proportions => reshaped(@intended_size, proportions))
+  (shaped else @intended_size).max(@least())
+}
+
+// Returns the shape that the region is held to, in the source's axes.
+fn Framing.proportions(self) -> Extent? {
+  match @aspect {
+    :free => none
+    :original => @picture.extent()
+    :ratio(width, height) | :fixed(width, height) =>
+      @orientation.convert_size(PixelSize { width, height }.extent())
+  }
+}
+
+pub fn Framing.set_aspect(edit self, aspect: Aspect) {
+  // Unlocking a ratio shouldn't make the frame jump back to an older shape.
+  if aspect is :free and @aspect is not :free { @intended_size = @wanted_size() }
+  @aspect = aspect
+}
+
+pub fn Framing.turn(edit self, turn: Turn) {
+  @orientation = @orientation.turned(turn)
+  @aspect = @aspect.turned()
+}
 
 pub fn Framing.angle(self) -> F64 { @orientation.convert_angle(@tilt_degrees) }
 

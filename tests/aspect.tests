@@ -1,0 +1,39 @@
+import cropframe { Aspect }
+import ./helpers { crop_at, is_about, photo, photo_with }
+
+test "a ratio on a whole picture gives the largest frame of that shape" {
+  var cropper = photo()
+  cropper.set_aspect(:ratio(1, 1))
+  expect is_about(cropper.crop(), crop_at(200.0, 150.0, 300.0, 300.0))
+  cropper.set_aspect(:ratio(16, 9))
+  expect is_about(cropper.crop(), crop_at(200.0, 150.0, 400.0, 225.0))
+  cropper.set_aspect(:original)
+  expect cropper.crop() == photo().crop()
+}
+
+test "a ratio keeps a smaller crop's area, and unlocking it leaves the frame alone" {
+  var cropper = photo_with(crop_at(150.0, 120.0, 200.0, 50.0))
+  cropper.set_aspect(:ratio(1, 1))
+  expect cropper.crop() == crop_at(150.0, 120.0, 100.0, 100.0)
+  cropper.set_aspect(:free)
+  expect cropper.crop() == crop_at(150.0, 120.0, 100.0, 100.0)
+}
+
+test "a locked frame grows to the minimum in its own shape" {
+  var cropper = photo_with(crop_at(150.0, 120.0, 40.0, 30.0))
+  cropper.set_aspect(:ratio(5, 1))
+  expect cropper.crop() == crop_at(150.0, 120.0, 150.0, 30.0)
+}
+
+test "a ratio turns with the picture, unless it's fixed" {
+  var cropper = photo_with(crop_at(200.0, 150.0, 120.0, 90.0))
+  (before, after, width, height) = each(
+    (Aspect.ratio(4, 3), Aspect.ratio(3, 4), 90.0, 120.0),
+    (Aspect.original, Aspect.original, 90.0, 120.0),
+    (Aspect.fixed(4, 3), Aspect.fixed(4, 3), 120.0, 90.0),
+  )
+  cropper.set_aspect(before)
+  cropper.turn(:clockwise)
+  expect cropper.aspect() == after
+  expect is_about(cropper.crop(), crop_at(200.0, 150.0, width, height))
+}
