@@ -22,3 +22,5 @@
   minimum, that side stays, and the other one gives way.
 - Choosing a ratio keeps the intended center and area, as far as they fit. Going back to free keeps
   the ratio's shape until the next resize.
+- The output's sides are rounded down to whole pixels, about the crop's center, so a ratio holds to
+  within a pixel. A level crop at full size also moves up to half a pixel, onto the source's grid.

@@ -9,6 +9,9 @@ import ./src/framing { Framing }
 import ./src/geometry
 import ./src/input { check_number, check_point, check_positive }
 import ./src/orientation
+import ./src/output
+import ./src/region { widest_tilt }
+import ./src/transform
 
 pub type QuarterTurns = orientation.QuarterTurns
 
@@ -16,9 +19,12 @@ pub type Aspect = aspect.Aspect
 pub type BadNumber = input.BadNumber
 pub type Flip = orientation.Flip
 pub type Orientation = orientation.Orientation
+pub type Output = output.Output
 pub type PixelSize = geometry.PixelSize
 pub type Pixels = geometry.Pixels
 pub type Point = geometry.Point
+pub type TooFewPixels = output.TooFewPixels
+pub type Transform = transform.Transform
 pub type Turn = orientation.Turn
 
 // What's in the frame, in the source picture's pixels. The width runs across the screen.
@@ -36,9 +42,8 @@ pub fn Cropper.new(
 }
 
 pub fn Cropper.crop(self) -> Crop {
-  region = @framing.region()
-  size = @framing.orientation.convert_size(region.size)
-  Crop { center: region.center, width: size.x, height: size.y }
+  size = @framing.crop_size()
+  Crop { center: @framing.region().center, width: size.x, height: size.y }
 }
 
 // Asks for a crop, such as a saved one or a detected face. The frame gets as near as it can.
@@ -74,3 +79,16 @@ pub fn Cropper.aspect(self) -> Aspect { @framing.aspect }
 // Holds the frame to a shape. It keeps the intended center and area, so trying one ratio after
 // another doesn't wear the crop down.
 pub fn Cropper.set_aspect(edit self, aspect: Aspect) { @framing.set_aspect(aspect) }
+
+// Returns the crop at the source's own resolution. It only fails if the picture has no room for the
+// minimum size at this angle, turn and aspect.
+pub fn Cropper.output(self) -> Output fails TooFewPixels { output.at_full_size(@framing) }
+
+// Returns the crop scaled, down or up, to the smallest size that meets the minimum.
+pub fn Cropper.output_at_minimum(self) -> Output { output.at_minimum(@framing) }
+
+// Returns how many degrees the dial can go either way before the picture has no room for the
+// minimum size. That's 180 if it always has, and 0 if it hasn't even when it's level.
+pub fn Cropper.widest_angle(self) -> F64 {
+  widest_tilt(@framing.least(), @framing.picture.extent())
+}

@@ -4,6 +4,7 @@
 // restores it: no rounding builds up, and a limit that's gone leaves no trace.
 
 import ./aspect { Aspect, covering, reshaped }
+import ./camera { Camera }
 import ./geometry { Extent, PixelSize, Point, Tilt }
 import ./orientation { Orientation, Turn }
 import ./region { Region }
@@ -35,6 +36,15 @@ pub fn Framing.region(self) -> Region {
   wanted = Region { center: @intended_center, size: @wanted_size(), tilt: Tilt(@tilt_degrees) }
 
   wanted.fitted(@least(), @picture.extent())
+}
+
+// Returns the region's size in the screen's axes.
+pub fn Framing.crop_size(self) -> Extent { @orientation.convert_size(@region().size) }
+
+// Returns a camera that shows the region's center at `at`.
+pub fn Framing.camera(self, at: Point, scale: F64) -> Camera {
+  region = @region()
+  Camera { focus: region.center, at, scale, tilt: region.tilt, orientation: @orientation }
 }
 
 // Returns the size of the smallest region that has enough pixels and an allowed shape.

@@ -31,6 +31,8 @@ pub fn Tilt.new(degrees: F64) -> Tilt {
   }
 }
 
+pub fn Tilt.is_level(self) -> Bool { @sin == 0.0 or @cos == 0.0 }
+
 pub fn Tilt.apply(self, offset: Point) -> Point {
   vec2(offset.x * @cos - offset.y * @sin, offset.y * @cos + offset.x * @sin)
 }

@@ -1,7 +1,7 @@
 // Quarter turns and flips. They only swap and negate coordinates, so they never round.
 
 import vectors { vec2 }
-import ./geometry { Extent }
+import ./geometry { Extent, Point }
 
 pub type Turn = clockwise | counterclockwise
 
@@ -30,6 +30,27 @@ pub fn Orientation.flipped(self, flip: Flip) -> Orientation {
   }
 
   Orientation { is_mirrored: not @is_mirrored, quarter_turns: (4 - @quarter_turns + steps) % 4 }
+}
+
+pub fn Orientation.apply(self, offset: Point) -> Point {
+  rotated(@mirrored(offset), @quarter_turns)
+}
+
+pub fn Orientation.undo(self, offset: Point) -> Point {
+  @mirrored(rotated(offset, (4 - @quarter_turns) % 4))
+}
+
+fn Orientation.mirrored(self, offset: Point) -> Point {
+  if @is_mirrored { vec2(-offset.x, offset.y) } else { offset }
+}
+
+fn rotated(offset: Point, quarter_turns: QuarterTurns) -> Point {
+  match quarter_turns {
+    0 => offset
+    1 => vec2(-offset.y, offset.x)
+    2 => -offset
+    3 => vec2(offset.y, -offset.x)
+  }
 }
 
 // Converts a size between the source's axes and the screen's, in either direction.

@@ -32,7 +32,21 @@ pub fn Region.slid_inside(self, bounds: Extent) -> Region {
   Region { ..self, center: vec2(x, y) }
 }
 
-pub fn has_room(size: Extent, tilt: Tilt, bounds: Extent) -> Bool {
+// Returns how many degrees a rectangle can tilt either way before it first runs out of room. That's
+// 180 if it never does.
+pub fn widest_tilt(size: Extent, bounds: Extent) -> F64 {
+  min(tilt_that_spans(size.x, size.y, bounds.x), tilt_that_spans(size.y, size.x, bounds.y))
+}
+
+// Solves `along * cos + across * sin == room` for the smallest angle.
+fn tilt_that_spans(along: F64, across: F64, room: F64) -> F64 {
+  diagonal = along.hypot(across)
+  if along >= room { return 0.0 }
+  if diagonal <= room { return 180.0 }
+  ((room / diagonal).asin() - along.atan2(across)).to_degrees()
+}
+
+fn has_room(size: Extent, tilt: Tilt, bounds: Extent) -> Bool {
   span = tilt.span(size)
   span.x <= bounds.x and span.y <= bounds.y
 }

@@ -1,0 +1,64 @@
+// The output's size in whole pixels, and where they come from.
+
+import vectors { vec2 }
+import ./camera { Camera }
+import ./framing { Framing }
+import ./geometry { PixelSize }
+import ./transform { Transform }
+
+// In both images, pixel (i, j) is the square from (i, j) to (i + 1, j + 1). Either draw the source
+// through `from_source`, or sample it at `to_source` of (i + 0.5, j + 0.5).
+pub data Output { width: Int, height: Int, to_source: Transform, from_source: Transform }
+
+// No crop of the chosen shape has enough pixels at this angle. `width` and `height` are what it
+// has.
+pub data TooFewPixels { width: Int, height: Int, minimum: PixelSize }
+
+TooFewPixels is Shown {
+  fn text(self) -> Text {
+    "the crop is {@width} by {@height} pixels, and the minimum is {@minimum.width} by {@minimum.height}"
+  }
+}
+
+pub fn at_full_size(framing: Framing) -> Output fails TooFewPixels {
+  size = framing.crop_size()
+  width = whole_pixels(size.x)
+  height = whole_pixels(size.y)
+  minimum = framing.minimum
+  if width < minimum.width or height < minimum.height {
+    fail TooFewPixels { width, height, minimum }
+  }
+
+  centered_output(framing, width, height, 1.0)
+}
+
+pub fn at_minimum(framing: Framing) -> Output {
+  size = framing.crop_size()
+  minimum = framing.minimum
+  scale = max(F64(minimum.width) / size.x, F64(minimum.height) / size.y)
+  centered_output(framing, whole_pixels(size.x * scale), whole_pixels(size.y * scale), scale)
+}
+
+// Rounds down, since rounding up would reach past the frame, but doesn't lose a pixel to a float
+// that's a hair short.
+fn whole_pixels(length: F64) -> Int {
+  nearest = length.round()
+  whole = if nearest.is_near(length, length * 1e-12) { nearest } else { length.floor() }
+  whole.to_int() else panic("a side is at most the picture's diagonal times the minimum")
+}
+
+fn centered_output(framing: Framing, width: Int, height: Int, scale: F64) -> Output {
+  var camera = framing.camera(vec2(F64(width), F64(height)) / 2, scale)
+
+  // A level crop at full size is lined up with the source's pixels, so that they aren't blurred.
+  if scale == 1.0 and camera.tilt.is_level() {
+    origin = vec2(0.0, 0.0)
+    camera = Camera {
+      ..camera,
+      focus: camera.to_source().apply(origin).map(x => x.round()),
+      at: origin,
+    }
+  }
+
+  Output { width, height, to_source: camera.to_source(), from_source: camera.from_source() }
+}

@@ -1,0 +1,90 @@
+import cropframe { Cropper, TooFewPixels, Transform }
+import vectors { vec2 }
+import ./helpers { crop_at, is_near, photo, photo_with, pixels }
+
+// Resamples a picture of letters, as an editor would. A slash ends each row.
+fn rendered(cropper: Cropper) -> Text {
+  source = ["abc", "def"]
+  output = cropper.output()
+  var text = ""
+  for row in 0..output.height {
+    for column in 0..output.width {
+      point = output.to_source.apply(vec2(F64(column), F64(row)) + 0.5)
+      x = point.x.floor().to_int() else panic("x isn't finite")
+      y = point.y.floor().to_int() else panic("y isn't finite")
+      text.push(source[y][x])
+    }
+
+    text.push('/')
+  }
+
+  text
+}
+
+test "turns and flips act on what's on screen" {
+  var cropper = Cropper(pixels(3, 2))
+  expect rendered(cropper) == "abc/def/"
+  cropper.turn(:clockwise)
+  expect rendered(cropper) == "da/eb/fc/"
+  cropper.flip(:horizontal)
+  expect rendered(cropper) == "ad/be/cf/"
+  cropper.turn(:counterclockwise)
+  expect rendered(cropper) == "def/abc/"
+  cropper.flip(:vertical)
+  expect rendered(cropper) == "abc/def/"
+}
+
+test "the dial turns clockwise, even in a mirror" {
+  var cropper = Cropper(pixels(3, 2))
+  cropper.set_crop(crop_at(1.5, 1.0, 2.0, 3.0))
+  cropper.set_angle(90.0)
+  expect rendered(cropper) == "da/eb/fc/"
+  cropper.flip(:horizontal)
+  expect rendered(cropper) == "ad/be/cf/"
+  cropper.set_angle(90.0)
+  expect rendered(cropper) == "fc/eb/da/"
+}
+
+test "a level crop falls on whole source pixels" {
+  output = photo_with(crop_at(100.3, 80.9, 50.7, 40.2)).output()
+  expect (output.width, output.height) == (50, 40)
+  expect output.to_source == Transform { a: 1.0, b: 0.0, c: 0.0, d: 1.0, e: 75.0, f: 61.0 }
+}
+
+test "a horizon that rises to the right comes out level" {
+  var cropper = photo()
+  cropper.set_angle(0.1.atan().to_degrees())
+  from_source = cropper.output().from_source
+  expect from_source.apply(vec2(100.0, 110.0)).y
+    .is_near(from_source.apply(vec2(300.0, 90.0)).y, 1e-9)
+}
+
+test "an avatar is scaled down to its exact size" {
+  var cropper = Cropper(pixels(4000, 3000), pixels(256, 256))
+  cropper.set_aspect(:fixed(1, 1))
+  output = cropper.output_at_minimum()
+  expect (output.width, output.height) == (256, 256)
+  expect is_near(output.to_source.apply(vec2(256.0, 256.0)), vec2(3500.0, 3000.0))
+}
+
+test "a crop with too few pixels is only scaled up on request" {
+  var cropper = Cropper(pixels(300, 300), pixels(256, 256))
+  cropper.set_angle(45.0)
+  expect cropper.output() fails TooFewPixels { width: 212, height: 212, .. }
+  output = cropper.output_at_minimum()
+  expect (output.width, output.height) == (256, 256)
+  expect is_near(output.to_source.apply(vec2(0.0, 0.0)), vec2(0.0, 150.0))
+}
+
+test "there are enough pixels up to the widest angle, and no further" {
+  var cropper = Cropper(pixels(400, 300), each(pixels(256, 256), pixels(390, 100), pixels(10, 300)))
+  widest = cropper.widest_angle()
+  direction = each(1.0, -1.0)
+  cropper.set_angle(direction * widest * each(0.5, 1.0))
+  _ = cropper.output()
+  cropper.set_angle(direction * (widest + 0.001))
+  expect cropper.output() fails TooFewPixels { .. }
+}
+
+expect photo().widest_angle() == 180.0
+expect Cropper(pixels(100, 50), pixels(256, 256)).widest_angle() == 0.0
