@@ -10,35 +10,41 @@ import ./src/geometry
 import ./src/input { check_number, check_point, check_positive }
 import ./src/orientation
 import ./src/output
+import ./src/overlay
 import ./src/region { widest_tilt }
 import ./src/transform
 
-pub type QuarterTurns = orientation.QuarterTurns
-
 pub type Aspect = aspect.Aspect
 pub type BadNumber = input.BadNumber
+pub type Fit = overlay.Fit
 pub type Flip = orientation.Flip
+pub type Handle = overlay.Handle
 pub type Orientation = orientation.Orientation
 pub type Output = output.Output
+pub type Overlay = overlay.Overlay
 pub type PixelSize = geometry.PixelSize
 pub type Pixels = geometry.Pixels
 pub type Point = geometry.Point
+pub type QuarterTurns = orientation.QuarterTurns
+pub type Rect = overlay.Rect
 pub type TooFewPixels = output.TooFewPixels
 pub type Transform = transform.Transform
 pub type Turn = orientation.Turn
+pub type View = overlay.View
 
 // What's in the frame, in the source picture's pixels. The width runs across the screen.
 pub data Crop { center: Point, width: F64, height: F64 }
 
 // The state of one crop editor. It's a small, plain value, so keep copies of it for undo.
-pub type Cropper { framing: Framing }
+pub type Cropper { framing: Framing, view: View }
 
 // Starts with the whole picture in the frame. `minimum` is the smallest output that's allowed.
 pub fn Cropper.new(
   picture: PixelSize,
   minimum: PixelSize = PixelSize { width: 1, height: 1 },
 ) -> Cropper {
-  Cropper { framing: Framing(picture, minimum) }
+  area = Rect { x: 0.0, y: 0.0, width: F64(picture.width), height: F64(picture.height) }
+  Cropper { framing: Framing(picture, minimum), view: View { area } }
 }
 
 pub fn Cropper.crop(self) -> Crop {
@@ -91,4 +97,17 @@ pub fn Cropper.output_at_minimum(self) -> Output { output.at_minimum(@framing) }
 // minimum size. That's 180 if it always has, and 0 if it hasn't even when it's level.
 pub fn Cropper.widest_angle(self) -> F64 {
   widest_tilt(@framing.least(), @framing.picture.extent())
+}
+
+// Says where on screen to lay things out. Until it's called, the area is the size of the picture.
+pub fn Cropper.set_view(edit self, view: View) fails BadNumber {
+  check_point("the view's position", vec2(view.area.x, view.area.y))
+  check_positive("the view's width", view.area.width)
+  check_positive("the view's height", view.area.height)
+  @view = view
+}
+
+// Returns what to draw.
+pub fn Cropper.overlay(self) -> Overlay {
+  overlay.lay_out(@framing, overlay.resting_camera(@framing, @view))
 }
