@@ -24,3 +24,6 @@
   the ratio's shape until the next resize.
 - The output's sides are rounded down to whole pixels, about the crop's center, so a ratio holds to
   within a pixel. A level crop at full size also moves up to half a pixel, onto the source's grid.
+- Moving the frame or the picture changes the intended center and not the intended size, so zoom
+  that the dial caused is still undone when the dial goes back.
+- A drag that moves nothing, such as a tap or a push against a limit, leaves the intent alone.

@@ -5,6 +5,8 @@ pub module
 
 import vectors { vec2 }
 import ./src/aspect
+import ./src/camera { Camera }
+import ./src/drag { Drag }
 import ./src/framing { Framing }
 import ./src/geometry
 import ./src/input { check_number, check_point, check_positive }
@@ -16,8 +18,10 @@ import ./src/transform
 
 pub type Aspect = aspect.Aspect
 pub type BadNumber = input.BadNumber
+pub type Dial = drag.Dial
 pub type Fit = overlay.Fit
 pub type Flip = orientation.Flip
+pub type Grip = drag.Grip
 pub type Handle = overlay.Handle
 pub type Orientation = orientation.Orientation
 pub type Output = output.Output
@@ -36,7 +40,7 @@ pub type View = overlay.View
 pub data Crop { center: Point, width: F64, height: F64 }
 
 // The state of one crop editor. It's a small, plain value, so keep copies of it for undo.
-pub type Cropper { framing: Framing, view: View }
+pub type Cropper { framing: Framing, view: View, drag: Drag? = none }
 
 // Starts with the whole picture in the frame. `minimum` is the smallest output that's allowed.
 pub fn Cropper.new(
@@ -57,6 +61,7 @@ pub fn Cropper.set_crop(edit self, crop: Crop) fails BadNumber {
   check_point("the crop's center", crop.center)
   check_positive("the crop's width", crop.width)
   check_positive("the crop's height", crop.height)
+  @end_drag()
   @framing.intended_center = crop.center
   @framing.intended_size = @framing.orientation.convert_size(vec2(crop.width, crop.height))
 }
@@ -67,16 +72,21 @@ pub fn Cropper.angle(self) -> F64 { @framing.angle() }
 // Rotates the picture under the frame. Going back to an earlier angle restores the earlier crop.
 pub fn Cropper.set_angle(edit self, degrees: F64) fails BadNumber {
   check_number("the angle", degrees)
+  @end_drag()
   @framing.set_angle(degrees)
 }
 
 pub fn Cropper.orientation(self) -> Orientation { @framing.orientation }
 
 // Gives the picture and the frame a quarter turn together.
-pub fn Cropper.turn(edit self, turn: Turn) { @framing.turn(turn) }
+pub fn Cropper.turn(edit self, turn: Turn) {
+  @end_drag()
+  @framing.turn(turn)
+}
 
 // Mirrors what's on screen. The dial's angle changes sign, so that a level horizon stays level.
 pub fn Cropper.flip(edit self, flip: Flip) {
+  @end_drag()
   @framing.orientation = @framing.orientation.flipped(flip)
 }
 
@@ -84,7 +94,10 @@ pub fn Cropper.aspect(self) -> Aspect { @framing.aspect }
 
 // Holds the frame to a shape. It keeps the intended center and area, so trying one ratio after
 // another doesn't wear the crop down.
-pub fn Cropper.set_aspect(edit self, aspect: Aspect) { @framing.set_aspect(aspect) }
+pub fn Cropper.set_aspect(edit self, aspect: Aspect) {
+  @end_drag()
+  @framing.set_aspect(aspect)
+}
 
 // Returns the crop at the source's own resolution. It only fails if the picture has no room for the
 // minimum size at this angle, turn and aspect.
@@ -108,6 +121,36 @@ pub fn Cropper.set_view(edit self, view: View) fails BadNumber {
 }
 
 // Returns what to draw.
-pub fn Cropper.overlay(self) -> Overlay {
-  overlay.lay_out(@framing, overlay.resting_camera(@framing, @view))
+pub fn Cropper.overlay(self) -> Overlay { overlay.lay_out(@framing, @camera()) }
+
+fn Cropper.camera(self) -> Camera {
+  if @drag is some(held) and held.steady_camera(@framing) is some(steady) { return steady }
+  overlay.resting_camera(@framing, @view)
+}
+
+// Call this when the pointer goes down. Any other change to the framing ends the drag where it is.
+pub fn Cropper.begin_drag(edit self, grip: Grip, pointer: Point) fails BadNumber {
+  check_point("the pointer's position", pointer)
+  if grip is :dial(dial) {
+    check_point("the dial's speed", vec2(dial.degrees_per_x, dial.degrees_per_y))
+    if not (dial.limit >= 0.0) {
+      fail BadNumber { what: "the dial's limit", value: dial.limit }
+    }
+  }
+
+  @drag = Drag { grip, start: pointer, before: @framing, camera: @camera() }
+}
+
+// Call this whenever the pointer moves. It changes nothing unless there's a drag.
+pub fn Cropper.drag_to(edit self, pointer: Point) fails BadNumber {
+  check_point("the pointer's position", pointer)
+  if @drag is some(held) { @framing = held.framing_at(pointer) }
+}
+
+// Keeps what the drag did, and fits the view again.
+pub fn Cropper.end_drag(edit self) { @drag = none }
+
+// Puts back the framing from before the drag.
+pub fn Cropper.cancel_drag(edit self) {
+  if @drag.take() is some(held) { @framing = held.before }
 }

@@ -1,4 +1,4 @@
-import cropframe { Crop, Cropper, PixelSize, Pixels, Point }
+import cropframe { Crop, Cropper, Grip, PixelSize, Pixels, Point }
 import vectors { vec2 }
 
 pub fn pixels(width: Pixels, height: Pixels) -> PixelSize { PixelSize { width, height } }
@@ -15,6 +15,13 @@ pub fn photo_with(crop: Crop, degrees: F64 = 0.0) -> Cropper {
   cropper.set_crop(crop)
   cropper.set_angle(degrees)
   cropper
+}
+
+// Makes a whole drag, right and down the screen by so many of the source's pixels.
+pub fn drag_by(edit cropper: Cropper, grip: Grip, x: F64, y: F64) {
+  cropper.begin_drag(grip, vec2(0.0, 0.0))
+  cropper.drag_to(vec2(x, y) * cropper.overlay().scale)
+  cropper.end_drag()
 }
 
 pub fn is_near(a: Point, b: Point) -> Bool { (a - b).length() <= 1e-3 }
