@@ -27,3 +27,7 @@
 - Moving the frame or the picture changes the intended center and not the intended size, so zoom
   that the dial caused is still undone when the dial goes back.
 - A drag that moves nothing, such as a tap or a push against a limit, leaves the intent alone.
+- A resize makes the frame on screen the new intent. A handle stops at the minimum, and never crosses
+  the opposite one.
+- A free corner goes to the allowed place that's nearest the pointer. A free edge, or a corner under
+  a ratio, stops at the first limit. An edge under a ratio spreads evenly, and then to the open side.

@@ -128,6 +128,12 @@ fn Cropper.camera(self) -> Camera {
   overlay.resting_camera(@framing, @view)
 }
 
+// Returns what a press takes hold of: a corner or an edge within `reach`, or else the picture. If
+// the view fits the whole picture, a press inside the frame takes the frame.
+pub fn Cropper.grip_at(self, pointer: Point, reach: F64 = 12.0) -> Grip {
+  drag.grip_at(@overlay(), @view.fit, pointer, reach)
+}
+
 // Call this when the pointer goes down. Any other change to the framing ends the drag where it is.
 pub fn Cropper.begin_drag(edit self, grip: Grip, pointer: Point) fails BadNumber {
   check_point("the pointer's position", pointer)

@@ -6,23 +6,44 @@
 import ./camera { Camera }
 import ./framing { Framing }
 import ./geometry { Point }
+import ./overlay { Fit, Handle, Overlay }
 import ./region { Region }
+import ./resize { Resize }
 
 // A ruler that adds so many degrees for each unit that the pointer goes right or down, and stops at
 // `limit` degrees either way.
 pub data Dial { degrees_per_x: F64 = 0.25, degrees_per_y: F64 = 0.0, limit: F64 = 45.0 }
 
 // What the pointer has hold of.
-pub type Grip = frame | picture | dial(Dial)
+pub type Grip = frame | picture | handle(Handle) | dial(Dial)
 
 // `start`, `before` and `camera` are as they were when the drag began.
 pub data Drag { grip: Grip, start: Point, before: Framing, camera: Camera }
+
+pub fn grip_at(overlay: Overlay, fit: Fit, pointer: Point, reach: F64) -> Grip {
+  offset = pointer - overlay.frame.center()
+  past_edge = offset.abs() - overlay.frame.size() / 2
+  if past_edge.x > reach or past_edge.y > reach { return :picture }
+
+  side =
+    offset.map(x => F64(1.0).copysign(x)) * past_edge.map(x => if x >= -reach { 1.0 } else { 0.0 })
+  if Handle.all.first_where(handle => handle.side == side) is some(handle) {
+    return :handle(handle)
+  }
+
+  // The view holds one of the two in place, so a drag moves the other.
+  match fit {
+    :frame => :picture
+    :picture => :frame
+  }
+}
 
 pub fn Drag.framing_at(self, pointer: Point) -> Framing {
   offset = pointer - @start
   match @grip {
     :frame => moved(@before, @camera.offset_in_source(offset))
     :picture => moved(@before, -@camera.offset_in_source(offset))
+    :handle(handle) => resized(@before, handle, offset / @camera.scale)
     :dial(dial) => dialed(@before, dial, offset)
   }
 }
@@ -30,7 +51,7 @@ pub fn Drag.framing_at(self, pointer: Point) -> Framing {
 // Returns the camera that keeps what isn't being dragged still, or none if the usual one will do.
 pub fn Drag.steady_camera(self, now: Framing) -> Camera? {
   match @grip {
-    :frame => @camera
+    :frame | :handle(_) => @camera
     :picture => Camera {
       ..@camera,
       focus: @camera.focus + (now.region().center - @before.region().center),
@@ -44,7 +65,23 @@ fn moved(framing: Framing, offset: Point) -> Framing {
   before = framing.region()
   center =
     Region { ..before, center: before.center + offset }.slid_inside(framing.picture.extent()).center
-  if center == before.center { framing } else { Framing { ..framing, intended_center: center } }
+  if is_only_rounding(center - before.center, framing) { return framing }
+  Framing { ..framing, intended_center: center }
+}
+
+fn resized(framing: Framing, handle: Handle, offset: Point) -> Framing {
+  before = framing.region()
+  side = framing.orientation.undo(handle.side)
+  pull = framing.orientation.undo(offset)
+  resize = Resize { region: before, side, least: framing.least(), bounds: framing.picture.extent() }
+  after = if framing.aspect is :free { resize.freely(pull) } else { resize.in_proportion(pull) }
+  if is_only_rounding(after.size - before.size, framing) { return framing }
+  Framing { ..framing, intended_center: after.center, intended_size: after.size }
+}
+
+// A push against a limit changes nothing that shows, so it mustn't replace the intent.
+fn is_only_rounding(change: Point, framing: Framing) -> Bool {
+  change.length() <= framing.picture.extent().length() * 1e-12
 }
 
 fn dialed(take framing: Framing, dial: Dial, offset: Point) -> Framing {

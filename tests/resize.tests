@@ -1,0 +1,97 @@
+import cropframe { Cropper, Handle, Pixels, Rect, View }
+import vectors { vec2 }
+import ./helpers { crop_at, drag_by, is_about, is_near, photo, photo_with, pixels }
+
+const small = crop_at(200.0, 150.0, 100.0, 100.0)
+
+test "a handle follows the pointer, and the opposite one stays still" {
+  var cropper = photo_with(small, 15.0)
+  for _ in 0..each(0..4) { cropper.turn(:clockwise) }
+  if each(false, true) { cropper.flip(:horizontal) }
+  handle = each(Handle.all)
+  before = cropper.overlay()
+  offset = vec2(30.0, -20.0)
+  cropper.begin_drag(:handle(handle), before.handle(handle))
+  cropper.drag_to(before.handle(handle) + offset)
+  after = cropper.overlay()
+  expect is_near(after.handle(handle) - before.handle(handle), offset * handle.side.abs())
+  expect is_near(after.frame.size() - before.frame.size(), offset * handle.side)
+  expect after.from_source == before.from_source
+}
+
+test "a corner slides along a slanted edge, to the point nearest the pointer" {
+  var cropper = photo_with(small, 10.0)
+  before = cropper.overlay()
+  cropper.begin_drag(:handle(:top_right), before.handle(:top_right))
+  x = each(220.0, 260.0, 300.0)
+  cropper.drag_to(before.from_source.apply(vec2(x, -80.0)))
+  expect is_near(before.to_source.apply(cropper.overlay().handle(:top_right)), vec2(x, 0.0))
+}
+
+test "an edge stops when one of its corners meets the picture's edge" {
+  var cropper = photo_with(small, 45.0)
+  drag_by(edit cropper, :handle(:right), 1000.0, 0.0)
+  expect is_about(cropper.crop(), crop_at(239.645, 110.355, 212.132, 100.0))
+}
+
+test "a handle stops at the minimum" {
+  var cropper = photo_with(small)
+  drag_by(edit cropper, :handle(:bottom_right), -500.0, -500.0)
+  expect is_about(cropper.crop(), crop_at(170.0, 115.0, 40.0, 30.0))
+}
+
+test "a corner still slides when the picture is just as high as the minimum" {
+  width: Pixels = each(700..760)
+  var cropper = Cropper(pixels(width, 300), pixels(41, 300))
+  drag_by(edit cropper, :handle(:bottom_right), -100.0, each(-7.0, 7.0))
+  expect cropper.output().width == width - 100
+}
+
+test "a locked corner keeps the ratio at both limits" {
+  var cropper = photo_with(small)
+  cropper.set_aspect(:ratio(1, 1))
+  drag_by(edit cropper, :handle(:bottom_right), 900.0, 10.0)
+  expect is_about(cropper.crop(), crop_at(250.0, 200.0, 200.0, 200.0))
+  drag_by(edit cropper, :handle(:bottom_right), -900.0, 10.0)
+  expect is_about(cropper.crop(), crop_at(170.0, 120.0, 40.0, 40.0))
+}
+
+test "a locked edge grows away from a side that's blocked" {
+  var cropper = photo_with(crop_at(100.0, 60.0, 100.0, 100.0))
+  cropper.set_aspect(:ratio(1, 1))
+  drag_by(edit cropper, :handle(:right), 10.0, 0.0)
+  expect is_about(cropper.crop(), crop_at(105.0, 60.0, 110.0, 110.0))
+  drag_by(edit cropper, :handle(:right), 90.0, 0.0)
+  expect is_about(cropper.crop(), crop_at(150.0, 100.0, 200.0, 200.0))
+}
+
+test "a resize becomes the intent, but a push against a limit doesn't" {
+  var cropper = photo()
+  cropper.set_angle(F64(each(1..30)))
+  drag_by(edit cropper, :handle(:top), 0.0, -50.0)
+  cropper.set_angle(0.0)
+  expect cropper.crop() == photo().crop()
+
+  cropper.set_angle(10.0)
+  drag_by(edit cropper, :handle(:top), 0.0, 50.0)
+  chosen = cropper.crop()
+  cropper.set_angle(0.0)
+  expect is_about(cropper.crop(), chosen)
+}
+
+test "a press finds a handle, the frame or the picture" {
+  var cropper = photo_with(small)
+  expect cropper.grip_at(vec2(200.0, 150.0)) == :picture
+  cropper.set_view(View {
+    area: Rect { x: 0.0, y: 0.0, width: 400.0, height: 300.0 },
+    fit: :picture,
+  })
+
+  for handle in Handle.all {
+    expect cropper.grip_at(cropper.overlay().handle(handle) + 5) == :handle(handle)
+  }
+
+  expect cropper.grip_at(vec2(170.0, 95.0)) == :handle(:top)
+  expect cropper.grip_at(vec2(200.0, 150.0)) == :frame
+  expect cropper.grip_at(vec2(100.0, 100.0)) == :picture
+}
