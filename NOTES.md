@@ -31,3 +31,5 @@
   the opposite one.
 - A free corner goes to the allowed place that's nearest the pointer. A free edge, or a corner under
   a ratio, stops at the first limit. An edge under a ratio spreads evenly, and then to the open side.
+- Where the minimum fits nowhere, a free frame takes the minimum's shape. The frame is then as large
+  as fits, and can be moved but not resized.

@@ -7,7 +7,7 @@ import ./camera { Camera }
 import ./framing { Framing }
 import ./geometry { Point }
 import ./overlay { Fit, Handle, Overlay }
-import ./region { Region }
+import ./region { Region, has_room }
 import ./resize { Resize }
 
 // A ruler that adds so many degrees for each unit that the pointer goes right or down, and stops at
@@ -71,9 +71,14 @@ fn moved(framing: Framing, offset: Point) -> Framing {
 
 fn resized(framing: Framing, handle: Handle, offset: Point) -> Framing {
   before = framing.region()
+  (least, bounds) = (framing.least(), framing.picture.extent())
+
+  // A frame that's short of the minimum already has the one size that comes nearest to it.
+  if not has_room(least, before.tilt, bounds) { return framing }
+
   side = framing.orientation.undo(handle.side)
   pull = framing.orientation.undo(offset)
-  resize = Resize { region: before, side, least: framing.least(), bounds: framing.picture.extent() }
+  resize = Resize { region: before, side, least, bounds }
   after = if framing.aspect is :free { resize.freely(pull) } else { resize.in_proportion(pull) }
   if is_only_rounding(after.size - before.size, framing) { return framing }
   Framing { ..framing, intended_center: after.center, intended_size: after.size }

@@ -46,7 +46,7 @@ fn tilt_that_spans(along: F64, across: F64, room: F64) -> F64 {
   ((room / diagonal).asin() - along.atan2(across)).to_degrees()
 }
 
-fn has_room(size: Extent, tilt: Tilt, bounds: Extent) -> Bool {
+pub fn has_room(size: Extent, tilt: Tilt, bounds: Extent) -> Bool {
   span = tilt.span(size)
   span.x <= bounds.x and span.y <= bounds.y
 }

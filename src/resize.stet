@@ -89,8 +89,7 @@ fn Resize.nearest_allowed(self, wanted: Extent) -> Extent {
   nearest
 }
 
-// A region can start past a limit, by rounding or because the minimum doesn't fit. It may then stay
-// there, but go no further.
+// Rounding can leave a region a hair past a limit. It may stay there, but go no further.
 fn Limit.new(rate: Point, spare: F64) -> Limit { Limit { rate, spare: max(spare, 0.0) } }
 
 fn Limit.excess(self, growth: Extent) -> F64 { @rate.dot(growth) - @spare }

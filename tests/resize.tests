@@ -47,6 +47,12 @@ test "a corner still slides when the picture is just as high as the minimum" {
   expect cropper.output().width == width - 100
 }
 
+test "a frame that's short of the minimum isn't moved by its handles" {
+  var cropper = Cropper(pixels(200, 100), pixels(256, 256))
+  drag_by(edit cropper, :handle(each(Handle.all)), 30.0, 0.0)
+  expect cropper.crop() == crop_at(100.0, 50.0, 100.0, 100.0)
+}
+
 test "a locked corner keeps the ratio at both limits" {
   var cropper = photo_with(small)
   cropper.set_aspect(:ratio(1, 1))

@@ -1,0 +1,201 @@
+// Plays random editing sessions, and checks the rules in NOTES.md after each step. The checks do
+// their own geometry, from what the public calls return.
+
+import cropframe {
+  Aspect, Cropper, Dial, Fit, Flip, Grip, Handle, Output, PixelSize, Point, Rect, Turn, View,
+}
+import random { Rng }
+import vectors { vec2 }
+import ./helpers { crop_at, pixels }
+
+data Session { cropper: Cropper, picture: PixelSize, minimum: PixelSize, rng: Rng }
+
+// The largest side of the picture, of the minimum and of a ratio.
+table Sizes | picture: Int  | minimum: Int  | ratio: Int {
+  tiny      | 4             | 3             | 3
+  usual     | 8000          | 600           | 16
+  tight     | 1000          | 1000          | 16
+  huge      | 2_147_483_647 | 100           | 16
+  extreme   | 2_147_483_647 | 2_147_483_647 | 2_147_483_647
+}
+
+test "the rules hold through any session" (seed: u32) {
+  for sizes in Sizes.all {
+    var rng = random.stream(seed, Int(sizes))
+    picture = any_size(edit rng, sizes.picture)
+    minimum = any_size(edit rng, sizes.minimum)
+    var session = Session { cropper: Cropper(picture, minimum), picture, minimum, rng }
+    for _ in 0..40 {
+      session.take_step(sizes)
+      session.check_zoom_is_needed()
+      session.check_round_trips()
+      session.check_shape()
+      session.check_output(session.cropper.output_at_minimum())
+      session.check_full_size_output()
+    }
+  }
+}
+
+fn pick<T: Copy>(edit rng: Rng, items: [T]) -> T { items[rng.below(items.size)] }
+
+fn any_size(edit rng: Rng, largest: Int) -> PixelSize {
+  sides = [1, largest, rng.between(1, largest), rng.between(1, largest), rng.between(1, largest)]
+  pixels(pick(edit rng, sides), pick(edit rng, sides))
+}
+
+fn Session.up_to(edit self, limit: F64) -> F64 { (@rng.float() * 2.0 - 1.0) * limit }
+
+fn Session.any_angle(edit self) -> F64 {
+  angles = [0.0, 45.0, -90.0, @up_to(1e-9), @up_to(3.0), @up_to(45.0), @up_to(1e15)]
+  pick(edit @rng, angles)
+}
+
+fn Session.take_step(edit self, sizes: Sizes) {
+  match @rng.below(10) {
+    0 => @cropper.set_angle(@any_angle())
+    1 => @cropper.turn(pick(edit @rng, Turn.all))
+    2 => @cropper.flip(pick(edit @rng, Flip.all))
+    3 => {
+      PixelSize { width, height } = any_size(edit @rng, sizes.ratio)
+      aspects: List<Aspect> = [
+        :free,
+        :free,
+        :original,
+        :ratio(width, height),
+        :fixed(width, height),
+      ]
+      @cropper.set_aspect(pick(edit @rng, aspects))
+    }
+    4 => {
+      at = @bounds() * vec2(@rng.float(), @rng.float())
+      size = @bounds() * vec2(@rng.float(), @rng.float()) + 0.01
+      @cropper.set_crop(crop_at(at.x, at.y, size.x, size.y))
+    }
+    5 => {
+      area = Rect { x: 16.0, y: 16.0, width: 900.0 + @up_to(800.0), height: 600.0 }
+      @cropper.set_view(View { area, fit: pick(edit @rng, Fit.all) })
+    }
+    6 => @drag(pick(edit @rng, [Grip.frame, Grip.picture, Grip.dial(Dial {})]))
+    else => @check_resize(pick(edit @rng, Handle.all))
+  }
+
+  @cropper.end_drag()
+}
+
+fn Session.drag(edit self, grip: Grip) {
+  reach = pick(edit @rng, [1.0, 100.0, 1000.0, 1e15])
+  @cropper.begin_drag(grip, vec2(0.0, 0.0))
+  @cropper.drag_to(vec2(@up_to(reach), @up_to(reach)))
+}
+
+fn Session.bounds(self) -> Point { vec2(F64(@picture.width), F64(@picture.height)) }
+
+// What "within rounding" means, in source pixels.
+fn Session.rounding(self) -> F64 { @bounds().length() * 1e-11 }
+
+// A point that's read from the screen also has the rounding of the screen's coordinates.
+fn Session.screen_rounding(self) -> F64 {
+  overlay = @cropper.overlay()
+  @rounding() + 4.0 * F64.epsilon() * overlay.frame.center().length() / overlay.scale
+}
+
+fn size_of(cropper: Cropper) -> Point { vec2(cropper.crop().width, cropper.crop().height) }
+
+fn corners_of(size: Point) -> [Point; 4] {
+  [vec2(0.0, 0.0), vec2(size.x, 0.0), size, vec2(0.0, size.y)]
+}
+
+fn Session.past_edge(self, from_middle: Point) -> F64 {
+  past = from_middle.abs() - @bounds() / 2
+  max(past.x, past.y)
+}
+
+// Returns how far a frame would stick out of the picture if it were in the middle. By symmetry, no
+// other place does better.
+fn Session.overhang(self, size: Point, degrees: F64) -> F64 {
+  radians = (degrees % 360.0 + 90.0 * F64(@cropper.orientation().quarter_turns)).to_radians()
+  across = vec2(radians.cos(), radians.sin())
+  var worst = -F64.infinity()
+  for corner in corners_of(size) {
+    offset = corner - size / 2
+    worst = max(worst, @past_edge(vec2(across.dot(offset), across.cross(offset))))
+  }
+
+  worst
+}
+
+// Returns the width divided by the height, if it's locked.
+fn Session.ratio(self) -> F64? {
+  upright = @bounds().x / @bounds().y
+  match @cropper.aspect() {
+    :free => none
+    :original => if @cropper.orientation().quarter_turns % 2 == 0 { upright } else { 1.0 / upright }
+    :ratio(width, height) | :fixed(width, height) => F64(width) / F64(height)
+  }
+}
+
+// The edges across from a handle stay where they were.
+fn Session.check_resize(edit self, handle: Handle) {
+  before = @cropper.overlay()
+  @drag(:handle(handle))
+  after = @cropper.overlay().frame
+  growth = after.size() - before.frame.size()
+  slip = (after.center() - before.frame.center() - growth * handle.side / 2) * handle.side
+  expect slip.length() / before.scale <= @screen_rounding()
+}
+
+// If the crop is larger at another angle, then here it has no room to spare.
+fn Session.check_zoom_is_needed(edit self) {
+  var other = copy @cropper
+  other.set_angle(@any_angle())
+  lost = size_of(other) - size_of(@cropper)
+  overhang = @overhang(size_of(@cropper), @cropper.angle())
+  expect overhang <= @rounding()
+  if max(lost.x, lost.y) > @rounding() { expect overhang >= -@rounding() }
+}
+
+fn Session.check_round_trips(edit self) {
+  var other = copy @cropper
+  other.set_angle(@any_angle())
+  other.set_angle(@cropper.angle())
+  turn = pick(edit @rng, Turn.all)
+  for _ in 0..4 { other.turn(turn) }
+  flip = pick(edit @rng, Flip.all)
+  for _ in 0..2 { other.flip(flip) }
+  expect other.crop() == @cropper.crop() and other.overlay() == @cropper.overlay()
+}
+
+fn Session.check_shape(self) {
+  ratio = @ratio() else return
+  size = size_of(@cropper)
+  expect size.cross(vec2(ratio, 1.0).normalize_or_zero()).abs() <= @rounding()
+}
+
+fn Session.check_full_size_output(self) {
+  output = @cropper.output() catch _ {
+    // It may only fail if the smallest frame of an allowed shape fits nowhere.
+    var least = vec2(F64(@minimum.width), F64(@minimum.height))
+    if @ratio() is some(ratio) { least = vec2(ratio, 1.0) * max(least.x / ratio, least.y) }
+    expect @overhang(least, @cropper.angle()) >= -@rounding()
+    return
+  }
+
+  @check_output(output)
+}
+
+// Each corner of the output is inside the picture, and at the same corner of the frame on screen.
+fn Session.check_output(self, output: Output) {
+  expect output.width >= @minimum.width and output.height >= @minimum.height
+
+  overlay = @cropper.overlay()
+  pixel = vec2(output.to_source.a, output.to_source.b).length()
+  for index, corner in corners_of(vec2(F64(output.width), F64(output.height))) {
+    sampled = output.to_source.apply(corner)
+    shown = overlay.to_source.apply(
+      vec2(overlay.frame.x, overlay.frame.y) + corners_of(overlay.frame.size())[index]
+    )
+    expect (sampled - shown).length() <= 1.5 * pixel + @screen_rounding()
+    expect @past_edge(sampled - @bounds() / 2) <= @rounding()
+    expect @past_edge(shown - @bounds() / 2) <= @screen_rounding()
+  }
+}
