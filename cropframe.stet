@@ -71,6 +71,9 @@ pub fn Cropper.angle(self) -> F64 { @framing.angle() }
 
 // Rotates the picture under the frame. Going back to an earlier angle restores the earlier crop.
 pub fn Cropper.set_angle(edit self, degrees: F64) fails BadNumber {
+  claim succeeds == (degrees.abs() <= 1e15)
+  claim if succeeds { @angle() == degrees } else { identical(self, old self) }
+
   check_number("the angle", degrees)
   @end_drag()
   @framing.set_angle(degrees)
@@ -101,7 +104,13 @@ pub fn Cropper.set_aspect(edit self, aspect: Aspect) {
 
 // Returns the crop at the source's own resolution. It only fails if the picture has no room for the
 // minimum size at this angle, turn and aspect.
-pub fn Cropper.output(self) -> Output fails TooFewPixels { output.at_full_size(@framing) }
+pub fn Cropper.output(self) -> Output fails TooFewPixels {
+  claim if succeeds {
+    result.width >= @framing.minimum.width and result.height >= @framing.minimum.height
+  }
+
+  output.at_full_size(@framing)
+}
 
 // Returns the crop scaled, down or up, to the smallest size that meets the minimum.
 pub fn Cropper.output_at_minimum(self) -> Output { output.at_minimum(@framing) }
@@ -159,4 +168,9 @@ pub fn Cropper.end_drag(edit self) { @drag = none }
 // Puts back the framing from before the drag.
 pub fn Cropper.cancel_drag(edit self) {
   if @drag.take() is some(held) { @framing = held.before }
+}
+
+// Says that two croppers have the same intent, angle, orientation and aspect, bit for bit.
+pub spec fn Cropper.has_framing_of(self, other: Cropper) -> Bool {
+  identical(@framing, other.framing)
 }

@@ -9,6 +9,9 @@ import ./geometry { Extent, PixelSize, Point, Tilt }
 import ./orientation { Orientation, Turn }
 import ./region { Region }
 
+// Without -0, each angle has just one form, so setting it again restores the very same bits.
+pub type Degrees = F64 where it.is_finite() and (it != 0.0 or it.bits() == 0)
+
 pub data Framing {
   picture: PixelSize,
   minimum: PixelSize,
@@ -19,7 +22,7 @@ pub data Framing {
   // needn't fit inside the picture.
   intended_center: Point,
   intended_size: Extent,
-  tilt_degrees: F64 = 0.0,
+  tilt_degrees: Degrees = 0.0,
 }
 
 pub fn Framing.new(picture: PixelSize, minimum: PixelSize) -> Framing {
