@@ -36,6 +36,8 @@ pub fn Framing.new(picture: PixelSize, minimum: PixelSize) -> Framing {
 
 // Returns the part of the picture that's in the frame.
 pub fn Framing.region(self) -> Region {
+  claim result.is_inside(@picture.extent())
+
   wanted = Region { center: @intended_center, size: @wanted_size(), tilt: Tilt(@tilt_degrees) }
 
   wanted.fitted(@least(), @picture.extent())
