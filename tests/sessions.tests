@@ -36,6 +36,27 @@ test "the rules hold through any session" (seed: u32) {
   }
 }
 
+test "the largest and smallest numbers that are accepted give an output inside the picture" {
+  sizes = [pixels(1, 1), pixels(2_147_483_647, 1), pixels(2_147_483_647, 2_147_483_647)]
+  (picture, minimum) = (sizes[each(0..3)], sizes[each(0..3)])
+  var cropper = Cropper(picture, minimum)
+  cropper.set_view(View {
+    area: Rect { x: 1e15, y: -1e15, width: each(1e-15, 1e15), height: 1e15 },
+  })
+
+  cropper.set_crop(crop_at(-1e15, 1e15, each(1e-15, 1e15), each(1e-15, 1e15)))
+  cropper.set_aspect(each(Aspect.free, Aspect.fixed(1, 2_147_483_647)))
+  cropper.set_angle(each(0.0, 5e-324, 1e15))
+  for grip in [Grip.handle(:top_right), Grip.handle(:left), Grip.picture] {
+    cropper.begin_drag(grip, vec2(-1e15, 1e15))
+    cropper.drag_to(vec2(1e15, -1e15))
+    cropper.end_drag()
+    session = Session { cropper, picture, minimum, rng: random.new(0) }
+    session.check_output(cropper.output_at_minimum())
+    session.check_full_size_output()
+  }
+}
+
 fn pick<T: Copy>(edit rng: Rng, items: [T]) -> T { items[rng.below(items.size)] }
 
 fn any_size(edit rng: Rng, largest: Int) -> PixelSize {
