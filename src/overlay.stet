@@ -1,6 +1,5 @@
 // Lays the frame and the picture out on screen, in whatever unit the editor's pointer uses.
 
-import arrays
 import vectors { vec2 }
 import ./camera { Camera }
 import ./framing { Framing }
@@ -32,7 +31,7 @@ pub table Handle | side: Point {
 pub data Overlay {
   frame: Rect,
   // Where the source's top left, top right, bottom right and bottom left corners are.
-  picture_corners: [Point; 4],
+  picture_corners: List<Point>,
   // The width on screen of one source pixel.
   scale: F64,
   from_source: Transform,
@@ -83,7 +82,7 @@ pub fn lay_out(framing: Framing, camera: Camera) -> Overlay {
   bounds = framing.picture.extent()
   Overlay {
     frame: Rect { x: top_left.x, y: top_left.y, width: size.x, height: size.y },
-    picture_corners: arrays.map(corners, corner => from_source.apply(bounds * (corner + 1) / 2)),
+    picture_corners: corners.map(corner => from_source.apply(bounds * (corner + 1) / 2)),
     scale: camera.scale,
     from_source,
     to_source: camera.to_source(),
