@@ -55,8 +55,8 @@ x runs right and y runs down, and the center of pixel (i, j) is (i + 0.5, j + 0.
 ## What's proved
 - Four quarter turns the same way, or the same flip twice, restore the crop bit for bit.
 - Setting any angles, and then the earlier one, restores the crop bit for bit. Dragging the dial there and back is only tested.
-- No point of the crop is outside the picture by more than a trillionth of the picture's side, float rounding included. Mapping that crop to the screen and to the output's whole pixels is only tested.
-- Fitting doesn't shrink a crop that has room anywhere in the picture. One that it shrinks reaches from one edge of the picture to the opposite one, so no less zoom would do. The case where a side is down to the minimum is only tested, and so is working out the size to fit from the ratio.
+- No point of the crop is outside the picture by more than a trillionth of the picture's side, float rounding included. That covers the rectangle that everything else is worked out from. Converting it to `crop()`, the screen and the output's whole pixels is only tested.
+- Fitting doesn't shrink a crop that has room anywhere in the picture. One that it shrinks reaches from one edge of the picture to the opposite one, so no less zoom would do. Three parts of that are only tested: the formula for how far a tilted rectangle reaches, the size that a ratio asks for, and the case where a side is down to the minimum.
 
 These cover calls that return. The ranges that the rounding proofs need are checked on every call, and so is the rule that `output()` is never under the minimum.
 
