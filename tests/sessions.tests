@@ -1,5 +1,5 @@
-// Plays random editing sessions, and checks the rules in NOTES.md after each step. The checks do
-// their own geometry, from what the public calls return.
+// Plays random editing sessions, and checks the rules in NOTES.md after each call, even while the
+// pointer is down. The checks do their own geometry, from what the public calls return.
 
 import cropframe {
   Aspect, Cropper, Dial, Fit, Flip, Grip, Handle, Output, PixelSize, Point, Rect, Turn, View,
@@ -27,11 +27,7 @@ test "the rules hold through any session" (seed: u32) {
     var session = Session { cropper: Cropper(picture, minimum), picture, minimum, rng }
     for _ in 0..40 {
       session.take_step(sizes)
-      session.check_zoom_is_needed()
-      session.check_round_trips()
-      session.check_shape()
-      session.check_output(session.cropper.output_at_minimum())
-      session.check_full_size_output()
+      session.check_rules()
     }
   }
 }
@@ -71,8 +67,26 @@ fn Session.any_angle(edit self) -> F64 {
   pick(edit @rng, angles)
 }
 
+fn Session.any_pointer(edit self) -> Point {
+  reach = pick(edit @rng, [1.0, 100.0, 1000.0, 1e15])
+  vec2(@up_to(reach), @up_to(reach))
+}
+
+fn Session.any_grip(edit self) -> Grip {
+  if @rng.below(3) > 0 { return :handle(pick(edit @rng, Handle.all)) }
+  pick(edit @rng, [Grip.frame, Grip.picture, Grip.dial(Dial {})])
+}
+
 fn Session.take_step(edit self, sizes: Sizes) {
   match @rng.below(10) {
+    0..=4 => @change_framing(sizes)
+    5 => @change_view()
+    else => @drag(sizes)
+  }
+}
+
+fn Session.change_framing(edit self, sizes: Sizes) {
+  match @rng.below(5) {
     0 => @cropper.set_angle(@any_angle())
     1 => @cropper.turn(pick(edit @rng, Turn.all))
     2 => @cropper.flip(pick(edit @rng, Flip.all))
@@ -87,26 +101,92 @@ fn Session.take_step(edit self, sizes: Sizes) {
       ]
       @cropper.set_aspect(pick(edit @rng, aspects))
     }
-    4 => {
+    else => {
       at = @bounds() * vec2(@rng.float(), @rng.float())
       size = @bounds() * vec2(@rng.float(), @rng.float()) + 0.01
       @cropper.set_crop(crop_at(at.x, at.y, size.x, size.y))
     }
-    5 => {
-      area = Rect { x: 16.0, y: 16.0, width: 900.0 + @up_to(800.0), height: 600.0 }
-      @cropper.set_view(View { area, fit: pick(edit @rng, Fit.all) })
-    }
-    6 => @drag(pick(edit @rng, [Grip.frame, Grip.picture, Grip.dial(Dial {})]))
-    else => @check_resize(pick(edit @rng, Handle.all))
   }
-
-  @cropper.end_drag()
 }
 
-fn Session.drag(edit self, grip: Grip) {
-  reach = pick(edit @rng, [1.0, 100.0, 1000.0, 1e15])
-  @cropper.begin_drag(grip, vec2(0.0, 0.0))
-  @cropper.drag_to(vec2(@up_to(reach), @up_to(reach)))
+fn Session.change_view(edit self) {
+  area = Rect { x: 16.0, y: 16.0, width: 900.0 + @up_to(800.0), height: 600.0 }
+  @cropper.set_view(View { area, fit: pick(edit @rng, Fit.all) })
+}
+
+// Presses, makes a few moves, and then lets go in one of the ways that a drag can end.
+fn Session.drag(edit self, sizes: Sizes) {
+  before = copy @cropper
+  (grip, start) = (@any_grip(), vec2(@up_to(500.0), @up_to(500.0)).map(x => x.round()))
+  @cropper.begin_drag(grip, start)
+  pressed = copy @cropper
+  for _ in 0..@rng.between(1, 4) {
+    if @rng.below(8) == 0 { @change_view() }
+    @move_pointer(pressed, grip, @any_pointer())
+    @check_rules()
+  }
+
+  match @rng.below(10) {
+    0 => {
+      @cropper.cancel_drag()
+      @check_same_framing(before)
+    }
+    1 => {
+      @move_pointer(pressed, grip, start)
+      @cropper.end_drag()
+      @check_same_framing(before)
+    }
+    2 => {
+      var released = copy self
+      released.cropper.end_drag()
+      released.change_framing(sizes)
+      @change_framing(sizes)
+      expect @cropper.overlay() == released.cropper.overlay()
+      @check_same_framing(released.cropper)
+    }
+    3 => @drag(sizes)  // A second press, as when the editor missed the release.
+    else => {
+      held = copy @cropper
+      @cropper.end_drag()
+      @check_same_framing(held)
+    }
+  }
+
+  // The drag is over, so late events do nothing.
+  ended = copy @cropper
+  @cropper.drag_to(@any_pointer())
+  @check_same_framing(ended)
+  @cropper.cancel_drag()
+  @check_same_framing(ended)
+}
+
+fn Session.move_pointer(edit self, pressed: Cropper, grip: Grip, pointer: Point) {
+  @cropper.drag_to(pointer)
+
+  // The moves on the way there leave no trace.
+  var direct = copy pressed
+  direct.drag_to(pointer)
+  @check_same_framing(direct)
+  if grip is :handle(handle) { @check_resize(pressed, handle) }
+}
+
+fn Session.check_rules(edit self) {
+  @check_zoom_is_needed()
+  @check_round_trips()
+  @check_shape()
+  @check_output(@cropper.output_at_minimum())
+  @check_full_size_output()
+}
+
+// The intent is hidden, but a difference in it shows at another angle.
+fn Session.check_same_framing(edit self, take other: Cropper) {
+  var this = copy @cropper
+  expect this.crop() == other.crop() and this.angle() == other.angle()
+  expect this.orientation() == other.orientation() and this.aspect() == other.aspect()
+  angle = @any_angle()
+  this.set_angle(angle)
+  other.set_angle(angle)
+  expect this.crop() == other.crop()
 }
 
 fn Session.bounds(self) -> Point { vec2(F64(@picture.width), F64(@picture.height)) }
@@ -156,9 +236,8 @@ fn Session.ratio(self) -> F64? {
 }
 
 // The edges across from a handle stay where they were.
-fn Session.check_resize(edit self, handle: Handle) {
-  before = @cropper.overlay()
-  @drag(:handle(handle))
+fn Session.check_resize(self, pressed: Cropper, handle: Handle) {
+  before = pressed.overlay()
   after = @cropper.overlay().frame
   growth = after.size() - before.frame.size()
   slip = (after.center() - before.frame.center() - growth * handle.side / 2) * handle.side
@@ -183,7 +262,9 @@ fn Session.check_round_trips(edit self) {
   for _ in 0..4 { other.turn(turn) }
   flip = pick(edit @rng, Flip.all)
   for _ in 0..2 { other.flip(flip) }
-  expect other.crop() == @cropper.crop() and other.overlay() == @cropper.overlay()
+  var released = copy @cropper
+  released.end_drag()
+  expect other.crop() == @cropper.crop() and other.overlay() == released.overlay()
 }
 
 fn Session.check_shape(self) {
