@@ -2,7 +2,8 @@
 // pointer is down. The checks do their own geometry, from what the public calls return.
 
 import cropframe {
-  Aspect, Cropper, Dial, Fit, Flip, Grip, Handle, Output, PixelSize, Point, Rect, Turn, View,
+  Aspect, Cropper, Dial, Fit, Flip, Grip, Handle, Orientation, Output, PixelSize, Point, Rect, Turn,
+  View,
 }
 import random { Rng }
 import vectors { vec2 }
@@ -48,7 +49,7 @@ test "the largest and smallest numbers that are accepted give an output inside t
     cropper.drag_to(vec2(1e15, -1e15))
     cropper.end_drag()
     session = Session { cropper, picture, minimum, rng: random.new(0) }
-    session.check_output(cropper.output_at_minimum())
+    session.check_minimum_output()
     session.check_full_size_output()
   }
 }
@@ -174,7 +175,8 @@ fn Session.check_rules(edit self) {
   @check_zoom_is_needed()
   @check_round_trips()
   @check_shape()
-  @check_output(@cropper.output_at_minimum())
+  @check_overlay()
+  @check_minimum_output()
   @check_full_size_output()
 }
 
@@ -283,20 +285,64 @@ fn Session.check_full_size_output(self) {
   }
 
   @check_output(output)
+  expect pixel_width(output).is_near(1.0, 1e-14)
+}
+
+fn Session.check_minimum_output(self) {
+  output = @cropper.output_at_minimum()
+  @check_output(output)
+  expect output.width == @minimum.width or output.height == @minimum.height
+}
+
+// Returns the width of one of the output's pixels, in the source's.
+fn pixel_width(output: Output) -> F64 { vec2(output.to_source.a, output.to_source.b).length() }
+
+// The output is the frame with less than a pixel cut from each side's length. So some rectangle of
+// exactly the chosen ratio rounds down to it.
+fn Session.check_whole_pixels(self, output: Output) {
+  whole = vec2(F64(output.width), F64(output.height))
+  (low, high) = (whole * (1.0 - 1e-11), (whole + 1) * (1.0 + 1e-11))
+  exact = size_of(@cropper) / pixel_width(output)
+  expect low.x <= exact.x < high.x and low.y <= exact.y < high.y
+  if @ratio() is some(ratio) { expect low.x / high.y < ratio < high.x / low.y }
+
+  // The cut is even on both sides, but for the move onto the source's grid.
+  is_on_grid = pixel_width(output) == 1.0 and output.to_source.a * output.to_source.b == 0.0
+  shift = (output.to_source.apply(whole / 2) - @cropper.crop().center).max_abs_component()
+  expect shift <= @rounding() + if is_on_grid { 0.5 } else { 0.0 }
+}
+
+// The frame on screen is the crop, and the picture is drawn behind it as the dial and turns say.
+fn Session.check_overlay(self) {
+  overlay = @cropper.overlay()
+  Orientation { is_mirrored, quarter_turns } = @cropper.orientation()
+  radians = (@cropper.angle() % 360.0 + 90.0 * F64(quarter_turns)).to_radians()
+  for index, corner in corners_of(@bounds()) {
+    offset = (corner - @cropper.crop().center) * vec2(if is_mirrored { -1.0 } else { 1.0 }, 1.0)
+    expected =
+      overlay.frame.center() + offset.rotate(vec2(radians.cos(), radians.sin())) * overlay.scale
+    for drawn in [overlay.from_source.apply(corner), overlay.picture_corners[index]] {
+      expect (drawn - expected).length() / overlay.scale <= @screen_rounding()
+    }
+  }
+
+  expect (overlay.frame.size() / overlay.scale - size_of(@cropper)).length() <= @rounding()
 }
 
 // Each corner of the output is inside the picture, and at the same corner of the frame on screen.
 fn Session.check_output(self, output: Output) {
   expect output.width >= @minimum.width and output.height >= @minimum.height
+  @check_whole_pixels(output)
 
   overlay = @cropper.overlay()
-  pixel = vec2(output.to_source.a, output.to_source.b).length()
+  pixel = pixel_width(output)
   for index, corner in corners_of(vec2(F64(output.width), F64(output.height))) {
     sampled = output.to_source.apply(corner)
     shown = overlay.to_source.apply(
       vec2(overlay.frame.x, overlay.frame.y) + corners_of(overlay.frame.size())[index]
     )
     expect (sampled - shown).length() <= 1.5 * pixel + @screen_rounding()
+    expect (output.from_source.apply(sampled) - corner).length() * pixel <= @rounding()
     expect @past_edge(sampled - @bounds() / 2) <= @rounding()
     expect @past_edge(shown - @bounds() / 2) <= @screen_rounding()
   }
