@@ -1,7 +1,10 @@
 import cropframe { Crop, Cropper, Grip, PixelSize, Pixels, Point }
+import random { Rng }
 import vectors { vec2 }
 
 pub fn pixels(width: Pixels, height: Pixels) -> PixelSize { PixelSize { width, height } }
+
+pub fn pick<T: Copy>(edit rng: Rng, items: [T]) -> T { items[rng.below(items.size)] }
 
 pub fn crop_at(x: F64, y: F64, width: F64, height: F64) -> Crop {
   Crop { center: vec2(x, y), width, height }

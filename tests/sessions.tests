@@ -7,7 +7,7 @@ import cropframe {
 }
 import random { Rng }
 import vectors { vec2 }
-import ./helpers { crop_at, pixels }
+import ./helpers { crop_at, pick, pixels }
 
 data Session { cropper: Cropper, picture: PixelSize, minimum: PixelSize, rng: Rng }
 
@@ -53,8 +53,6 @@ test "the largest and smallest numbers that are accepted give an output inside t
     session.check_full_size_output()
   }
 }
-
-fn pick<T: Copy>(edit rng: Rng, items: [T]) -> T { items[rng.below(items.size)] }
 
 fn any_size(edit rng: Rng, largest: Int) -> PixelSize {
   sides = [1, largest, rng.between(1, largest), rng.between(1, largest), rng.between(1, largest)]

@@ -1,0 +1,193 @@
+// Compares where a drag ends up with a slow model of the rules in NOTES.md. The model knows no
+// formula for the limits. It works on screen, asks whether a frame is allowed, and searches.
+
+import cropframe { Aspect, Cropper, Fit, Flip, Grip, Handle, Point, Rect, Turn, View }
+import random { Rng }
+import vectors { vec2 }
+import ./helpers { crop_at, pick, pixels }
+
+data Frame { center: Point, size: Point }
+
+// What's on screen when the pointer goes down. The picture's corners are in order around it.
+data Scene { frame: Frame, picture: List<Point>, minimum: Point, slack: F64 = 1e-9 }
+
+// The searches find a length on screen to about 1e-5.
+const tolerance = 1e-3
+
+test "a moved frame goes to the allowed place that's nearest the pointer" (seed: u32) {
+  var rng = random.new(seed)
+  for _ in 0..5 {
+    (cropper, scene) = any_editor(edit rng, pick(edit rng, [Aspect.free, Aspect.ratio(3, 2)]))
+    offset = any_offset(edit rng)
+    expect_same(dragged(cropper, :frame, offset), scene.moved(offset))
+    expect_same(dragged(cropper, :picture, offset), scene.moved(-offset))
+  }
+}
+
+test "a free corner goes to the nearest allowed place, and an edge to the first limit" (seed: u32) {
+  var rng = random.new(seed)
+  (cropper, scene) = any_editor(edit rng, :free)
+  for handle in Handle.all {
+    offset = any_offset(edit rng)
+    expected = if is_corner(handle.side) {
+      scene.with_free_corner(handle.side, offset)
+    } else {
+      scene.grown_to_limit(scene.frame, handle.side, offset * handle.side)
+    }
+
+    expect_same(dragged(cropper, :handle(handle), offset), expected)
+  }
+}
+
+test "a locked corner stops at the first limit, and an edge spreads to the open side" (seed: u32) {
+  var rng = random.new(seed)
+  for aspect in [Aspect.original, Aspect.ratio(1, 1), Aspect.ratio(16, 9), Aspect.fixed(1, 3)] {
+    (cropper, scene) = any_editor(edit rng, aspect)
+    for handle in Handle.all {
+      offset = any_offset(edit rng)
+      expected = scene.with_locked_handle(handle.side, offset)
+      expect_same(dragged(cropper, :handle(handle), offset), expected)
+    }
+  }
+}
+
+// The minimum has room at any angle. The frame often starts against one or more of its limits.
+fn any_editor(edit rng: Rng, aspect: Aspect) -> (Cropper, Scene) {
+  picture = pixels(rng.between(300, 900), rng.between(300, 900))
+  minimum = pixels(rng.between(20, 80), rng.between(20, 80))
+  var cropper = Cropper(picture, minimum)
+  area = Rect { x: 30.0, y: 20.0, width: 700.0, height: 500.0 }
+  cropper.set_view(View { area, fit: pick(edit rng, Fit.all) })
+  for _ in 0..rng.below(4) { cropper.turn(pick(edit rng, Turn.all)) }
+  for _ in 0..rng.below(3) { cropper.flip(pick(edit rng, Flip.all)) }
+  cropper.set_aspect(aspect)
+  angles = [0, 45, -90, rng.between(-10, 10), rng.between(-180, 180), rng.between(-180, 180)]
+  cropper.set_angle(F64(pick(edit rng, angles)))
+
+  at = vec2(F64(picture.width) * rng.float(), F64(picture.height) * rng.float())
+  size = vec2(rng.float(), rng.float()) * pick(edit rng, [100.0, 300.0, 900.0]) + 1
+  cropper.set_crop(crop_at(at.x, at.y, size.x, size.y))
+
+  overlay = cropper.overlay()
+  scene = Scene {
+    frame: Frame { center: overlay.frame.center(), size: overlay.frame.size() },
+    picture: overlay.picture_corners,
+    minimum: vec2(F64(minimum.width), F64(minimum.height)) * overlay.scale,
+  }
+
+  (cropper, scene)
+}
+
+fn any_offset(edit rng: Rng) -> Point {
+  (vec2(rng.float(), rng.float()) * 2 - 1) * pick(edit rng, [30.0, 300.0, 1000.0])
+}
+
+// Returns where the drag leaves the crop, on the screen as it was before.
+fn dragged(take cropper: Cropper, grip: Grip, offset: Point) -> Frame {
+  before = cropper.overlay()
+  press = vec2(200.0, 100.0)
+  cropper.begin_drag(grip, press)
+  cropper.drag_to(press + offset)
+  cropper.end_drag()
+  crop = cropper.crop()
+  size = vec2(crop.width, crop.height) * before.scale
+  Frame { center: before.from_source.apply(crop.center), size }
+}
+
+fn expect_same(real: Frame, expected: Frame) {
+  expect (real.center - expected.center).length() <= tolerance
+  expect (real.size - expected.size).length() <= tolerance
+}
+
+fn is_corner(side: Point) -> Bool { side.x != 0.0 and side.y != 0.0 }
+
+// Each corner of the frame has to be on the same side of each edge as the picture's middle is.
+fn Scene.allows(self, frame: Frame) -> Bool {
+  if frame.size.x < @minimum.x - @slack or frame.size.y < @minimum.y - @slack { return false }
+  middle = (@picture[0] + @picture[2]) / 2
+  for index, from in @picture {
+    on_edge = (from + @picture[(index + 1) % 4]) / 2
+    outward = (on_edge - middle).normalize_or_zero()
+    for side in [vec2(-1.0, -1.0), vec2(1.0, -1.0), vec2(1.0, 1.0), vec2(-1.0, 1.0)] {
+      if (frame.center + frame.size * side / 2 - on_edge).dot(outward) > @slack { return false }
+    }
+  }
+
+  true
+}
+
+// A search uses up the slack. The next one needs more, or rounding would decide whether it can go
+// along the same limit.
+fn Scene.looser(self) -> Scene { Scene { ..self, slack: @slack * 2.0 } }
+
+// Returns the largest share, from 0 to 1, that passes. Every smaller one has to pass too.
+fn largest_share(passes: fn(F64) -> Bool) -> F64 {
+  var low = 0.0, high = 1.0
+  if passes(high) { return high }
+  for _ in 0..55 {
+    middle = (low + high) / 2.0
+    if passes(middle) { low = middle } else { high = middle }
+  }
+
+  low
+}
+
+// Returns the share, from 0 to 1, at the bottom of a cost that has just one dip.
+fn cheapest_share(cost: fn(F64) -> F64) -> F64 {
+  var low = 0.0, high = 1.0
+  for _ in 0..40 {
+    (middle, gap) = ((low + high) / 2.0, (high - low) / 10.0)
+    if cost(middle - gap) < cost(middle + gap) { high = middle + gap } else { low = middle - gap }
+  }
+
+  low
+}
+
+// The allowed centers make a rectangle along the picture's edges. So going as far as possible along
+// one edge, and then along the other, ends nearest the pointer.
+fn Scene.moved(self, offset: Point) -> Frame {
+  across = (@picture[1] - @picture[0]).normalize_or_zero()
+  first = across * offset.dot(across)
+  @looser().moved_to_limit(@moved_to_limit(@frame, first), offset - first)
+}
+
+fn Scene.moved_to_limit(self, frame: Frame, offset: Point) -> Frame {
+  share = largest_share(part => @allows(Frame { ..frame, center: frame.center + offset * part }))
+  Frame { ..frame, center: frame.center + offset * share }
+}
+
+// What's across from `side` stays where it is.
+fn Frame.grown(self, side: Point, growth: Point) -> Frame {
+  Frame { center: @center + growth * side / 2, size: @size + growth }
+}
+
+fn Scene.grown_to_limit(self, frame: Frame, side: Point, growth: Point) -> Frame {
+  frame.grown(side, growth * largest_share(part => @allows(frame.grown(side, growth * part))))
+}
+
+// Tries the widths that are allowed, each with the height that comes nearest the pointer.
+fn Scene.with_free_corner(self, side: Point, offset: Point) -> Frame {
+  wanted = @frame.size + offset * side
+  smallest = @frame.grown(side, @minimum - @frame.size)
+  widest = @grown_to_limit(smallest, side, vec2(max(wanted.x - @minimum.x, 0.0), 0.0))
+  extra = vec2(widest.size.x - @minimum.x, max(wanted.y - @minimum.y, 0.0))
+  best = cheapest_share(part => (@widened(smallest, side, extra, part).size - wanted).length())
+  @widened(smallest, side, extra, best)
+}
+
+// Adds a share of the extra width, and then as much of the extra height as is allowed.
+fn Scene.widened(self, frame: Frame, side: Point, extra: Point, share: F64) -> Frame {
+  @looser().grown_to_limit(frame.grown(side, vec2(extra.x * share, 0.0)), side, vec2(0.0, extra.y))
+}
+
+fn Scene.with_locked_handle(self, side: Point, offset: Point) -> Frame {
+  // The handle aims for the point nearest the pointer, on the line from the opposite handle.
+  line = @frame.size * side
+  wanted = @frame.size * (1.0 + offset.dot(line.normalize_or_zero()) / line.length())
+  even = @grown_to_limit(@frame, side, wanted - @frame.size)
+  if is_corner(side) or wanted.x <= even.size.x { return even }
+
+  one = @looser().grown_to_limit(even, side + side.perpendicular(), wanted - even.size)
+  other = @looser().grown_to_limit(even, side - side.perpendicular(), wanted - even.size)
+  if one.size.x > other.size.x { one } else { other }
+}
