@@ -121,7 +121,7 @@ fn Session.drag(edit self, sizes: Sizes) {
   pressed = copy @cropper
   for _ in 0..@rng.between(1, 4) {
     if @rng.below(8) == 0 { @change_view() }
-    @move_pointer(pressed, grip, @any_pointer())
+    @move_pointer(pressed, grip, start, @any_pointer())
     @check_rules()
   }
 
@@ -131,7 +131,7 @@ fn Session.drag(edit self, sizes: Sizes) {
       @check_same_framing(before)
     }
     1 => {
-      @move_pointer(pressed, grip, start)
+      @move_pointer(pressed, grip, start, start)
       @cropper.end_drag()
       @check_same_framing(before)
     }
@@ -159,14 +159,17 @@ fn Session.drag(edit self, sizes: Sizes) {
   @check_same_framing(ended)
 }
 
-fn Session.move_pointer(edit self, pressed: Cropper, grip: Grip, pointer: Point) {
+fn Session.move_pointer(edit self, pressed: Cropper, grip: Grip, start: Point, pointer: Point) {
   @cropper.drag_to(pointer)
 
   // The moves on the way there leave no trace.
   var direct = copy pressed
   direct.drag_to(pointer)
   @check_same_framing(direct)
-  if grip is :handle(handle) { @check_resize(pressed, handle) }
+  if grip is :handle(handle) {
+    @check_resize(pressed, handle)
+    @check_handle_goes_all_the_way(pressed, handle, (pointer - start) / pressed.overlay().scale)
+  }
 }
 
 fn Session.check_rules(edit self) {
@@ -235,6 +238,13 @@ fn Session.ratio(self) -> F64? {
   }
 }
 
+// Returns the size of the smallest frame of an allowed shape.
+fn Session.least(self) -> Point {
+  minimum = vec2(F64(@minimum.width), F64(@minimum.height))
+  ratio = @ratio() else return minimum
+  vec2(ratio, 1.0) * max(minimum.x / ratio, minimum.y)
+}
+
 // The edges across from a handle stay where they were.
 fn Session.check_resize(self, pressed: Cropper, handle: Handle) {
   before = pressed.overlay()
@@ -242,6 +252,47 @@ fn Session.check_resize(self, pressed: Cropper, handle: Handle) {
   growth = after.size() - before.frame.size()
   slip = (after.center() - before.frame.center() - growth * handle.side / 2) * handle.side
   expect slip.length() / before.scale <= @screen_rounding()
+}
+
+// No further growth toward the pointer is allowed. model.tests checks the exact place, but only on
+// pictures of a usual size.
+fn Session.check_handle_goes_all_the_way(self, pressed: Cropper, handle: Handle, offset: Point) {
+  if @overhang(@least(), @cropper.angle()) >= -@rounding() { return }
+
+  before = size_of(pressed)
+  line = before * handle.side
+  is_free = @ratio() is none
+  aim = if is_free { offset * handle.side } else { before * offset.dot(line) / line.dot(line) }
+  short = before + aim - size_of(@cropper)
+  ways: List<Point> = if is_free { [vec2(short.x, 0.0), vec2(0.0, short.y)] } else { [short] }
+  for way in ways {
+    for share in [1.0, 1e-2, 1e-4, 1e-6, 1e-9, 1e-12] {
+      growth = way * share
+      gain = short.length() - (short - growth).length()
+      expect gain <= @rounding() + 1e-14 * aim.length() or @meets_limit(handle, growth)
+    }
+  }
+}
+
+// Says that growing by a handle takes a side to the minimum, or a corner to the picture's edge.
+fn Session.meets_limit(self, handle: Handle, growth: Point) -> Bool {
+  size = size_of(@cropper)
+  if uses_up(size - @least(), -growth, @rounding()) { return true }
+
+  overlay = @cropper.overlay()
+  right = vec2(overlay.to_source.a, overlay.to_source.b) * overlay.scale
+  down = vec2(overlay.to_source.c, overlay.to_source.d) * overlay.scale
+  corners_of(vec2(1.0, 1.0)).any(corner => {
+    from_center = size * (corner - 0.5)
+    movement = growth * (corner - 0.5 + handle.side / 2)
+    at = @cropper.crop().center + right * from_center.x + down * from_center.y
+    step = right * movement.x + down * movement.y
+    uses_up(at, -step, @rounding()) or uses_up(@bounds() - at, step, @rounding())
+  })
+}
+
+fn uses_up(room: Point, step: Point, rounding: F64) -> Bool {
+  (step.x > 0.0 and step.x >= room.x - rounding) or (step.y > 0.0 and step.y >= room.y - rounding)
 }
 
 // If the crop is larger at another angle, then here it has no room to spare.
@@ -276,9 +327,7 @@ fn Session.check_shape(self) {
 fn Session.check_full_size_output(self) {
   output = @cropper.output() catch _ {
     // It may only fail if the smallest frame of an allowed shape fits nowhere.
-    var least = vec2(F64(@minimum.width), F64(@minimum.height))
-    if @ratio() is some(ratio) { least = vec2(ratio, 1.0) * max(least.x / ratio, least.y) }
-    expect @overhang(least, @cropper.angle()) >= -@rounding()
+    expect @overhang(@least(), @cropper.angle()) >= -@rounding()
     return
   }
 
