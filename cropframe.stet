@@ -174,3 +174,13 @@ pub fn Cropper.cancel_drag(edit self) {
 pub spec fn Cropper.has_framing_of(self, other: Cropper) -> Bool {
   identical(@framing, other.framing)
 }
+
+// Says that only the angle differs from the earlier one's, and that a drag can change nothing else.
+pub spec fn Cropper.has_only_dialed_since(self, earlier: Cropper) -> Bool {
+  @framing.is_same_but_for_angle(earlier.framing)
+    and if @drag is some(held) {
+      held.grip is :dial(_) and held.before.is_same_but_for_angle(earlier.framing)
+    } else {
+      true
+    }
+}

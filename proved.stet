@@ -1,6 +1,6 @@
 // Laws about several calls, each as a function that makes them. Users can't import this file.
 
-import ./cropframe { Cropper, Flip, Turn }
+import ./cropframe { Cropper, Dial, Flip, Grip, Point, Turn }
 
 // The crop, the output and the resting overlay all follow from the framing.
 pub fn four_turns_restore(edit cropper: Cropper, turn: Turn) {
@@ -29,10 +29,59 @@ pub fn two_flips_restore(edit cropper: Cropper, flip: Flip) {
 }
 
 pub fn dial_away_and_back_restores(edit cropper: Cropper, angles: [F64]) {
+  claim succeeds == (is_accepted((old cropper).angle()) and angles.all(angle => is_accepted(angle)))
   claim if succeeds { cropper.has_framing_of(old cropper) }
   claim if succeeds { identical(cropper.crop(), (old cropper).crop()) }
 
   start = cropper.angle()
   for angle in angles { cropper.set_angle(angle) }
   cropper.set_angle(start)
+}
+
+// The pointer goes down on the dial, wanders, and comes back to where it was.
+pub fn dial_dragged_back_restores(edit cropper: Cropper, dial: Dial, press: Point, path: [Point]) {
+  claim succeeds == (is_usable(dial) and is_on_screen(press) and path.all(at => is_on_screen(at)))
+  claim if succeeds { cropper.has_framing_of(old cropper) }
+  claim if succeeds { identical(cropper.crop(), (old cropper).crop()) }
+
+  cropper.begin_drag(:dial(dial), press)
+  for pointer in path { cropper.drag_to(pointer) }
+  cropper.drag_to(press)
+  cropper.end_drag()
+}
+
+pub type DialEvent = press(Dial, Point) | move(Point) | release | cancel | set(F64)
+
+// It makes no difference how the dial gets back to the angle, or how often it's let go on the way.
+pub fn same_angle_gives_same_crop(edit cropper: Cropper, events: [DialEvent]) {
+  claim if cropper.angle() == (old cropper).angle() { cropper.has_framing_of(old cropper) }
+
+  cropper.end_drag()
+  for event in events {
+    invariant cropper.has_only_dialed_since(old cropper)
+
+    match event {
+      :press(dial, pointer) => cropper.begin_drag(:dial(dial), pointer)
+      :move(pointer) => cropper.drag_to(pointer)
+      :release => cropper.end_drag()
+      :cancel => cropper.cancel_drag()
+      :set(degrees) => cropper.set_angle(degrees)
+    }
+  }
+}
+
+pub fn canceled_drag_restores(edit cropper: Cropper, grip: Grip, press: Point, path: [Point]) {
+  claim if succeeds { cropper.has_framing_of(old cropper) }
+
+  cropper.begin_drag(grip, press)
+  for pointer in path { cropper.drag_to(pointer) }
+  cropper.cancel_drag()
+}
+
+spec fn is_accepted(number: F64) -> Bool { number.abs() <= 1e15 }
+
+spec fn is_on_screen(point: Point) -> Bool { is_accepted(point.x) and is_accepted(point.y) }
+
+spec fn is_usable(dial: Dial) -> Bool {
+  is_accepted(dial.degrees_per_x) and is_accepted(dial.degrees_per_y) and dial.limit >= 0.0
 }

@@ -90,3 +90,7 @@ pub fn Framing.angle(self) -> F64 { @orientation.convert_angle(@tilt_degrees) }
 pub fn Framing.set_angle(edit self, degrees: F64) {
   @tilt_degrees = @orientation.convert_angle(degrees)
 }
+
+pub spec fn Framing.is_same_but_for_angle(self, other: Framing) -> Bool {
+  identical(Framing { ..self, tilt_degrees: other.tilt_degrees }, other)
+}
