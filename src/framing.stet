@@ -7,7 +7,8 @@ import ./aspect { Aspect, covering, reshaped }
 import ./camera { Camera }
 import ./geometry { Extent, PixelSize, Point, Tilt }
 import ./orientation { Orientation, Turn }
-import ./region { Region }
+import ./region { Region, keeps_minimum, zooms_as_needed }
+import ./sizes { keeps_shape }
 
 // Without -0, each angle has just one form, so setting it again restores the very same bits.
 pub type Degrees = F64 where it.is_finite() and (it != 0.0 or it.bits() == 0)
@@ -36,7 +37,13 @@ pub fn Framing.new(picture: PixelSize, minimum: PixelSize) -> Framing {
 
 // Returns the part of the picture that's in the frame.
 pub fn Framing.region(self) -> Region {
-  claim result.is_inside(@picture.extent())
+  spec tilt = Tilt(@tilt_degrees)
+  spec bounds = @picture.extent()
+
+  claim result.is_inside(bounds) and identical(result.tilt, tilt)
+  claim zooms_as_needed(result.size, @wanted_size(), tilt, bounds)
+  claim keeps_shape(result.size, @wanted_size(), @least(), 1e-13)
+  claim keeps_minimum(result.size, @least(), tilt, bounds)
 
   wanted = Region { center: @intended_center, size: @wanted_size(), tilt: Tilt(@tilt_degrees) }
 
@@ -60,6 +67,10 @@ pub fn Framing.least(self) -> Extent {
 
 // Returns the size that the region would have if the picture had no edges.
 fn Framing.wanted_size(self) -> Extent {
+  claim if @aspect is :free {
+    identical(result, @intended_size.max(@orientation.convert_size(@minimum.extent())))
+  }
+
   shaped = @proportions().map(proportions => reshaped(@intended_size, proportions))
   (shaped else @intended_size).max(@least())
 }

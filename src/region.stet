@@ -6,7 +6,8 @@
 
 import vectors { vec2 }
 import ./geometry { Extent, Point, Tilt }
-import ./rounding { point_is_in_span, zoom_divides_span }
+import ./rounding
+import ./sizes { is_scaled_down, is_tight, keeps_shape, nearly_covers, nearly_has_room }
 
 // A part of the picture, in its pixels. It's upright once the picture has been rotated by `tilt`.
 pub data Region { center: Point, size: Extent, tilt: Tilt }
@@ -20,13 +21,28 @@ pub fn Region.point(self, side: Point) -> Point { @center + @tilt.undo(@size * s
 // Returns the region inside the picture that's most like this one. It only shrinks if sliding isn't
 // enough, and only goes below `least` if that fits nowhere.
 pub fn Region.fitted(self, least: Extent, bounds: Extent) -> Region {
-  claim result.is_inside(bounds)
-  claim if covers(@size, least) and has_room(@size, @tilt, bounds) { result.size == @size }
-  claim if covers(shrunk_to_fit(@size, @tilt, bounds), least) {
-    result.size == @size or is_tight(result.size, @tilt, bounds)
+  require is_in_range(@size, bounds), covers(@size, least), covers(least, vec2(1.0, 1.0))
+
+  claim result.is_inside(bounds) and identical(result.tilt, @tilt)
+  claim zooms_as_needed(result.size, @size, @tilt, bounds)
+  claim keeps_shape(result.size, @size, least, 1e-13)
+  claim keeps_minimum(result.size, least, @tilt, bounds)
+
+  shape = shape_to_fit(@size, least, @tilt, bounds)
+  size = shrunk_to_fit(shape, @tilt, bounds)
+  proof rounding.scaling_keeps_shape(size, shape, @size, least)
+  proof rounding.covering_chain(@size, shape, size)
+  proof rounding.covering_chain(size, shape, least)
+  proof rounding.tight_with_more_slack(size, @tilt, bounds)
+  prove if not has_room(@size, @tilt, bounds) { is_tight(size, @tilt, bounds, 1e-12) } by {
+    cases has_room(shape, @tilt, bounds)
   }
 
-  size = shrunk_to_fit(shape_to_fit(@size, least, @tilt, bounds), @tilt, bounds)
+  prove zooms_as_needed(size, @size, @tilt, bounds)
+  prove if nearly_has_room(shape, @tilt, bounds) { nearly_covers(size, least, 1e-13) }
+  prove if covers(size, least) { nearly_covers(size, least, 1e-13) }
+  prove if identical(shape, least) { is_scaled_down(size, least) }
+  prove keeps_minimum(size, least, @tilt, bounds)
   Region { ..self, size }.slid_inside(bounds)
 }
 
@@ -35,6 +51,7 @@ pub fn Region.fitted(self, least: Extent, bounds: Extent) -> Region {
 pub fn Region.slid_inside(self, bounds: Extent) -> Region {
   require is_in_range(@size, bounds), not @center.x.is_nan(), not @center.y.is_nan()
 
+  claim identical(result.size, @size) and identical(result.tilt, @tilt)
   claim if nearly_has_room(@size, @tilt, bounds) { result.is_inside(bounds) }
 
   margin = @tilt.span(@size) / 2
@@ -45,8 +62,8 @@ pub fn Region.slid_inside(self, bounds: Extent) -> Region {
     if nearly_has_room(@size, @tilt, bounds) { slid.keeps_inside(side, bounds) }
   } by {
     if nearly_has_room(@size, @tilt, bounds) and -1.0 <= side.x <= 1.0 and -1.0 <= side.y <= 1.0 {
-      point_is_in_span(@size.x, @size.y, @tilt.cos, @tilt.sin, bounds.x, x, side.x, side.y)
-      point_is_in_span(@size.y, @size.x, @tilt.cos, @tilt.sin, bounds.y, y, side.y, side.x)
+      rounding.point_is_in_span(@size.x, @size.y, @tilt.cos, @tilt.sin, bounds.x, x, side.x, side.y)
+      rounding.point_is_in_span(@size.y, @size.x, @tilt.cos, @tilt.sin, bounds.y, y, side.y, side.x)
     }
   }
 
@@ -79,36 +96,111 @@ fn shrunk_to_fit(size: Extent, tilt: Tilt, bounds: Extent) -> Extent {
 
   claim is_in_range(result, bounds)
   claim nearly_has_room(result, tilt, bounds)
+  claim if covers(size, vec2(1.0, 1.0)) { is_scaled_down(result, size) }
+  claim if covers(size, vec2(1.0, 1.0)) and nearly_has_room(size, tilt, bounds) {
+    nearly_covers(result, size, 3e-14)
+  }
+
   claim if has_room(size, tilt, bounds) {
     identical(result, size)
   } else {
-    is_tight(result, tilt, bounds)
+    is_tight(result, tilt, bounds, 1e-14)
   }
 
   if has_room(size, tilt, bounds) { return size }
   span = tilt.span(size)
   zoom = max(span.x / bounds.x, span.y / bounds.y)
-  proof zoom_divides_span(size.x, size.y, tilt.cos, tilt.sin, bounds.x, zoom)
-  proof zoom_divides_span(size.y, size.x, tilt.cos, tilt.sin, bounds.y, zoom)
+  proof rounding.zoom_divides_span(size.x, size.y, tilt.cos, tilt.sin, bounds.x, zoom)
+  proof rounding.zoom_divides_span(size.y, size.x, tilt.cos, tilt.sin, bounds.y, zoom)
   size / zoom
 }
 
 // Returns `wanted`, unless shrinking it would take a side below `least`. That side then stays at
 // its minimum, and the other one gives way.
 fn shape_to_fit(wanted: Extent, least: Extent, tilt: Tilt, bounds: Extent) -> Extent {
+  proved require covers(wanted, least), covers(least, vec2(1.0, 1.0))
+
+  claim covers(result, least) and nearly_covers(wanted, result, 3e-14)
+  claim keeps_shape(result, wanted, least, 1e-14)
+  claim (identical(result, wanted) and covers(shrunk_to_fit(wanted, tilt, bounds), least))
+    or nearly_has_room(result, tilt, bounds)
+    or (identical(result, least) and not has_room(least, tilt, bounds))
+  claim if has_room(wanted, tilt, bounds) {
+    identical(result, wanted)
+  } else {
+    is_tight(result, tilt, bounds, 1e-13)
+  }
+
   shrunk = shrunk_to_fit(wanted, tilt, bounds)
   if covers(shrunk, least) { return wanted }
   if not has_room(least, tilt, bounds) { return least }
 
-  extra = shrunk.max(least) - least
+  grown = grown_to_fit(least, shrunk.max(least), tilt, bounds)
+  proof rounding.larger_is_tight(grown, shrunk, tilt, bounds)
+  proof rounding.covering_chain(wanted, shrunk.max(least), grown)
+  proof rounding.covering_chain(grown, shrunk.max(least), shrunk)
+  proof rounding.tight_with_more_slack(grown, tilt, bounds)
+  prove is_tight(shrunk, tilt, bounds, 1e-14)
+  prove nearly_covers(grown, shrunk, 3e-14) or is_tight(grown, tilt, bounds, 1e-14)
+  prove is_tight(grown, tilt, bounds, 1e-13)
+  proof rounding.giving_way_keeps_shape(grown, shrunk, wanted, least)
+  grown
+}
+
+// Goes straight from `least` toward `most`, as far as there's room.
+fn grown_to_fit(least: Extent, most: Extent, tilt: Tilt, bounds: Extent) -> Extent {
+  proved require is_in_range(most, bounds), covers(most, least), covers(least, vec2(1.0, 1.0))
+  proved require has_room(least, tilt, bounds)
+
+  claim covers(result, least) and nearly_covers(most, result, 1e-15)
+  claim nearly_has_room(result, tilt, bounds)
+  claim nearly_covers(result, most, 1e-15) or is_tight(result, tilt, bounds, 1e-14)
+
+  extra = most - least
   needed = tilt.span(extra)
   spare = bounds - tilt.span(least)
-  least + extra * min(share_met(needed.x, spare.x), share_met(needed.y, spare.y))
+  share = min(share_met(needed.x, spare.x), share_met(needed.y, spare.y))
+  prove 0.0 <= extra.x <= 1e25 and 0.0 <= extra.y <= 1e25
+  prove 0.0 <= needed.x <= 1e26 and 0.0 <= needed.y <= 1e26
+  prove 0.0 <= spare.x <= 1e10 and 0.0 <= spare.y <= 1e10
+  prove 0.0 <= share <= 1.0
+  prove share * needed.x <= spare.x + 1e-15 * spare.x + 1e-20
+  prove share * needed.y <= spare.y + 1e-15 * spare.y + 1e-20
+  proof rounding.share_of_way(least.x, most.x, share)
+  proof rounding.share_of_way(least.y, most.y, share)
+  proof rounding.share_fills_room(
+    least.x, least.y, extra.x, extra.y, tilt.cos, tilt.sin, bounds.x, share,
+  )
+  proof rounding.share_fills_room(
+    least.y, least.x, extra.y, extra.x, tilt.cos, tilt.sin, bounds.y, share,
+  )
+  least + extra * share
 }
 
 // Returns how much of a need can be met, from 0 to 1. `spare` mustn't be negative.
 pub fn share_met(needed: F64, spare: F64) -> F64 {
+  claim if 0.0 <= needed <= 1e26 and 0.0 <= spare <= 1e10 {
+    0.0 <= result <= 1.0
+      and result * needed <= spare + 1e-15 * spare + 1e-20
+      and (result == 1.0 or result * needed >= spare - 1e-15 * spare - 1e-20)
+  }
+
   if needed > spare { spare / needed } else { 1.0 }
+}
+
+// Says that the size is the wanted one if that has room, and otherwise has no room to grow.
+pub spec fn zooms_as_needed(size: Extent, wanted: Extent, tilt: Tilt, bounds: Extent) -> Bool {
+  if has_room(wanted, tilt, bounds) {
+    size == wanted
+  } else {
+    nearly_covers(wanted, size, 1e-13) and is_tight(size, tilt, bounds, 1e-12)
+  }
+}
+
+// Says that the size is only short of the minimum if that has no room, and then has its shape.
+pub spec fn keeps_minimum(size: Extent, least: Extent, tilt: Tilt, bounds: Extent) -> Bool {
+  nearly_covers(size, least, 1e-13)
+    or (not has_room(least, tilt, bounds) and is_scaled_down(size, least))
 }
 
 // Says that no point is outside the picture by more than a trillionth of the picture's side.
@@ -127,17 +219,6 @@ spec fn Region.keeps_inside(self, side: Point, bounds: Extent) -> Bool {
 spec fn is_within(point: Point, bounds: Extent) -> Bool {
   -1e-12 * bounds.x <= point.x <= bounds.x + 1e-12 * bounds.x
     and -1e-12 * bounds.y <= point.y <= bounds.y + 1e-12 * bounds.y
-}
-
-spec fn nearly_has_room(size: Extent, tilt: Tilt, bounds: Extent) -> Bool {
-  span = tilt.span(size)
-  span.x <= bounds.x + 1e-14 * bounds.x and span.y <= bounds.y + 1e-14 * bounds.y
-}
-
-// Says that a rectangle reaches from one edge of the picture to the opposite one, within rounding.
-spec fn is_tight(size: Extent, tilt: Tilt, bounds: Extent) -> Bool {
-  span = tilt.span(size)
-  span.x >= bounds.x - 1e-12 * bounds.x or span.y >= bounds.y - 1e-12 * bounds.y
 }
 
 // The proofs about rounding need ranges. The checks on input keep all sizes far inside these.

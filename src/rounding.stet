@@ -1,5 +1,8 @@
-// Lemmas about rounding, for the proofs in region.stet. Each is about one of the picture's axes,
-// which has `room` pixels. A rectangle's sides run `along` and `across` it before they're tilted.
+// Lemmas about rounding. One that takes `room` is about one of the picture's axes, which has so
+// many pixels. A rectangle's sides run `along` and `across` it before they're tilted.
+
+import ./geometry { Extent, Tilt }
+import ./sizes { is_no_wider, is_ordinary, is_scaled_down, is_tight, keeps_shape, nearly_covers }
 
 pub spec fn span_of(along: F64, across: F64, cos: F64, sin: F64) -> F64 {
   along * cos.abs() + across * sin.abs()
@@ -14,7 +17,7 @@ pub proof fn zoom_divides_span(along: F64, across: F64, cos: F64, sin: F64, room
   spec span = span_of(along / zoom, across / zoom, cos, sin)
 
   claim if zoom >= needed { span <= room + 1e-14 * room }
-  claim if zoom <= needed { span >= room - 1e-12 * room }
+  claim if zoom <= needed { span >= room - 1e-14 * room }
 }
 
 // No point is further from the center than half the span.
@@ -40,4 +43,125 @@ pub proof fn point_is_in_span(
   claim -1e-12 * room
     <= center + (along * first / 2.0 * cos - across * second / 2.0 * sin)
     <= room + 1e-12 * room
+}
+
+// The span grows in step with the sides. So a share of their growth takes that share of the room
+// that all of it needs.
+pub proof fn share_fills_room(
+  along: F64,
+  across: F64,
+  more_along: F64,
+  more_across: F64,
+  cos: F64,
+  sin: F64,
+  room: F64,
+  share: F64,
+) {
+  require 1.0 <= along <= 1e25, 1.0 <= across <= 1e25, -1.0 <= cos <= 1.0, -1.0 <= sin <= 1.0
+  require 0.0 <= more_along <= 1e25, 0.0 <= more_across <= 1e25
+  require 1.0 <= room <= 1e10, 0.0 <= share <= 1.0, span_of(along, across, cos, sin) <= room
+
+  spec taken = share * span_of(more_along, more_across, cos, sin)
+  spec spare = room - span_of(along, across, cos, sin)
+  spec span = span_of(along + more_along * share, across + more_across * share, cos, sin)
+
+  claim if taken <= spare + 1e-15 * spare + 1e-20 { span <= room + 1e-14 * room }
+  claim if taken >= spare - 1e-15 * spare - 1e-20 { span >= room - 1e-14 * room }
+}
+
+// Going a share of the way from one length to another ends between the two.
+pub proof fn share_of_way(from: F64, to: F64, share: F64) {
+  require 1.0 <= from <= to <= 1e25, 0.0 <= share <= 1.0
+
+  spec end = from + (to - from) * share
+
+  claim from <= end and to >= end - 1e-15 * end
+  claim if share == 1.0 { end >= to - 1e-15 * to }
+}
+
+pub proof fn larger_is_tight(size: Extent, smaller: Extent, tilt: Tilt, bounds: Extent) {
+  require is_ordinary(size), is_ordinary(smaller), 1.0 <= bounds.x <= 1e10, 1.0 <= bounds.y <= 1e10
+
+  claim if nearly_covers(size, smaller, 3e-14) and is_tight(smaller, tilt, bounds, 1e-14) {
+    is_tight(size, tilt, bounds, 1e-13)
+  }
+}
+
+pub proof fn tight_with_more_slack(size: Extent, tilt: Tilt, bounds: Extent) {
+  require is_ordinary(size), 1.0 <= bounds.x <= 1e10, 1.0 <= bounds.y <= 1e10
+
+  claim if is_tight(size, tilt, bounds, 1e-14) { is_tight(size, tilt, bounds, 1e-13) }
+  claim if is_tight(size, tilt, bounds, 1e-13) { is_tight(size, tilt, bounds, 1e-12) }
+}
+
+pub proof fn covering_chain(large: Extent, middle: Extent, small: Extent) {
+  require is_ordinary(large), is_ordinary(middle), is_ordinary(small)
+
+  spec is_first_exact = large.x >= middle.x and large.y >= middle.y
+  spec is_second_exact = middle.x >= small.x and middle.y >= small.y
+
+  claim if is_first_exact and nearly_covers(middle, small, 1e-15) {
+    nearly_covers(large, small, 3e-14)
+  }
+
+  claim if is_second_exact and nearly_covers(large, middle, 1e-15) {
+    nearly_covers(large, small, 3e-14)
+  }
+
+  claim if is_second_exact and nearly_covers(large, middle, 3e-14) {
+    nearly_covers(large, small, 1e-13)
+  }
+}
+
+proof fn narrower_is_no_wider(size: Extent, other: Extent) {
+  require is_ordinary(size), is_ordinary(other)
+  require other.x >= size.x - 1e-15 * size.x, size.y >= other.y
+
+  claim is_no_wider(size, other, 5e-15)
+
+  prove size.x / size.y <= size.x / other.y + 1e-15 * (size.x / other.y)
+  prove size.x / other.y <= other.x / other.y + 2e-15 * (other.x / other.y)
+}
+
+proof fn taller_is_no_wider(size: Extent, other: Extent) {
+  require is_ordinary(size), is_ordinary(other)
+  require size.y >= other.y - 1e-15 * other.y, size.x <= other.x
+
+  claim is_no_wider(size, other, 5e-15)
+
+  prove size.x / size.y <= size.x / other.y + 2e-15 * (size.x / other.y)
+  prove size.x / other.y <= other.x / other.y + 1e-15 * (other.x / other.y)
+}
+
+// `shrunk` has a side under the minimum. `grown` has that side at the minimum, and the other no
+// longer.
+pub proof fn giving_way_keeps_shape(grown: Extent, shrunk: Extent, wanted: Extent, least: Extent) {
+  require is_ordinary(grown),
+    is_ordinary(wanted),
+    is_ordinary(least),
+    is_scaled_down(shrunk, wanted)
+  require shrunk.x < least.x or shrunk.y < least.y, grown.x >= least.x, grown.y >= least.y
+  require nearly_covers(shrunk.max(least), grown, 1e-15)
+
+  claim keeps_shape(grown, wanted, least, 1e-14)
+
+  if shrunk.x >= least.x {
+    narrower_is_no_wider(grown, shrunk)
+    prove is_no_wider(grown, wanted, 1e-14)
+  }
+
+  if shrunk.y >= least.y {
+    taller_is_no_wider(shrunk, grown)
+    prove is_no_wider(wanted, grown, 1e-14)
+  }
+}
+
+pub proof fn scaling_keeps_shape(size: Extent, shape: Extent, wanted: Extent, least: Extent) {
+  require is_ordinary(shape), is_ordinary(wanted), is_ordinary(least), is_scaled_down(size, shape)
+  require keeps_shape(shape, wanted, least, 1e-14)
+
+  claim keeps_shape(size, wanted, least, 1e-13)
+
+  prove if is_no_wider(shape, wanted, 1e-14) { is_no_wider(size, wanted, 1e-13) }
+  prove if is_no_wider(wanted, shape, 1e-14) { is_no_wider(wanted, size, 1e-13) }
 }

@@ -1,0 +1,46 @@
+// Terms for claims about sizes. Each `slack` is the share of a value that's put down to rounding.
+
+import ./geometry { Extent, Tilt }
+
+pub spec fn nearly_has_room(size: Extent, tilt: Tilt, bounds: Extent) -> Bool {
+  span = tilt.span(size)
+  span.x <= bounds.x + 1e-14 * bounds.x and span.y <= bounds.y + 1e-14 * bounds.y
+}
+
+// Says that a rectangle reaches from one edge of the picture to the opposite one.
+pub spec fn is_tight(size: Extent, tilt: Tilt, bounds: Extent, slack: F64) -> Bool {
+  span = tilt.span(size)
+  span.x >= bounds.x - slack * bounds.x or span.y >= bounds.y - slack * bounds.y
+}
+
+pub spec fn nearly_covers(size: Extent, other: Extent, slack: F64) -> Bool {
+  size.x >= other.x - slack * other.x and size.y >= other.y - slack * other.y
+}
+
+// Compares shapes, whatever their sizes.
+pub spec fn is_no_wider(shape: Extent, other: Extent, slack: F64) -> Bool {
+  opaque
+
+  shape.x / shape.y <= other.x / other.y + slack * (other.x / other.y)
+}
+
+pub spec fn has_shape(size: Extent, other: Extent, slack: F64) -> Bool {
+  is_no_wider(size, other, slack) and is_no_wider(other, size, slack)
+}
+
+// Says that a side is only too long for the wanted shape if the minimum holds it there.
+pub spec fn keeps_shape(size: Extent, wanted: Extent, least: Extent, slack: F64) -> Bool {
+  opaque
+
+  (is_no_wider(size, wanted, slack) or size.x <= least.x + slack * least.x)
+    and (is_no_wider(wanted, size, slack) or size.y <= least.y + slack * least.y)
+}
+
+pub spec fn is_scaled_down(size: Extent, other: Extent) -> Bool {
+  is_ordinary(size) and has_shape(size, other, 1e-15) and size.x <= other.x and size.y <= other.y
+}
+
+// Says that it's safe to multiply and divide by the sides.
+pub spec fn is_ordinary(size: Extent) -> Bool {
+  1e-26 <= size.x <= 1e26 and 1e-26 <= size.y <= 1e26
+}
