@@ -44,6 +44,8 @@ pub fn Framing.region(self) -> Region {
   claim zooms_as_needed(result.size, @wanted_size(), tilt, bounds)
   claim keeps_shape(result.size, @wanted_size(), @least(), 1e-13)
   claim keeps_minimum(result.size, @least(), tilt, bounds)
+  claim result.size == @wanted_size() or result.is_largest(bounds)
+  claim result.is_nearest(@intended_center, bounds)
 
   wanted = Region { center: @intended_center, size: @wanted_size(), tilt: Tilt(@tilt_degrees) }
 

@@ -6,8 +6,10 @@
 
 import vectors { vec2 }
 import ./geometry { Extent, Point, Tilt }
-import ./rounding
-import ./sizes { is_scaled_down, is_tight, keeps_shape, nearly_covers, nearly_has_room }
+import ./rounding { is_on_the_way, sign_of }
+import ./sizes {
+  is_ordinary, is_scaled_down, is_tight, keeps_shape, nearly_covers, nearly_has_room,
+}
 
 // A part of the picture, in its pixels. It's upright once the picture has been rotated by `tilt`.
 pub data Region { center: Point, size: Extent, tilt: Tilt }
@@ -27,6 +29,8 @@ pub fn Region.fitted(self, least: Extent, bounds: Extent) -> Region {
   claim zooms_as_needed(result.size, @size, @tilt, bounds)
   claim keeps_shape(result.size, @size, least, 1e-13)
   claim keeps_minimum(result.size, least, @tilt, bounds)
+  claim result.size == @size or result.is_largest(bounds)
+  claim result.is_nearest(@center, bounds)
 
   shape = shape_to_fit(@size, least, @tilt, bounds)
   size = shrunk_to_fit(shape, @tilt, bounds)
@@ -43,7 +47,9 @@ pub fn Region.fitted(self, least: Extent, bounds: Extent) -> Region {
   prove if covers(size, least) { nearly_covers(size, least, 1e-13) }
   prove if identical(shape, least) { is_scaled_down(size, least) }
   prove keeps_minimum(size, least, @tilt, bounds)
-  Region { ..self, size }.slid_inside(bounds)
+  fitted = Region { ..self, size }.slid_inside(bounds)
+  proof tight_is_largest(fitted, bounds)
+  fitted
 }
 
 // Moves a region that's small enough to the nearest place inside the picture. On screen, that
@@ -53,6 +59,7 @@ pub fn Region.slid_inside(self, bounds: Extent) -> Region {
 
   claim identical(result.size, @size) and identical(result.tilt, @tilt)
   claim if nearly_has_room(@size, @tilt, bounds) { result.is_inside(bounds) }
+  claim result.is_nearest(@center, bounds)
 
   margin = @tilt.span(@size) / 2
   x = @center.x.clamp(margin.x, bounds.x - margin.x)
@@ -64,6 +71,14 @@ pub fn Region.slid_inside(self, bounds: Extent) -> Region {
     if nearly_has_room(@size, @tilt, bounds) and -1.0 <= side.x <= 1.0 and -1.0 <= side.y <= 1.0 {
       rounding.point_is_in_span(@size.x, @size.y, @tilt.cos, @tilt.sin, bounds.x, x, side.x, side.y)
       rounding.point_is_in_span(@size.y, @size.x, @tilt.cos, @tilt.sin, bounds.y, y, side.y, side.x)
+    }
+  }
+
+  prove every center: Point { slid.is_nearer(center, @center, bounds) } by {
+    if Region { ..slid, center }.is_inside(bounds) {
+      inside_needs_span(Region { ..slid, center }, bounds)
+      rounding.clamp_is_nearest(@center.x, margin.x, bounds.x, center.x)
+      rounding.clamp_is_nearest(@center.y, margin.y, bounds.y, center.y)
     }
   }
 
@@ -203,6 +218,30 @@ pub spec fn keeps_minimum(size: Extent, least: Extent, tilt: Tilt, bounds: Exten
     or (not has_room(least, tilt, bounds) and is_scaled_down(size, least))
 }
 
+// The next two use no formula for how far a rectangle reaches. This one says that no region that's
+// wider and higher, by a ten-billionth, is inside the picture anywhere.
+pub spec fn Region.is_largest(self, bounds: Extent) -> Bool {
+  every center: Point, size: Extent {
+    if is_in_range(size, bounds) and covers(size, @size + @size * 1e-10) {
+      not Region { center, size, tilt: @tilt }.is_inside(bounds)
+    }
+  }
+}
+
+// Says that no other place inside the picture is nearer to `wanted`, along either of its axes.
+pub spec fn Region.is_nearest(self, wanted: Point, bounds: Extent) -> Bool {
+  every center: Point { @is_nearer(center, wanted, bounds) }
+}
+
+spec fn Region.is_nearer(self, center: Point, wanted: Point, bounds: Extent) -> Bool {
+  if Region { ..self, center }.is_inside(bounds) {
+    is_on_the_way(@center.x, wanted.x, center.x, 1e-11 * bounds.x)
+      and is_on_the_way(@center.y, wanted.y, center.y, 1e-11 * bounds.y)
+  } else {
+    true
+  }
+}
+
 // Says that no point is outside the picture by more than a trillionth of the picture's side.
 pub spec fn Region.is_inside(self, bounds: Extent) -> Bool {
   every side: Point { @keeps_inside(side, bounds) }
@@ -227,4 +266,65 @@ fn is_in_range(size: Extent, bounds: Extent) -> Bool {
     and 0.0 <= size.y <= 1e25
     and 1.0 <= bounds.x <= 1e10
     and 1.0 <= bounds.y <= 1e10
+}
+
+// One of the corners reaches as far as `Tilt.span` says, in each direction.
+proof fn inside_needs_span(region: Region, bounds: Extent) {
+  require is_in_range(region.size, bounds)
+
+  spec center = region.center
+  spec margin = region.tilt.span(region.size) / 2
+
+  claim if region.is_inside(bounds) {
+    rounding.has_margin(center.x, margin.x, bounds.x)
+      and rounding.has_margin(center.y, margin.y, bounds.y)
+  }
+
+  if region.is_inside(bounds) {
+    Region { size, tilt, .. } = region
+    right = vec2(sign_of(tilt.cos), sign_of(tilt.sin))
+    down = vec2(-sign_of(tilt.sin), sign_of(tilt.cos))
+    prove region.keeps_inside(right, bounds) and region.keeps_inside(-right, bounds)
+    prove region.keeps_inside(down, bounds) and region.keeps_inside(-down, bounds)
+    rounding.corners_are_ends(size, tilt)
+    rounding.ends_need_margin(
+      tilt.undo(size * right / 2).x,
+      tilt.undo(size * -right / 2).x,
+      tilt.span(size).x,
+      bounds.x,
+      center.x,
+    )
+    rounding.ends_need_margin(
+      tilt.undo(size * down / 2).y,
+      tilt.undo(size * -down / 2).y,
+      tilt.span(size).y,
+      bounds.y,
+      center.y,
+    )
+  }
+}
+
+proof fn tight_is_largest(region: Region, bounds: Extent) {
+  require is_in_range(region.size, bounds), is_ordinary(region.size)
+
+  claim if is_tight(region.size, region.tilt, bounds, 1e-12) { region.is_largest(bounds) }
+
+  if is_tight(region.size, region.tilt, bounds, 1e-12) {
+    prove every center: Point, size: Extent {
+      if is_in_range(size, bounds) and covers(size, region.size + region.size * 1e-10) {
+        not Region { center, size, tilt: region.tilt }.is_inside(bounds)
+      }
+    } by {
+      if is_in_range(size, bounds) and covers(size, region.size + region.size * 1e-10) {
+        tilt = region.tilt
+        inside_needs_span(Region { center, size, tilt }, bounds)
+        rounding.larger_has_no_margin(
+          region.size.x, region.size.y, size.x, size.y, tilt.cos, tilt.sin, bounds.x, center.x,
+        )
+        rounding.larger_has_no_margin(
+          region.size.y, region.size.x, size.y, size.x, tilt.cos, tilt.sin, bounds.y, center.y,
+        )
+      }
+    }
+  }
 }

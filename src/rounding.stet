@@ -1,6 +1,7 @@
 // Lemmas about rounding. One that takes `room` is about one of the picture's axes, which has so
 // many pixels. A rectangle's sides run `along` and `across` it before they're tilted.
 
+import vectors { vec2 }
 import ./geometry { Extent, Tilt }
 import ./sizes { is_no_wider, is_ordinary, is_scaled_down, is_tight, keeps_shape, nearly_covers }
 
@@ -43,6 +44,94 @@ pub proof fn point_is_in_span(
   claim -1e-12 * room
     <= center + (along * first / 2.0 * cos - across * second / 2.0 * sin)
     <= room + 1e-12 * room
+}
+
+pub spec fn is_on_the_way(at: F64, from: F64, to: F64, slack: F64) -> Bool {
+  (at >= from or at >= to - slack) and (at <= from or at <= to + slack)
+}
+
+pub spec fn has_margin(center: F64, margin: F64, room: F64) -> Bool {
+  0.0 <= margin <= 1e11
+    and -1.0 <= center <= 1e11
+    and center >= margin - 2e-12 * room
+    and center + margin <= room + 2e-12 * room
+}
+
+pub spec fn sign_of(number: F64) -> F64 {
+  if number < 0.0 { -1.0 } else { 1.0 }
+}
+
+// Says that two opposite offsets from the center are each half the span.
+pub spec fn are_ends(forth: F64, back: F64, span: F64) -> Bool {
+  0.0 <= span <= 1e26
+    and (forth - span / 2.0).abs() <= 1e-14 * span + 1e-20
+    and (back + span / 2.0).abs() <= 1e-14 * span + 1e-20
+}
+
+// The signs of the cosine and the sine pick out the two corners that reach furthest.
+pub proof fn corners_are_ends(size: Extent, tilt: Tilt) {
+  require 0.0 <= size.x <= 1e25, 0.0 <= size.y <= 1e25
+
+  spec right = vec2(sign_of(tilt.cos), sign_of(tilt.sin))
+  spec down = vec2(-sign_of(tilt.sin), sign_of(tilt.cos))
+
+  claim are_ends(
+    tilt.undo(size * right / 2).x,
+    tilt.undo(size * -right / 2).x,
+    tilt.span(size).x,
+  ) by {
+    cases tilt.cos < 0.0
+    cases tilt.sin < 0.0
+  }
+
+  claim are_ends(
+    tilt.undo(size * down / 2).y,
+    tilt.undo(size * -down / 2).y,
+    tilt.span(size).y,
+  ) by {
+    cases tilt.cos < 0.0
+    cases tilt.sin < 0.0
+  }
+}
+
+pub proof fn ends_need_margin(forth: F64, back: F64, span: F64, room: F64, center: F64) {
+  require are_ends(forth, back, span), 1.0 <= room <= 1e10
+  require -1e-12 * room <= center + back, center + forth <= room + 1e-12 * room
+
+  claim has_margin(center, span / 2.0, room)
+
+  prove -1e26 <= forth <= 1e26 and -1e26 <= back <= 1e26
+  prove -1e27 <= center <= 1e27
+  prove span <= 1e11
+}
+
+pub proof fn clamp_is_nearest(wanted: F64, margin: F64, room: F64, other: F64) {
+  require not wanted.is_nan(), 1.0 <= room <= 1e10, has_margin(other, margin, room)
+
+  claim is_on_the_way(wanted.clamp(margin, room - margin), wanted, other, 1e-11 * room)
+
+  prove other - 1e-11 * room <= room - margin
+  prove margin <= other + 1e-11 * room
+  prove room - margin >= other - 1e-11 * room
+}
+
+pub proof fn larger_has_no_margin(
+  along: F64,
+  across: F64,
+  longer: F64,
+  wider: F64,
+  cos: F64,
+  sin: F64,
+  room: F64,
+  center: F64,
+) {
+  require 0.0 <= along <= 1e25, 0.0 <= across <= 1e25, -1.0 <= cos <= 1.0, -1.0 <= sin <= 1.0
+  require along + along * 1e-10 <= longer <= 1e25, across + across * 1e-10 <= wider <= 1e25
+  require 1.0 <= room <= 1e10
+
+  claim if span_of(along, across, cos, sin) >= room - 1e-12 * room {
+    not has_margin(center, span_of(longer, wider, cos, sin) / 2.0, room)
+  }
 }
 
 // The span grows in step with the sides. So a share of their growth takes that share of the room
