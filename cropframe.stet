@@ -105,15 +105,21 @@ pub fn Cropper.set_aspect(edit self, aspect: Aspect) {
 // Returns the crop at the source's own resolution. It only fails if the picture has no room for the
 // minimum size at this angle, turn and aspect.
 pub fn Cropper.output(self) -> Output fails TooFewPixels {
+  claim if @framing.has_room_for_minimum() { succeeds }
   claim if succeeds {
-    result.width >= @framing.minimum.width and result.height >= @framing.minimum.height
+    result.meets(@framing.minimum) and result.rounds_down(@framing.crop_size())
   }
 
   output.at_full_size(@framing)
 }
 
 // Returns the crop scaled, down or up, to the smallest size that meets the minimum.
-pub fn Cropper.output_at_minimum(self) -> Output { output.at_minimum(@framing) }
+pub fn Cropper.output_at_minimum(self) -> Output {
+  claim result.meets(@framing.minimum)
+  claim result.width == @framing.minimum.width or result.height == @framing.minimum.height
+
+  output.at_minimum(@framing)
+}
 
 // Returns how many degrees the dial can go either way before the picture has no room for the
 // minimum size. That's 180 if it always has, and 0 if it hasn't even when it's level.

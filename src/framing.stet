@@ -7,8 +7,9 @@ import ./aspect { Aspect, covering, reshaped }
 import ./camera { Camera }
 import ./geometry { Extent, PixelSize, Point, Tilt }
 import ./orientation { Orientation, Turn }
-import ./region { Region, keeps_minimum, zooms_as_needed }
-import ./sizes { keeps_shape }
+import ./region { Region, has_room, keeps_minimum, zooms_as_needed }
+import ./rounding
+import ./sizes { is_ordinary, keeps_shape, nearly_covers }
 
 // Without -0, each angle has just one form, so setting it again restores the very same bits.
 pub type Degrees = F64 where it.is_finite() and (it != 0.0 or it.bits() == 0)
@@ -40,7 +41,7 @@ pub fn Framing.region(self) -> Region {
   spec tilt = Tilt(@tilt_degrees)
   spec bounds = @picture.extent()
 
-  claim result.is_inside(bounds) and identical(result.tilt, tilt)
+  claim result.is_inside(bounds) and is_ordinary(result.size) and identical(result.tilt, tilt)
   claim zooms_as_needed(result.size, @wanted_size(), tilt, bounds)
   claim keeps_shape(result.size, @wanted_size(), @least(), 1e-13)
   claim keeps_minimum(result.size, @least(), tilt, bounds)
@@ -53,7 +54,23 @@ pub fn Framing.region(self) -> Region {
 }
 
 // Returns the region's size in the screen's axes.
-pub fn Framing.crop_size(self) -> Extent { @orientation.convert_size(@region().size) }
+pub fn Framing.crop_size(self) -> Extent {
+  claim is_ordinary(result)
+  claim if @has_room_for_minimum() { nearly_covers(result, @minimum.extent(), 2e-13) }
+
+  size = @region().size
+  spec least = @least()
+  spec minimum = @orientation.convert_size(@minimum.extent())
+  prove least.x >= minimum.x and least.y >= minimum.y
+  prove is_ordinary(least) and is_ordinary(minimum)
+  proof rounding.covering_chain(size, least, minimum)
+  prove if @has_room_for_minimum() { nearly_covers(size, minimum, 2e-13) }
+  @orientation.convert_size(size)
+}
+
+pub spec fn Framing.has_room_for_minimum(self) -> Bool {
+  has_room(@least(), Tilt(@tilt_degrees), @picture.extent())
+}
 
 // Returns a camera that shows the region's center at `at`.
 pub fn Framing.camera(self, at: Point, scale: F64) -> Camera {

@@ -3,7 +3,8 @@
 import vectors { vec2 }
 import ./camera { Camera }
 import ./framing { Framing }
-import ./geometry { PixelSize }
+import ./geometry { Extent, PixelSize, Pixels }
+import ./rounding
 import ./transform { Transform }
 
 // In both images, pixel (i, j) is the square from (i, j) to (i + 1, j + 1). Either draw the source
@@ -21,6 +22,11 @@ TooFewPixels is Shown {
 }
 
 pub fn at_full_size(framing: Framing) -> Output fails TooFewPixels {
+  claim if framing.has_room_for_minimum() { succeeds }
+  claim if succeeds {
+    result.meets(framing.minimum) and result.rounds_down(framing.crop_size())
+  }
+
   size = framing.crop_size()
   width = whole_pixels(size.x)
   height = whole_pixels(size.y)
@@ -33,18 +39,42 @@ pub fn at_full_size(framing: Framing) -> Output fails TooFewPixels {
 }
 
 pub fn at_minimum(framing: Framing) -> Output {
+  claim result.meets(framing.minimum)
+  claim result.width == framing.minimum.width or result.height == framing.minimum.height
+
   size = framing.crop_size()
   minimum = framing.minimum
   scale = max(F64(minimum.width) / size.x, F64(minimum.height) / size.y)
-  centered_output(framing, whole_pixels(size.x * scale), whole_pixels(size.y * scale), scale)
+  proof rounding.scale_reaches(size.x, F64(minimum.width), scale)
+  proof rounding.scale_reaches(size.y, F64(minimum.height), scale)
+  width = whole_pixels(size.x * scale)
+  height = whole_pixels(size.y * scale)
+  prove width >= minimum.width and height >= minimum.height
+  centered_output(framing, width, height, scale)
 }
 
 // Rounds down, since rounding up would reach past the frame, but doesn't lose a pixel to a float
 // that's a hair short.
 fn whole_pixels(length: F64) -> Int {
+  claim if 0.0 <= length <= 1e19 { is_rounded_down(result, length) }
+  claim every pixels: Pixels {
+    if F64(pixels) - 2e-13 * F64(pixels) <= length { result >= pixels }
+  }
+
+  claim every pixels: Pixels {
+    if 0.0 <= length <= F64(pixels) + 2e-13 * F64(pixels) { result <= pixels }
+  }
+
   nearest = length.round()
   whole = if nearest.is_near(length, length * 1e-12) { nearest } else { length.floor() }
-  whole.to_int() else panic("a side is at most the picture's diagonal times the minimum")
+  count = whole.to_int() else panic("a side is at most the picture's diagonal times the minimum")
+  prove every pixels: Pixels {
+    if F64(pixels) - 2e-13 * F64(pixels) <= length { count >= pixels }
+  } by {
+    if F64(pixels) - 2e-13 * F64(pixels) <= length { rounding.keeps_whole_pixels(length, pixels) }
+  }
+
+  count
 }
 
 fn centered_output(framing: Framing, width: Int, height: Int, scale: F64) -> Output {
@@ -61,4 +91,16 @@ fn centered_output(framing: Framing, width: Int, height: Int, scale: F64) -> Out
   }
 
   Output { width, height, to_source: camera.to_source(), from_source: camera.from_source() }
+}
+
+pub spec fn Output.meets(self, minimum: PixelSize) -> Bool {
+  @width >= minimum.width and @height >= minimum.height
+}
+
+pub spec fn Output.rounds_down(self, size: Extent) -> Bool {
+  is_rounded_down(@width, size.x) and is_rounded_down(@height, size.y)
+}
+
+spec fn is_rounded_down(whole: Int, length: F64) -> Bool {
+  whole >= 0 and length - 1.0 - 2e-12 * length <= F64(whole) <= length + 2e-12 * length
 }

@@ -25,7 +25,7 @@ pub fn Region.point(self, side: Point) -> Point { @center + @tilt.undo(@size * s
 pub fn Region.fitted(self, least: Extent, bounds: Extent) -> Region {
   require is_in_range(@size, bounds), covers(@size, least), covers(least, vec2(1.0, 1.0))
 
-  claim result.is_inside(bounds) and identical(result.tilt, @tilt)
+  claim result.is_inside(bounds) and is_ordinary(result.size) and identical(result.tilt, @tilt)
   claim zooms_as_needed(result.size, @size, @tilt, bounds)
   claim keeps_shape(result.size, @size, least, 1e-13)
   claim keeps_minimum(result.size, least, @tilt, bounds)

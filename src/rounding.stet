@@ -2,7 +2,7 @@
 // many pixels. A rectangle's sides run `along` and `across` it before they're tilted.
 
 import vectors { vec2 }
-import ./geometry { Extent, Tilt }
+import ./geometry { Extent, Pixels, Tilt }
 import ./sizes { is_no_wider, is_ordinary, is_scaled_down, is_tight, keeps_shape, nearly_covers }
 
 pub spec fn span_of(along: F64, across: F64, cos: F64, sin: F64) -> F64 {
@@ -200,6 +200,10 @@ pub proof fn covering_chain(large: Extent, middle: Extent, small: Extent) {
   claim if is_second_exact and nearly_covers(large, middle, 3e-14) {
     nearly_covers(large, small, 1e-13)
   }
+
+  claim if is_second_exact and nearly_covers(large, middle, 1e-13) {
+    nearly_covers(large, small, 2e-13)
+  }
 }
 
 proof fn narrower_is_no_wider(size: Extent, other: Extent) {
@@ -253,4 +257,38 @@ pub proof fn scaling_keeps_shape(size: Extent, shape: Extent, wanted: Extent, le
 
   prove if is_no_wider(shape, wanted, 1e-14) { is_no_wider(size, wanted, 1e-13) }
   prove if is_no_wider(wanted, shape, 1e-14) { is_no_wider(wanted, size, 1e-13) }
+}
+
+pub proof fn scale_reaches(length: F64, target: F64, scale: F64) {
+  require 1e-26 <= length <= 1e26, 1.0 <= target <= 1e10, target / length <= scale <= 1e37
+
+  claim length * scale >= target - 2e-13 * target
+  claim if scale == target / length { length * scale <= target + 2e-13 * target }
+}
+
+// A length that's a hair short of a whole number is near it, and any longer one rounds to at least
+// it.
+pub proof fn keeps_whole_pixels(length: F64, pixels: Pixels) {
+  require F64(pixels) - 2e-13 * F64(pixels) <= length
+
+  claim if length.round().to_int() is some(count) { count >= pixels }
+  claim if not length.round().is_near(length, length * 1e-12)
+      and length.floor().to_int() is some(count) {
+    count >= pixels
+  }
+
+  if length < F64(pixels) {
+    round_is_whole(length)
+    prove length.round().to_int() == pixels
+    prove length.round() == F64(pixels)
+    prove F64(pixels).is_near(length, length * 1e-12)
+  } else if length <= 1e10 {
+    prove if length.floor().to_int() is some(count) { count >= pixels }
+  }
+}
+
+pub proof fn round_is_whole(length: F64) {
+  require -1.0 <= length <= 1e10
+
+  claim length.round().to_int() is some(whole) and F64(whole) == length.round()
 }
