@@ -3,13 +3,14 @@
 // The crop is never stored, and is worked out afresh from the intent. That's why undoing a change
 // restores it: no rounding builds up, and a limit that's gone leaves no trace.
 
+import vectors { vec2 }
 import ./aspect { Aspect, covering, reshaped }
 import ./camera { Camera }
 import ./geometry { Extent, PixelSize, Point, Tilt }
 import ./orientation { Orientation, Turn }
 import ./region { Region, has_room, keeps_minimum, zooms_as_needed }
 import ./rounding
-import ./sizes { is_ordinary, keeps_shape, nearly_covers }
+import ./sizes { has_shape, is_ordinary, keeps_shape, nearly_covers }
 
 // Without -0, each angle has just one form, so setting it again restores the very same bits.
 pub type Degrees = F64 where it.is_finite() and (it != 0.0 or it.bits() == 0)
@@ -47,16 +48,25 @@ pub fn Framing.region(self) -> Region {
   claim keeps_minimum(result.size, @least(), tilt, bounds)
   claim result.size == @wanted_size() or result.is_largest(bounds)
   claim result.is_nearest(@intended_center, bounds)
+  claim if @proportions() is some(proportions) { has_shape(result.size, proportions, 1e-12) }
 
   wanted = Region { center: @intended_center, size: @wanted_size(), tilt: Tilt(@tilt_degrees) }
 
-  wanted.fitted(@least(), @picture.extent())
+  region = wanted.fitted(@least(), @picture.extent())
+  prove if @proportions() is some(proportions) { has_shape(region.size, proportions, 1e-12) } by {
+    if @proportions() is some(proportions) {
+      rounding.fitting_keeps_ratio(region.size, wanted.size, @least(), proportions)
+    }
+  }
+
+  region
 }
 
 // Returns the region's size in the screen's axes.
 pub fn Framing.crop_size(self) -> Extent {
   claim is_ordinary(result)
   claim if @has_room_for_minimum() { nearly_covers(result, @minimum.extent(), 2e-13) }
+  claim if @chosen_shape() is some(shape) { has_shape(result, shape, 2e-12) }
 
   size = @region().size
   spec least = @least()
@@ -65,7 +75,17 @@ pub fn Framing.crop_size(self) -> Extent {
   prove is_ordinary(least) and is_ordinary(minimum)
   proof rounding.covering_chain(size, least, minimum)
   prove if @has_room_for_minimum() { nearly_covers(size, minimum, 2e-13) }
+  proof if @proportions() is some(proportions) { rounding.turning_keeps_ratio(size, proportions) }
   @orientation.convert_size(size)
+}
+
+// Returns the shape that the person chose, in the screen's axes.
+pub spec fn Framing.chosen_shape(self) -> Extent? {
+  match @aspect {
+    :free => none
+    :original => @orientation.convert_size(@picture.extent())
+    :ratio(width, height) | :fixed(width, height) => vec2(F64(width), F64(height))
+  }
 }
 
 pub spec fn Framing.has_room_for_minimum(self) -> Bool {
@@ -90,7 +110,15 @@ fn Framing.wanted_size(self) -> Extent {
     identical(result, @intended_size.max(@orientation.convert_size(@minimum.extent())))
   }
 
+  claim if @proportions() is some(proportions) and result.x <= 1e25 and result.y <= 1e25 {
+    has_shape(result, proportions, 1e-13)
+  }
+
   shaped = @proportions().map(proportions => reshaped(@intended_size, proportions))
+  proof if @proportions() is some(proportions) and shaped is some(size) {
+    rounding.larger_keeps_ratio(size, @least(), proportions)
+  }
+
   (shaped else @intended_size).max(@least())
 }
 

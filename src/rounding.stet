@@ -3,7 +3,9 @@
 
 import vectors { vec2 }
 import ./geometry { Extent, Pixels, Tilt }
-import ./sizes { is_no_wider, is_ordinary, is_scaled_down, is_tight, keeps_shape, nearly_covers }
+import ./sizes {
+  has_shape, is_no_wider, is_ordinary, is_scaled_down, is_tight, keeps_shape, nearly_covers,
+}
 
 pub spec fn span_of(along: F64, across: F64, cos: F64, sin: F64) -> F64 {
   along * cos.abs() + across * sin.abs()
@@ -291,4 +293,82 @@ pub proof fn round_is_whole(length: F64) {
   require -1.0 <= length <= 1e10
 
   claim length.round().to_int() is some(whole) and F64(whole) == length.round()
+}
+
+// The minimum has the ratio too, so holding a side there can't change the shape.
+pub proof fn fitting_keeps_ratio(size: Extent, wanted: Extent, least: Extent, ratio: Extent) {
+  require is_ordinary(size), is_ordinary(wanted), is_ordinary(least), is_ordinary(ratio)
+  require has_shape(wanted, ratio, 1e-13), has_shape(least, ratio, 1e-14)
+  require keeps_shape(size, wanted, least, 1e-13)
+  require nearly_covers(size, least, 1e-13) or is_scaled_down(size, least)
+
+  claim has_shape(size, ratio, 1e-12)
+
+  if is_scaled_down(size, least) {
+    prove is_no_wider(size, ratio, 1e-12)
+    prove is_no_wider(ratio, size, 1e-12)
+  } else {
+    if is_no_wider(size, wanted, 1e-13) {
+      prove is_no_wider(size, ratio, 1e-12)
+    } else {
+      nearly_narrower_is_no_wider(size, least)
+      prove is_no_wider(size, ratio, 1e-12)
+    }
+
+    if is_no_wider(wanted, size, 1e-13) {
+      prove is_no_wider(ratio, size, 1e-12)
+    } else {
+      nearly_narrower_is_no_wider(least, size)
+      prove is_no_wider(ratio, size, 1e-12)
+    }
+  }
+}
+
+proof fn nearly_narrower_is_no_wider(size: Extent, other: Extent) {
+  require is_ordinary(size), is_ordinary(other)
+  require size.x <= other.x + 2e-13 * other.x, other.y <= size.y + 2e-13 * size.y
+
+  claim is_no_wider(size, other, 5e-13)
+
+  prove size.x / size.y <= size.x / other.y + 2.1e-13 * (size.x / other.y)
+  prove size.x / other.y <= other.x / other.y + 2.1e-13 * (other.x / other.y)
+}
+
+pub proof fn larger_keeps_ratio(one: Extent, other: Extent, ratio: Extent) {
+  require is_ordinary(other), is_ordinary(ratio), has_shape(other, ratio, 1e-14)
+
+  claim has_shape(other, ratio, 1e-13)
+  claim if is_ordinary(one) and has_shape(one, ratio, 1e-14) {
+    has_shape(one.max(other), ratio, 1e-13)
+  }
+
+  if is_ordinary(one) and has_shape(one, ratio, 1e-14) {
+    larger = one.max(other)
+    (wider, higher) =
+      (if one.x >= other.x { one } else { other }, if one.y >= other.y { one } else { other })
+    narrower_is_no_wider(larger, wider)
+    taller_is_no_wider(higher, larger)
+    prove is_no_wider(larger, ratio, 1e-13)
+    prove is_no_wider(ratio, larger, 1e-13)
+  }
+}
+
+pub proof fn turning_keeps_ratio(size: Extent, ratio: Extent) {
+  require is_ordinary(size), is_ordinary(ratio), has_shape(size, ratio, 1e-12)
+
+  claim has_shape(size, ratio, 2e-12)
+  claim has_shape(vec2(size.y, size.x), vec2(ratio.y, ratio.x), 2e-12)
+
+  turned_is_no_wider(size, ratio)
+  turned_is_no_wider(ratio, size)
+}
+
+proof fn turned_is_no_wider(size: Extent, other: Extent) {
+  require is_ordinary(size), is_ordinary(other), is_no_wider(size, other, 1e-12)
+
+  claim is_no_wider(vec2(other.y, other.x), vec2(size.y, size.x), 2e-12)
+
+  prove size.x <= other.x / other.y * size.y + 1.1e-12 * (other.x / other.y * size.y)
+  prove size.x * other.y <= other.x * size.y + 1.2e-12 * (other.x * size.y)
+  prove other.y <= other.x * size.y / size.x + 1.3e-12 * (other.x * size.y / size.x)
 }

@@ -44,3 +44,5 @@ pub spec fn is_scaled_down(size: Extent, other: Extent) -> Bool {
 pub spec fn is_ordinary(size: Extent) -> Bool {
   1e-26 <= size.x <= 1e26 and 1e-26 <= size.y <= 1e26
 }
+
+pub spec fn is_in_pixels(size: Extent) -> Bool { 1.0 <= size.x <= 1e10 and 1.0 <= size.y <= 1e10 }
