@@ -5,9 +5,9 @@ pub module
 
 import vectors { vec2 }
 import ./src/aspect
-import ./src/camera { Camera }
+import ./src/camera
 import ./src/drag { Drag }
-import ./src/framing { Framing }
+import ./src/framing
 import ./src/geometry
 import ./src/input { check_number, check_point, check_positive }
 import ./src/orientation
@@ -15,6 +15,16 @@ import ./src/output
 import ./src/overlay
 import ./src/region { widest_tilt }
 import ./src/transform
+
+pub type Region = region.Region
+
+pub type Tilt = geometry.Tilt
+
+pub type Camera = camera.Camera
+
+pub type Degrees = framing.Degrees
+
+pub type Framing = framing.Framing
 
 pub type Aspect = aspect.Aspect
 pub type BadNumber = input.BadNumber
@@ -107,7 +117,9 @@ pub fn Cropper.set_aspect(edit self, aspect: Aspect) {
 pub fn Cropper.output(self) -> Output fails TooFewPixels {
   claim if @framing.has_room_for_minimum() { succeeds }
   claim if succeeds {
-    result.meets(@framing.minimum) and result.rounds_down(@framing.crop_size())
+    result.meets(@framing.minimum)
+      and result.rounds_down(@framing.crop_size())
+      and result.has_shape_of(@framing)
   }
 
   output.at_full_size(@framing)
@@ -117,6 +129,7 @@ pub fn Cropper.output(self) -> Output fails TooFewPixels {
 pub fn Cropper.output_at_minimum(self) -> Output {
   claim result.meets(@framing.minimum)
   claim result.width == @framing.minimum.width or result.height == @framing.minimum.height
+  claim result.has_shape_of(@framing)
 
   output.at_minimum(@framing)
 }

@@ -5,6 +5,7 @@ import ./camera { Camera }
 import ./framing { Framing }
 import ./geometry { Extent, PixelSize, Pixels }
 import ./rounding
+import ./sizes { is_rounded_down, is_within_a_pixel }
 import ./transform { Transform }
 
 // In both images, pixel (i, j) is the square from (i, j) to (i + 1, j + 1). Either draw the source
@@ -24,7 +25,9 @@ TooFewPixels is Shown {
 pub fn at_full_size(framing: Framing) -> Output fails TooFewPixels {
   claim if framing.has_room_for_minimum() { succeeds }
   claim if succeeds {
-    result.meets(framing.minimum) and result.rounds_down(framing.crop_size())
+    result.meets(framing.minimum)
+      and result.rounds_down(framing.crop_size())
+      and result.has_shape_of(framing)
   }
 
   size = framing.crop_size()
@@ -35,12 +38,17 @@ pub fn at_full_size(framing: Framing) -> Output fails TooFewPixels {
     fail TooFewPixels { width, height, minimum }
   }
 
+  proof if framing.chosen_shape() is some(shape) {
+    rounding.pixels_keep_ratio(width, height, size, 1.0, shape)
+  }
+
   centered_output(framing, width, height, 1.0)
 }
 
 pub fn at_minimum(framing: Framing) -> Output {
   claim result.meets(framing.minimum)
   claim result.width == framing.minimum.width or result.height == framing.minimum.height
+  claim result.has_shape_of(framing)
 
   size = framing.crop_size()
   minimum = framing.minimum
@@ -50,13 +58,17 @@ pub fn at_minimum(framing: Framing) -> Output {
   width = whole_pixels(size.x * scale)
   height = whole_pixels(size.y * scale)
   prove width >= minimum.width and height >= minimum.height
+  proof if framing.chosen_shape() is some(shape) {
+    rounding.pixels_keep_ratio(width, height, size, scale, shape)
+  }
+
   centered_output(framing, width, height, scale)
 }
 
 // Rounds down, since rounding up would reach past the frame, but doesn't lose a pixel to a float
 // that's a hair short.
 fn whole_pixels(length: F64) -> Int {
-  claim if 0.0 <= length <= 1e19 { is_rounded_down(result, length) }
+  claim if length >= 0.0 { is_rounded_down(result, length) }
   claim every pixels: Pixels {
     if F64(pixels) - 2e-13 * F64(pixels) <= length { result >= pixels }
   }
@@ -101,6 +113,10 @@ pub spec fn Output.rounds_down(self, size: Extent) -> Bool {
   is_rounded_down(@width, size.x) and is_rounded_down(@height, size.y)
 }
 
-spec fn is_rounded_down(whole: Int, length: F64) -> Bool {
-  whole >= 0 and length - 1.0 - 2e-12 * length <= F64(whole) <= length + 2e-12 * length
+pub spec fn Output.has_shape_of(self, framing: Framing) -> Bool {
+  if framing.chosen_shape() is some(shape) {
+    is_within_a_pixel(@width, @height, shape)
+  } else {
+    true
+  }
 }

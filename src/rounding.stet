@@ -4,7 +4,8 @@
 import vectors { vec2 }
 import ./geometry { Extent, Pixels, Tilt }
 import ./sizes {
-  has_shape, is_no_wider, is_ordinary, is_scaled_down, is_tight, keeps_shape, nearly_covers,
+  has_shape, is_no_wider, is_ordinary, is_rounded_down, is_within_a_pixel, is_scaled_down, is_tight,
+  keeps_shape, nearly_covers,
 }
 
 pub spec fn span_of(along: F64, across: F64, cos: F64, sin: F64) -> F64 {
@@ -371,4 +372,41 @@ proof fn turned_is_no_wider(size: Extent, other: Extent) {
   prove size.x <= other.x / other.y * size.y + 1.1e-12 * (other.x / other.y * size.y)
   prove size.x * other.y <= other.x * size.y + 1.2e-12 * (other.x * size.y)
   prove other.y <= other.x * size.y / size.x + 1.3e-12 * (other.x * size.y / size.x)
+}
+
+pub proof fn pixels_keep_ratio(width: Int, height: Int, size: Extent, scale: F64, ratio: Extent) {
+  require is_ordinary(size),
+    is_ordinary(ratio),
+    has_shape(size, ratio, 2e-12),
+    1e-27 <= scale <= 1e37
+  require width >= 1, is_rounded_down(width, size.x * scale)
+  require height >= 1, is_rounded_down(height, size.y * scale)
+
+  claim is_within_a_pixel(width, height, ratio)
+
+  whole = vec2(F64(width), F64(height))
+  exact = size * scale
+  prove 1.0 <= whole.x <= 1e19 and 1.0 <= whole.y <= 1e19
+  prove 0.5 <= exact.x <= 1e20 and 0.5 <= exact.y <= 1e20
+  scaled_has_shape(size, scale)
+  rounded_is_no_wider(vec2(whole.x, whole.y + 1.0), exact)
+  rounded_is_no_wider(exact, vec2(whole.x + 1.0, whole.y))
+  prove is_no_wider(exact, ratio, 3e-12)
+  prove is_no_wider(ratio, exact, 3e-12)
+}
+
+proof fn rounded_is_no_wider(size: Extent, other: Extent) {
+  require is_ordinary(size), is_ordinary(other)
+  require size.x <= other.x + 3e-12 * other.x, other.y <= size.y + 3e-12 * size.y
+
+  claim is_no_wider(size, other, 6.5e-12)
+
+  prove size.x / size.y <= size.x / other.y + 3.1e-12 * (size.x / other.y)
+  prove size.x / other.y <= other.x / other.y + 3.1e-12 * (other.x / other.y)
+}
+
+proof fn scaled_has_shape(size: Extent, scale: F64) {
+  require is_ordinary(size), 1e-27 <= scale <= 1e37, is_ordinary(size * scale)
+
+  claim has_shape(size * scale, size, 1e-14)
 }

@@ -1,5 +1,6 @@
 // Terms for claims about sizes. Each `slack` is the share of a value that's put down to rounding.
 
+import vectors { vec2 }
 import ./geometry { Extent, Tilt }
 
 pub spec fn nearly_has_room(size: Extent, tilt: Tilt, bounds: Extent) -> Bool {
@@ -46,3 +47,15 @@ pub spec fn is_ordinary(size: Extent) -> Bool {
 }
 
 pub spec fn is_in_pixels(size: Extent) -> Bool { 1.0 <= size.x <= 1e10 and 1.0 <= size.y <= 1e10 }
+
+pub spec fn is_rounded_down(whole: Int, length: F64) -> Bool {
+  0 <= whole <= Int.max_value()
+    and 0.0 <= length <= 1e19
+    and length - 1.0 - 2e-12 * length <= F64(whole) <= length + 2e-12 * length
+}
+
+// Says that one more row would make the size too high for the shape, and one more column too wide.
+pub spec fn is_within_a_pixel(width: Int, height: Int, shape: Extent) -> Bool {
+  is_no_wider(vec2(F64(width), F64(height) + 1.0), shape, 1e-11)
+    and is_no_wider(shape, vec2(F64(width) + 1.0, F64(height)), 1e-11)
+}
