@@ -9,7 +9,7 @@ import ./camera { Camera }
 import ./geometry { Extent, PixelSize, Point, Tilt }
 import ./orientation { Orientation, Turn }
 import ./region { Region, has_room, keeps_minimum, zooms_as_needed }
-import ./rounding
+import ./lemmas/shapes
 import ./sizes { has_shape, is_ordinary, keeps_shape, nearly_covers }
 
 // Without -0, each angle has just one form, so setting it again restores the very same bits.
@@ -55,7 +55,7 @@ pub fn Framing.region(self) -> Region {
   region = wanted.fitted(@least(), @picture.extent())
   prove if @proportions() is some(proportions) { has_shape(region.size, proportions, 1e-12) } by {
     if @proportions() is some(proportions) {
-      rounding.fitting_keeps_ratio(region.size, wanted.size, @least(), proportions)
+      shapes.fitting_keeps_ratio(region.size, wanted.size, @least(), proportions)
     }
   }
 
@@ -73,9 +73,9 @@ pub fn Framing.crop_size(self) -> Extent {
   spec minimum = @orientation.convert_size(@minimum.extent())
   prove least.x >= minimum.x and least.y >= minimum.y
   prove is_ordinary(least) and is_ordinary(minimum)
-  proof rounding.covering_chain(size, least, minimum)
+  proof shapes.covering_chain(size, least, minimum)
   prove if @has_room_for_minimum() { nearly_covers(size, minimum, 2e-13) }
-  proof if @proportions() is some(proportions) { rounding.turning_keeps_ratio(size, proportions) }
+  proof if @proportions() is some(proportions) { shapes.turning_keeps_ratio(size, proportions) }
   @orientation.convert_size(size)
 }
 
@@ -116,7 +116,7 @@ fn Framing.wanted_size(self) -> Extent {
 
   shaped = @proportions().map(proportions => reshaped(@intended_size, proportions))
   proof if @proportions() is some(proportions) and shaped is some(size) {
-    rounding.larger_keeps_ratio(size, @least(), proportions)
+    shapes.larger_keeps_ratio(size, @least(), proportions)
   }
 
   (shaped else @intended_size).max(@least())

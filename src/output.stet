@@ -4,7 +4,7 @@ import vectors { vec2 }
 import ./camera { Camera }
 import ./framing { Framing }
 import ./geometry { Extent, PixelSize, Pixels }
-import ./rounding
+import ./lemmas/rounding
 import ./sizes { is_rounded_down, is_within_a_pixel }
 import ./transform { Transform }
 

@@ -6,7 +6,8 @@
 
 import vectors { vec2 }
 import ./geometry { Extent, Point, Tilt }
-import ./rounding { is_on_the_way, sign_of }
+import ./lemmas/shapes
+import ./lemmas/spans { is_on_the_way, sign_of }
 import ./sizes {
   is_ordinary, is_scaled_down, is_tight, keeps_shape, nearly_covers, nearly_has_room,
 }
@@ -34,10 +35,10 @@ pub fn Region.fitted(self, least: Extent, bounds: Extent) -> Region {
 
   shape = shape_to_fit(@size, least, @tilt, bounds)
   size = shrunk_to_fit(shape, @tilt, bounds)
-  proof rounding.scaling_keeps_shape(size, shape, @size, least)
-  proof rounding.covering_chain(@size, shape, size)
-  proof rounding.covering_chain(size, shape, least)
-  proof rounding.tight_with_more_slack(size, @tilt, bounds)
+  proof shapes.scaling_keeps_shape(size, shape, @size, least)
+  proof shapes.covering_chain(@size, shape, size)
+  proof shapes.covering_chain(size, shape, least)
+  proof spans.tight_with_more_slack(size, @tilt, bounds)
   prove if not has_room(@size, @tilt, bounds) { is_tight(size, @tilt, bounds, 1e-12) } by {
     cases has_room(shape, @tilt, bounds)
   }
@@ -69,16 +70,16 @@ pub fn Region.slid_inside(self, bounds: Extent) -> Region {
     if nearly_has_room(@size, @tilt, bounds) { slid.keeps_inside(side, bounds) }
   } by {
     if nearly_has_room(@size, @tilt, bounds) and -1.0 <= side.x <= 1.0 and -1.0 <= side.y <= 1.0 {
-      rounding.point_is_in_span(@size.x, @size.y, @tilt.cos, @tilt.sin, bounds.x, x, side.x, side.y)
-      rounding.point_is_in_span(@size.y, @size.x, @tilt.cos, @tilt.sin, bounds.y, y, side.y, side.x)
+      spans.point_is_in_span(@size.x, @size.y, @tilt.cos, @tilt.sin, bounds.x, x, side.x, side.y)
+      spans.point_is_in_span(@size.y, @size.x, @tilt.cos, @tilt.sin, bounds.y, y, side.y, side.x)
     }
   }
 
   prove every center: Point { slid.is_nearer(center, @center, bounds) } by {
     if Region { ..slid, center }.is_inside(bounds) {
       inside_needs_span(Region { ..slid, center }, bounds)
-      rounding.clamp_is_nearest(@center.x, margin.x, bounds.x, center.x)
-      rounding.clamp_is_nearest(@center.y, margin.y, bounds.y, center.y)
+      spans.clamp_is_nearest(@center.x, margin.x, bounds.x, center.x)
+      spans.clamp_is_nearest(@center.y, margin.y, bounds.y, center.y)
     }
   }
 
@@ -125,8 +126,8 @@ fn shrunk_to_fit(size: Extent, tilt: Tilt, bounds: Extent) -> Extent {
   if has_room(size, tilt, bounds) { return size }
   span = tilt.span(size)
   zoom = max(span.x / bounds.x, span.y / bounds.y)
-  proof rounding.zoom_divides_span(size.x, size.y, tilt.cos, tilt.sin, bounds.x, zoom)
-  proof rounding.zoom_divides_span(size.y, size.x, tilt.cos, tilt.sin, bounds.y, zoom)
+  proof spans.zoom_divides_span(size.x, size.y, tilt.cos, tilt.sin, bounds.x, zoom)
+  proof spans.zoom_divides_span(size.y, size.x, tilt.cos, tilt.sin, bounds.y, zoom)
   size / zoom
 }
 
@@ -151,14 +152,14 @@ fn shape_to_fit(wanted: Extent, least: Extent, tilt: Tilt, bounds: Extent) -> Ex
   if not has_room(least, tilt, bounds) { return least }
 
   grown = grown_to_fit(least, shrunk.max(least), tilt, bounds)
-  proof rounding.larger_is_tight(grown, shrunk, tilt, bounds)
-  proof rounding.covering_chain(wanted, shrunk.max(least), grown)
-  proof rounding.covering_chain(grown, shrunk.max(least), shrunk)
-  proof rounding.tight_with_more_slack(grown, tilt, bounds)
+  proof spans.larger_is_tight(grown, shrunk, tilt, bounds)
+  proof shapes.covering_chain(wanted, shrunk.max(least), grown)
+  proof shapes.covering_chain(grown, shrunk.max(least), shrunk)
+  proof spans.tight_with_more_slack(grown, tilt, bounds)
   prove is_tight(shrunk, tilt, bounds, 1e-14)
   prove nearly_covers(grown, shrunk, 3e-14) or is_tight(grown, tilt, bounds, 1e-14)
   prove is_tight(grown, tilt, bounds, 1e-13)
-  proof rounding.giving_way_keeps_shape(grown, shrunk, wanted, least)
+  proof shapes.giving_way_keeps_shape(grown, shrunk, wanted, least)
   grown
 }
 
@@ -181,12 +182,12 @@ fn grown_to_fit(least: Extent, most: Extent, tilt: Tilt, bounds: Extent) -> Exte
   prove 0.0 <= share <= 1.0
   prove share * needed.x <= spare.x + 1e-15 * spare.x + 1e-20
   prove share * needed.y <= spare.y + 1e-15 * spare.y + 1e-20
-  proof rounding.share_of_way(least.x, most.x, share)
-  proof rounding.share_of_way(least.y, most.y, share)
-  proof rounding.share_fills_room(
+  proof spans.share_of_way(least.x, most.x, share)
+  proof spans.share_of_way(least.y, most.y, share)
+  proof spans.share_fills_room(
     least.x, least.y, extra.x, extra.y, tilt.cos, tilt.sin, bounds.x, share,
   )
-  proof rounding.share_fills_room(
+  proof spans.share_fills_room(
     least.y, least.x, extra.y, extra.x, tilt.cos, tilt.sin, bounds.y, share,
   )
   least + extra * share
@@ -276,8 +277,8 @@ proof fn inside_needs_span(region: Region, bounds: Extent) {
   spec margin = region.tilt.span(region.size) / 2
 
   claim if region.is_inside(bounds) {
-    rounding.has_margin(center.x, margin.x, bounds.x)
-      and rounding.has_margin(center.y, margin.y, bounds.y)
+    spans.has_margin(center.x, margin.x, bounds.x)
+      and spans.has_margin(center.y, margin.y, bounds.y)
   }
 
   if region.is_inside(bounds) {
@@ -286,15 +287,15 @@ proof fn inside_needs_span(region: Region, bounds: Extent) {
     down = vec2(-sign_of(tilt.sin), sign_of(tilt.cos))
     prove region.keeps_inside(right, bounds) and region.keeps_inside(-right, bounds)
     prove region.keeps_inside(down, bounds) and region.keeps_inside(-down, bounds)
-    rounding.corners_are_ends(size, tilt)
-    rounding.ends_need_margin(
+    spans.corners_are_ends(size, tilt)
+    spans.ends_need_margin(
       tilt.undo(size * right / 2).x,
       tilt.undo(size * -right / 2).x,
       tilt.span(size).x,
       bounds.x,
       center.x,
     )
-    rounding.ends_need_margin(
+    spans.ends_need_margin(
       tilt.undo(size * down / 2).y,
       tilt.undo(size * -down / 2).y,
       tilt.span(size).y,
@@ -318,10 +319,10 @@ proof fn tight_is_largest(region: Region, bounds: Extent) {
       if is_in_range(size, bounds) and covers(size, region.size + region.size * 1e-10) {
         tilt = region.tilt
         inside_needs_span(Region { center, size, tilt }, bounds)
-        rounding.larger_has_no_margin(
+        spans.larger_has_no_margin(
           region.size.x, region.size.y, size.x, size.y, tilt.cos, tilt.sin, bounds.x, center.x,
         )
-        rounding.larger_has_no_margin(
+        spans.larger_has_no_margin(
           region.size.y, region.size.x, size.y, size.x, tilt.cos, tilt.sin, bounds.y, center.y,
         )
       }
