@@ -116,6 +116,7 @@ pub fn Cropper.set_aspect(edit self, aspect: Aspect) {
 // minimum size at this angle, turn and aspect.
 pub fn Cropper.output(self) -> Output fails TooFewPixels {
   claim if @framing.has_room_for_minimum() { succeeds }
+  claim if succeeds { result.is_inside(@framing.picture.extent()) }
   claim if succeeds {
     result.meets(@framing.minimum)
       and result.rounds_down(@framing.crop_size())
@@ -130,6 +131,7 @@ pub fn Cropper.output_at_minimum(self) -> Output {
   claim result.meets(@framing.minimum)
   claim result.width == @framing.minimum.width or result.height == @framing.minimum.height
   claim result.has_shape_of(@framing)
+  claim result.is_inside(@framing.picture.extent())
 
   output.at_minimum(@framing)
 }

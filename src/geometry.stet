@@ -31,7 +31,9 @@ pub fn Tilt.new(degrees: F64) -> Tilt {
   }
 }
 
-pub fn Tilt.is_level(self) -> Bool { @sin == 0.0 or @cos == 0.0 }
+pub fn Tilt.is_level(self) -> Bool {
+  (@sin == 0.0 and @cos.abs() == 1.0) or (@cos == 0.0 and @sin.abs() == 1.0)
+}
 
 pub fn Tilt.apply(self, offset: Point) -> Point {
   vec2(offset.x * @cos - offset.y * @sin, offset.y * @cos + offset.x * @sin)

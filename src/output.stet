@@ -3,9 +3,10 @@
 import vectors { vec2 }
 import ./camera { Camera }
 import ./framing { Framing }
-import ./geometry { Extent, PixelSize, Pixels }
+import ./geometry { Extent, PixelSize, Pixels, Point }
+import ./lemmas/maps
 import ./lemmas/rounding
-import ./sizes { is_rounded_down, is_within_a_pixel }
+import ./sizes { is_in_room, is_rounded_down, is_within_a_pixel }
 import ./transform { Transform }
 
 // In both images, pixel (i, j) is the square from (i, j) to (i + 1, j + 1). Either draw the source
@@ -24,6 +25,7 @@ TooFewPixels is Shown {
 
 pub fn at_full_size(framing: Framing) -> Output fails TooFewPixels {
   claim if framing.has_room_for_minimum() { succeeds }
+  claim if succeeds { result.is_inside(framing.picture.extent()) }
   claim if succeeds {
     result.meets(framing.minimum)
       and result.rounds_down(framing.crop_size())
@@ -49,6 +51,7 @@ pub fn at_minimum(framing: Framing) -> Output {
   claim result.meets(framing.minimum)
   claim result.width == framing.minimum.width or result.height == framing.minimum.height
   claim result.has_shape_of(framing)
+  claim result.is_inside(framing.picture.extent())
 
   size = framing.crop_size()
   minimum = framing.minimum
@@ -90,7 +93,18 @@ fn whole_pixels(length: F64) -> Int {
 }
 
 fn centered_output(framing: Framing, width: Int, height: Int, scale: F64) -> Output {
+  spec size = framing.crop_size()
+  spec bounds = framing.picture.extent()
+
+  proved require 1e-27 <= scale <= 1e37, width >= 1, height >= 1
+  proved require is_rounded_down(width, size.x * scale), is_rounded_down(height, size.y * scale)
+
+  claim result.width == width and result.height == height
+  claim result.is_inside(bounds)
+
   var camera = framing.camera(vec2(F64(width), F64(height)) / 2, scale)
+  spec centered = camera
+  spec region = framing.region()
 
   // A level crop at full size is lined up with the source's pixels, so that they aren't blurred.
   if scale == 1.0 and camera.tilt.is_level() {
@@ -102,7 +116,48 @@ fn centered_output(framing: Framing, width: Int, height: Int, scale: F64) -> Out
     }
   }
 
-  Output { width, height, to_source: camera.to_source(), from_source: camera.from_source() }
+  output = Output {
+    width,
+    height,
+    to_source: camera.to_source(),
+    from_source: camera.from_source(),
+  }
+
+  prove every at: Point { output.keeps_inside(at, bounds) } by {
+    if 0.0 <= at.x <= F64(width) and 0.0 <= at.y <= F64(height) {
+      maps.centered_is_inside(centered, region, width, height, bounds, at)
+      if scale == 1.0 and centered.tilt.is_level() {
+        maps.centered_is_inside(centered, region, width, height, bounds, vec2(0.0, 0.0))
+        maps.centered_is_inside(
+          centered,
+          region,
+          width,
+          height,
+          bounds,
+          vec2(F64(width), F64(height)),
+        )
+        maps.on_grid_is_inside(centered, width, height, framing.picture, at)
+      }
+
+      prove maps.samples_inside(camera, at, bounds)
+    }
+  }
+
+  output
+}
+
+// Says that no point of the output comes from outside the picture, within rounding.
+pub spec fn Output.is_inside(self, bounds: Extent) -> Bool {
+  every at: Point { @keeps_inside(at, bounds) }
+}
+
+spec fn Output.keeps_inside(self, at: Point, bounds: Extent) -> Bool {
+  if 0.0 <= at.x <= F64(@width) and 0.0 <= at.y <= F64(@height) {
+    point = @to_source.apply(at)
+    is_in_room(point.x, bounds.x) and is_in_room(point.y, bounds.y)
+  } else {
+    true
+  }
 }
 
 pub spec fn Output.meets(self, minimum: PixelSize) -> Bool {

@@ -270,7 +270,7 @@ fn is_in_range(size: Extent, bounds: Extent) -> Bool {
 }
 
 // One of the corners reaches as far as `Tilt.span` says, in each direction.
-proof fn inside_needs_span(region: Region, bounds: Extent) {
+pub proof fn inside_needs_span(region: Region, bounds: Extent) {
   require is_in_range(region.size, bounds)
 
   spec center = region.center

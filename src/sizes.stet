@@ -59,3 +59,10 @@ pub spec fn is_within_a_pixel(width: Int, height: Int, shape: Extent) -> Bool {
   is_no_wider(vec2(F64(width), F64(height) + 1.0), shape, 1e-11)
     and is_no_wider(shape, vec2(F64(width) + 1.0, F64(height)), 1e-11)
 }
+
+// Says that a coordinate is inside the picture, within rounding.
+pub spec fn is_in_room(at: F64, room: F64) -> Bool {
+  opaque
+
+  -1e-11 * room <= at <= room + 1e-11 * room
+}

@@ -14,6 +14,6 @@ pub fn Transform.apply(self, point: Point) -> Point {
 pub fn mapping(from: Point, to: Point, linear: fn(Point) -> Point) -> Transform {
   across = linear(vec2(1.0, 0.0))
   down = linear(vec2(0.0, 1.0))
-  origin = to - linear(from)
+  origin = to - (across * from.x + down * from.y)
   Transform { a: across.x, b: across.y, c: down.x, d: down.y, e: origin.x, f: origin.y }
 }
