@@ -5,9 +5,9 @@ pub module
 
 import vectors { vec2 }
 import ./src/aspect
-import ./src/camera
+import ./src/camera { Camera }
 import ./src/drag { Drag }
-import ./src/framing
+import ./src/framing { Framing }
 import ./src/geometry
 import ./src/input { check_number, check_point, check_positive }
 import ./src/orientation
@@ -15,16 +15,6 @@ import ./src/output
 import ./src/overlay
 import ./src/region { widest_tilt }
 import ./src/transform
-
-pub type Region = region.Region
-
-pub type Tilt = geometry.Tilt
-
-pub type Camera = camera.Camera
-
-pub type Degrees = framing.Degrees
-
-pub type Framing = framing.Framing
 
 pub type Aspect = aspect.Aspect
 pub type BadNumber = input.BadNumber
@@ -116,11 +106,11 @@ pub fn Cropper.set_aspect(edit self, aspect: Aspect) {
 // minimum size at this angle, turn and aspect.
 pub fn Cropper.output(self) -> Output fails TooFewPixels {
   claim if @framing.has_room_for_minimum() { succeeds }
-  claim if succeeds { result.is_inside(@framing.picture.extent()) }
+  claim if succeeds { output.is_inside(result, @framing.picture.extent()) }
   claim if succeeds {
-    result.meets(@framing.minimum)
-      and result.rounds_down(@framing.crop_size())
-      and result.has_shape_of(@framing)
+    output.meets(result, @framing.minimum)
+      and output.rounds_down(result, @framing.crop_size())
+      and output.has_shape_of(result, @framing)
   }
 
   output.at_full_size(@framing)
@@ -128,10 +118,10 @@ pub fn Cropper.output(self) -> Output fails TooFewPixels {
 
 // Returns the crop scaled, down or up, to the smallest size that meets the minimum.
 pub fn Cropper.output_at_minimum(self) -> Output {
-  claim result.meets(@framing.minimum)
+  claim output.meets(result, @framing.minimum)
   claim result.width == @framing.minimum.width or result.height == @framing.minimum.height
-  claim result.has_shape_of(@framing)
-  claim result.is_inside(@framing.picture.extent())
+  claim output.has_shape_of(result, @framing)
+  claim output.is_inside(result, @framing.picture.extent())
 
   output.at_minimum(@framing)
 }
@@ -197,7 +187,7 @@ pub spec fn Cropper.has_framing_of(self, other: Cropper) -> Bool {
 }
 
 // Says that only the angle differs from the earlier one's, and that a drag can change nothing else.
-pub spec fn Cropper.has_only_dialed_since(self, earlier: Cropper) -> Bool {
+internal spec fn Cropper.has_only_dialed_since(self, earlier: Cropper) -> Bool {
   @framing.is_same_but_for_angle(earlier.framing)
     and if @drag is some(held) {
       held.grip is :dial(_) and held.before.is_same_but_for_angle(earlier.framing)

@@ -25,11 +25,11 @@ TooFewPixels is Shown {
 
 pub fn at_full_size(framing: Framing) -> Output fails TooFewPixels {
   claim if framing.has_room_for_minimum() { succeeds }
-  claim if succeeds { result.is_inside(framing.picture.extent()) }
+  claim if succeeds { is_inside(result, framing.picture.extent()) }
   claim if succeeds {
-    result.meets(framing.minimum)
-      and result.rounds_down(framing.crop_size())
-      and result.has_shape_of(framing)
+    meets(result, framing.minimum)
+      and rounds_down(result, framing.crop_size())
+      and has_shape_of(result, framing)
   }
 
   size = framing.crop_size()
@@ -48,10 +48,10 @@ pub fn at_full_size(framing: Framing) -> Output fails TooFewPixels {
 }
 
 pub fn at_minimum(framing: Framing) -> Output {
-  claim result.meets(framing.minimum)
+  claim meets(result, framing.minimum)
   claim result.width == framing.minimum.width or result.height == framing.minimum.height
-  claim result.has_shape_of(framing)
-  claim result.is_inside(framing.picture.extent())
+  claim has_shape_of(result, framing)
+  claim is_inside(result, framing.picture.extent())
 
   size = framing.crop_size()
   minimum = framing.minimum
@@ -100,7 +100,7 @@ fn centered_output(framing: Framing, width: Int, height: Int, scale: F64) -> Out
   proved require is_rounded_down(width, size.x * scale), is_rounded_down(height, size.y * scale)
 
   claim result.width == width and result.height == height
-  claim result.is_inside(bounds)
+  claim is_inside(result, bounds)
 
   var camera = framing.camera(vec2(F64(width), F64(height)) / 2, scale)
   spec centered = camera
@@ -123,7 +123,7 @@ fn centered_output(framing: Framing, width: Int, height: Int, scale: F64) -> Out
     from_source: camera.from_source(),
   }
 
-  prove every at: Point { output.keeps_inside(at, bounds) } by {
+  prove every at: Point { keeps_inside(output, at, bounds) } by {
     if 0.0 <= at.x <= F64(width) and 0.0 <= at.y <= F64(height) {
       maps.centered_is_inside(centered, region, width, height, bounds, at)
       if scale == 1.0 and centered.tilt.is_level() {
@@ -147,30 +147,30 @@ fn centered_output(framing: Framing, width: Int, height: Int, scale: F64) -> Out
 }
 
 // Says that no point of the output comes from outside the picture, within rounding.
-pub spec fn Output.is_inside(self, bounds: Extent) -> Bool {
-  every at: Point { @keeps_inside(at, bounds) }
+pub spec fn is_inside(output: Output, bounds: Extent) -> Bool {
+  every at: Point { keeps_inside(output, at, bounds) }
 }
 
-spec fn Output.keeps_inside(self, at: Point, bounds: Extent) -> Bool {
-  if 0.0 <= at.x <= F64(@width) and 0.0 <= at.y <= F64(@height) {
-    point = @to_source.apply(at)
+spec fn keeps_inside(output: Output, at: Point, bounds: Extent) -> Bool {
+  if 0.0 <= at.x <= F64(output.width) and 0.0 <= at.y <= F64(output.height) {
+    point = output.to_source.apply(at)
     is_in_room(point.x, bounds.x) and is_in_room(point.y, bounds.y)
   } else {
     true
   }
 }
 
-pub spec fn Output.meets(self, minimum: PixelSize) -> Bool {
-  @width >= minimum.width and @height >= minimum.height
+pub spec fn meets(output: Output, minimum: PixelSize) -> Bool {
+  output.width >= minimum.width and output.height >= minimum.height
 }
 
-pub spec fn Output.rounds_down(self, size: Extent) -> Bool {
-  is_rounded_down(@width, size.x) and is_rounded_down(@height, size.y)
+pub spec fn rounds_down(output: Output, size: Extent) -> Bool {
+  is_rounded_down(output.width, size.x) and is_rounded_down(output.height, size.y)
 }
 
-pub spec fn Output.has_shape_of(self, framing: Framing) -> Bool {
+pub spec fn has_shape_of(output: Output, framing: Framing) -> Bool {
   if framing.chosen_shape() is some(shape) {
-    is_within_a_pixel(@width, @height, shape)
+    is_within_a_pixel(output.width, output.height, shape)
   } else {
     true
   }
