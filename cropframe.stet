@@ -8,12 +8,12 @@ import ./src/aspect
 import ./src/camera { Camera }
 import ./src/drag { Drag }
 import ./src/framing { Framing }
-import ./src/geometry
+import ./src/geometry { Tilt }
 import ./src/input { check_number, check_point, check_positive }
 import ./src/orientation
 import ./src/output
 import ./src/overlay
-import ./src/region { widest_tilt }
+import ./src/region { Region, has_room, widest_tilt }
 import ./src/transform
 
 pub type Aspect = aspect.Aspect
@@ -52,12 +52,23 @@ pub fn Cropper.new(
 }
 
 pub fn Cropper.crop(self) -> Crop {
+  claim @region_of(result).is_inside(@framing.picture.extent())
+
+  // So all that's claimed of the region's size, shape and place holds of the crop.
+  claim identical(@region_of(result), @framing.region())
+  claim @is_nearest(result, @framing.intended_center)
+  claim if @could_hold(@intended_crop()) {
+    result.width == @intended_crop().width and result.height == @intended_crop().height
+  }
+
   size = @framing.crop_size()
   Crop { center: @framing.region().center, width: size.x, height: size.y }
 }
 
 // Asks for a crop, such as a saved one or a detected face. The frame gets as near as it can.
 pub fn Cropper.set_crop(edit self, crop: Crop) fails BadNumber {
+  claim if succeeds { identical(@intended_crop(), crop) } else { identical(self, old self) }
+
   check_point("the crop's center", crop.center)
   check_positive("the crop's width", crop.width)
   check_positive("the crop's height", crop.height)
@@ -194,4 +205,31 @@ internal spec fn Cropper.has_only_dialed_since(self, earlier: Cropper) -> Bool {
     } else {
       true
     }
+}
+
+// Returns the part of the picture that a crop stands for, at this angle and orientation.
+spec fn Cropper.region_of(self, crop: Crop) -> Region {
+  Region {
+    center: crop.center,
+    size: @orientation().convert_size(vec2(crop.width, crop.height)),
+    tilt: Tilt(@orientation().convert_angle(@angle())),
+  }
+}
+
+internal spec fn Cropper.intended_crop(self) -> Crop {
+  size = @orientation().convert_size(@framing.intended_size)
+  Crop { center: @framing.intended_center, width: size.x, height: size.y }
+}
+
+// Says that a crop of this size is allowed, and would be inside the picture somewhere.
+internal spec fn Cropper.could_hold(self, crop: Crop) -> Bool {
+  region = @region_of(crop)
+  @aspect() is :free
+    and crop.width >= F64(@framing.minimum.width)
+    and crop.height >= F64(@framing.minimum.height)
+    and has_room(region.size, region.tilt, @framing.picture.extent())
+}
+
+internal spec fn Cropper.is_nearest(self, crop: Crop, wanted: Point) -> Bool {
+  @region_of(crop).is_nearest(wanted, @framing.picture.extent())
 }

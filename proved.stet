@@ -1,6 +1,6 @@
 // Laws about several calls, each as a function that makes them. Users can't import this file.
 
-import ./cropframe { Cropper, Dial, Flip, Grip, Point, Turn }
+import ./cropframe { Crop, Cropper, Dial, Flip, Grip, Point, Turn }
 
 // The crop, the output and the resting overlay all follow from the framing.
 pub fn four_turns_restore(edit cropper: Cropper, turn: Turn) {
@@ -76,6 +76,19 @@ pub fn canceled_drag_restores(edit cropper: Cropper, grip: Grip, press: Point, p
   cropper.begin_drag(grip, press)
   for pointer in path { cropper.drag_to(pointer) }
   cropper.cancel_drag()
+}
+
+// A crop that fits keeps its size exactly. Any crop goes as near as it can to where it's wanted.
+pub fn straightened(edit cropper: Cropper, wanted: Crop, degrees: F64) -> Crop {
+  claim if succeeds { cropper.is_nearest(result, wanted.center) }
+  claim if succeeds and cropper.could_hold(wanted) {
+    result.width == wanted.width and result.height == wanted.height
+  }
+
+  cropper.set_crop(wanted)
+  cropper.set_angle(degrees)
+  prove identical(cropper.intended_crop(), wanted)
+  cropper.crop()
 }
 
 spec fn is_accepted(number: F64) -> Bool { number.abs() <= 1e15 }

@@ -44,6 +44,10 @@ pub fn Framing.region(self) -> Region {
 
   claim result.is_inside(bounds) and is_ordinary(result.size) and identical(result.tilt, tilt)
   claim zooms_as_needed(result.size, @wanted_size(), tilt, bounds)
+  claim if @is_intended_size_allowed() and has_room(@intended_size, tilt, bounds) {
+    result.size == @intended_size
+  }
+
   claim keeps_shape(result.size, @wanted_size(), @least(), 1e-13)
   claim keeps_minimum(result.size, @least(), tilt, bounds)
   claim result.size == @wanted_size() or result.is_largest(bounds)
@@ -52,6 +56,7 @@ pub fn Framing.region(self) -> Region {
 
   wanted = Region { center: @intended_center, size: @wanted_size(), tilt: Tilt(@tilt_degrees) }
 
+  prove if @is_intended_size_allowed() { identical(wanted.size, @intended_size) }
   region = wanted.fitted(@least(), @picture.extent())
   prove if @proportions() is some(proportions) { has_shape(region.size, proportions, 1e-12) } by {
     if @proportions() is some(proportions) {
@@ -151,4 +156,9 @@ pub fn Framing.set_angle(edit self, degrees: F64) {
 
 pub spec fn Framing.is_same_but_for_angle(self, other: Framing) -> Bool {
   identical(Framing { ..self, tilt_degrees: other.tilt_degrees }, other)
+}
+
+pub spec fn Framing.is_intended_size_allowed(self) -> Bool {
+  minimum = @orientation.convert_size(@minimum.extent())
+  @aspect is :free and @intended_size.x >= minimum.x and @intended_size.y >= minimum.y
 }
