@@ -41,6 +41,8 @@ pub data Crop { center: Point, width: F64, height: F64 }
 
 // The state of one crop editor. It's a small, plain value, so keep copies of it for undo.
 pub type Cropper { framing: Framing, view: View, drag: Drag? = none }
+  // A call that turns the picture, or changes the aspect, has to end the drag.
+  claim if @drag is some(held) { held.leads_to(@framing) }
 
 // Starts with the whole picture in the frame. `minimum` is the smallest output that's allowed.
 pub fn Cropper.new(
@@ -155,6 +157,8 @@ pub fn Cropper.set_view(edit self, view: View) fails BadNumber {
 pub fn Cropper.overlay(self) -> Overlay { overlay.lay_out(@framing, @camera()) }
 
 fn Cropper.camera(self) -> Camera {
+  claim @framing.is_turned_like(result)
+
   if @drag is some(held) and held.steady_camera(@framing) is some(steady) { return steady }
   overlay.resting_camera(@framing, @view)
 }

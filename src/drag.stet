@@ -38,7 +38,23 @@ pub fn grip_at(overlay: Overlay, fit: Fit, pointer: Point, reach: F64) -> Grip {
   }
 }
 
+// Says that nothing has changed since the drag began, but for what its grip moves.
+pub spec fn Drag.leads_to(self, now: Framing) -> Bool {
+  @before.is_turned_like(@camera) and @only_changes_its_part(now)
+}
+
+spec fn Drag.only_changes_its_part(self, now: Framing) -> Bool {
+  Framing { intended_center, intended_size, tilt_degrees, .. } = now
+  match @grip {
+    :frame | :picture => identical(now, Framing { ..@before, intended_center })
+    :handle(_) => identical(now, Framing { ..@before, intended_center, intended_size })
+    :dial(_) => identical(now, Framing { ..@before, tilt_degrees })
+  }
+}
+
 pub fn Drag.framing_at(self, pointer: Point) -> Framing {
+  claim @only_changes_its_part(result)
+
   offset = pointer - @start
   match @grip {
     :frame => moved(@before, @camera.offset_in_source(offset))

@@ -154,6 +154,11 @@ pub fn Framing.set_angle(edit self, degrees: F64) {
   @tilt_degrees = @orientation.convert_angle(degrees)
 }
 
+// Says that a camera shows the picture at this framing's angle, with its turns and flips.
+pub spec fn Framing.is_turned_like(self, camera: Camera) -> Bool {
+  identical(camera.tilt, Tilt(@tilt_degrees)) and camera.orientation == @orientation
+}
+
 pub spec fn Framing.is_same_but_for_angle(self, other: Framing) -> Bool {
   identical(Framing { ..self, tilt_degrees: other.tilt_degrees }, other)
 }
