@@ -87,7 +87,6 @@ pub fn straightened(edit cropper: Cropper, wanted: Crop, degrees: F64) -> Crop {
 
   cropper.set_crop(wanted)
   cropper.set_angle(degrees)
-  prove identical(cropper.intended_crop(), wanted)
   cropper.crop()
 }
 

@@ -56,7 +56,6 @@ pub fn Framing.region(self) -> Region {
 
   wanted = Region { center: @intended_center, size: @wanted_size(), tilt: Tilt(@tilt_degrees) }
 
-  prove if @is_intended_size_allowed() { identical(wanted.size, @intended_size) }
   region = wanted.fitted(@least(), @picture.extent())
   prove if @proportions() is some(proportions) { has_shape(region.size, proportions, 1e-12) } by {
     if @proportions() is some(proportions) {

@@ -288,6 +288,8 @@ pub proof fn inside_needs_span(region: Region, bounds: Extent) {
     prove region.keeps_inside(right, bounds) and region.keeps_inside(-right, bounds)
     prove region.keeps_inside(down, bounds) and region.keeps_inside(-down, bounds)
     spans.corners_are_ends(size, tilt)
+
+    // The two corners that reach furthest in x leave half the span on each side of the center.
     spans.ends_need_margin(
       tilt.undo(size * right / 2).x,
       tilt.undo(size * -right / 2).x,
@@ -295,6 +297,8 @@ pub proof fn inside_needs_span(region: Region, bounds: Extent) {
       bounds.x,
       center.x,
     )
+
+    // And for y.
     spans.ends_need_margin(
       tilt.undo(size * down / 2).y,
       tilt.undo(size * -down / 2).y,

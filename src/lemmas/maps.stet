@@ -63,6 +63,8 @@ pub proof fn on_grid_is_inside(
   claim samples_inside(Camera { ..camera, focus, at: vec2(0.0, 0.0) }, at, picture.extent())
 
   steps_are_the_tilts(camera)
+
+  // At full size, each of the map's four steps is exactly 0, 1 or -1.
   right = step_of(camera, vec2(1.0, 0.0))
   down = step_of(camera, vec2(0.0, 1.0))
   full_size_keeps_step(right.x, camera.scale)
@@ -144,8 +146,6 @@ proof fn full_size_keeps_step(step: F64, scale: F64) {
   require -1.0 <= step <= 1.0, scale == 1.0
 
   claim step / scale == step
-
-  prove step / scale == step / 1.0
 }
 
 proof fn steps_need_margin(camera: Camera, region: Region, bounds: Extent) {
@@ -195,7 +195,6 @@ proof fn same_span(
 
   claim has_room_for(right, down, size, center, room)
 
-  prove span_of(size.x, size.y, one, other) == span_of(size.y, size.x, other, one)
   prove span_of(size.x, size.y, one, other) == span_of(size.x, size.y, right, down)
 }
 
@@ -223,6 +222,8 @@ proof fn axis_is_in_room(
   spec reach = vec2(size.x * right.abs(), size.y * down.abs())
   step_is_in_reach(right, width, size.x, scale)
   step_is_in_reach(down, height, size.y, scale)
+
+  // Each of the output's axes takes a point at most half its reach from the center.
   term_is_near_middle(step.x, F64(width), reach.x, at.x)
   term_is_near_middle(step.y, F64(height), reach.y, at.y)
   terms_add_up(step.x * at.x, middle.x, reach.x, step.y * at.y, middle.y, reach.y, center, room)
@@ -315,10 +316,6 @@ proof fn zero_term(term: F64, zero: F64, at: F64, shift: F64) {
   require -1e20 <= term <= 1e20, zero == 0.0, 0.0 <= at <= 1e19, -1e11 <= shift <= 1e11
 
   claim term + zero * at + shift == term + shift and zero * at + term + shift == term + shift
-
-  prove zero * at == 0.0 * at
-  prove term + zero * at == term + 0.0
-  prove term + zero * at == term
 }
 
 // The run starts and ends on whole pixels, so less than a pixel of rounding can't take it outside.

@@ -65,7 +65,6 @@ proof fn rounded_is_no_wider(size: Extent, other: Extent) {
 
   claim is_no_wider(size, other, 6.5e-12)
 
-  prove size.x / size.y <= size.x / other.y + 3.1e-12 * (size.x / other.y)
   prove size.x / other.y <= other.x / other.y + 3.1e-12 * (other.x / other.y)
 }
 

@@ -33,7 +33,6 @@ proof fn narrower_is_no_wider(size: Extent, other: Extent) {
 
   claim is_no_wider(size, other, 5e-15)
 
-  prove size.x / size.y <= size.x / other.y + 1e-15 * (size.x / other.y)
   prove size.x / other.y <= other.x / other.y + 2e-15 * (other.x / other.y)
 }
 
@@ -86,6 +85,7 @@ pub proof fn scaling_keeps_shape(size: Extent, shape: Extent, wanted: Extent, le
 
   claim keeps_shape(size, wanted, least, 1e-13)
 
+  // Scaling keeps both comparisons with the wanted shape.
   prove if is_no_wider(shape, wanted, 1e-14) { is_no_wider(size, wanted, 1e-13) }
   prove if is_no_wider(wanted, shape, 1e-14) { is_no_wider(wanted, size, 1e-13) }
 }
@@ -144,6 +144,7 @@ pub proof fn turning_keeps_ratio(size: Extent, ratio: Extent) {
   claim has_shape(size, ratio, 2e-12)
   claim has_shape(vec2(size.y, size.x), vec2(ratio.y, ratio.x), 2e-12)
 
+  // The same shape is neither wider nor higher.
   turned_is_no_wider(size, ratio)
   turned_is_no_wider(ratio, size)
 }

@@ -111,9 +111,7 @@ pub proof fn clamp_is_nearest(wanted: F64, margin: F64, room: F64, other: F64) {
 
   claim is_on_the_way(wanted.clamp(margin, room - margin), wanted, other, 1e-11 * room)
 
-  prove other - 1e-11 * room <= room - margin
   prove margin <= other + 1e-11 * room
-  prove room - margin >= other - 1e-11 * room
 }
 
 pub proof fn larger_has_no_margin(
