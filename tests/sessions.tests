@@ -119,6 +119,7 @@ fn Session.drag(edit self, sizes: Sizes) {
   (grip, start) = (@any_grip(), vec2(@up_to(500.0), @up_to(500.0)).map(x => x.round()))
   @cropper.begin_drag(grip, start)
   pressed = copy @cropper
+  if grip is not :dial(_) { expect pressed.overlay() == before.overlay() }
   for _ in 0..@rng.between(1, 4) {
     if @rng.below(8) == 0 { @change_view() }
     @move_pointer(pressed, grip, start, @any_pointer())
