@@ -7,9 +7,9 @@ import vectors { vec2 }
 import ./aspect { Aspect, covering, reshaped }
 import ./camera { Camera }
 import ./geometry { Extent, PixelSize, Point, Tilt }
+import ./lemmas/shapes
 import ./orientation { Orientation, Turn }
 import ./region { Region, has_room, keeps_minimum, zooms_as_needed }
-import ./lemmas/shapes
 import ./sizes { has_shape, is_ordinary, keeps_shape, nearly_covers }
 
 // Without -0, each angle has just one form, so setting it again restores the very same bits.
@@ -104,6 +104,17 @@ pub fn Framing.camera(self, at: Point, scale: F64) -> Camera {
 
 // Returns the size of the smallest region that has enough pixels and an allowed shape.
 pub fn Framing.least(self) -> Extent {
+  spec needed = @orientation.convert_size(@minimum.extent())
+
+  // Other claims lean on this size, so it mustn't ask for more than the minimum does.
+  claim result.x >= needed.x and result.y >= needed.y
+  claim if @proportions() is some(proportions) {
+    has_shape(result, proportions, 1e-14)
+      and (result.x <= needed.x + 1e-14 * needed.x or result.y <= needed.y + 1e-14 * needed.y)
+  } else {
+    identical(result, needed)
+  }
+
   minimum = @orientation.convert_size(@minimum.extent())
   if @proportions() is some(proportions) { covering(minimum, proportions) } else { minimum }
 }
