@@ -27,6 +27,8 @@
 - Moving the frame or the picture changes the intended center and not the intended size, so zoom
   that the dial caused is still undone when the dial goes back.
 - A drag that moves nothing, such as a tap or a push against a limit, leaves the intent alone.
+- A second press during a drag keeps what the first one did, and canceling goes back only to that
+  press. Changing the view doesn't end a drag.
 - A resize makes the frame on screen the new intent. A handle stops at the minimum, and never crosses
   the opposite one.
 - A free corner goes to the allowed place that's nearest the pointer. A free edge, or a corner under

@@ -53,11 +53,37 @@ x runs right and y runs down, and the center of pixel (i, j) is (i + 0.5, j + 0.
 **Bad numbers.** A call that would change the cropper fails with `BadNumber`, and changes nothing, for a NaN, a position, size or angle beyond ±1e15, or a width or height under 1e-15.
 
 ## What's proved
-- Four quarter turns the same way, or the same flip twice, restore the crop bit for bit.
-- Setting any angles, and then the earlier one, restores the crop bit for bit. Dragging the dial there and back is only tested.
-- No point of the crop is outside the picture by more than a trillionth of the picture's side, float rounding included. That covers the rectangle that everything else is worked out from. Converting it to `crop()`, the screen and the output's whole pixels is only tested.
-- Fitting doesn't shrink a crop that has room anywhere in the picture. One that it shrinks reaches from one edge of the picture to the opposite one, so no less zoom would do. Three parts of that are only tested: the formula for how far a tilted rectangle reaches, the size that a ratio asks for, and the case where a side is down to the minimum.
+The proofs include float rounding. "Within rounding" below means a ten-billionth of the length or ratio in question, or less.
 
-These cover calls that return. The ranges that the rounding proofs need are checked on every call, and so is the rule that `output()` is never under the minimum.
+**Nothing outside the picture.** No point of `crop()` is outside the picture by more than a trillionth of the picture's side. Neither output's `to_source` takes a point of the output further out than ten times that, even after the move onto the source's grid.
 
-The rest is only tested: ratios, drags, the overlay, which way things turn, that the output shows what the frame did, that `output_at_minimum()` meets the minimum, that `output()` fails only when it must, and that nothing panics. The tests include random sessions, on pictures with sides from 1 to 2,147,483,647 pixels.
+**No needless zoom or slide.**
+- A free crop that meets the minimum, and has room anywhere in the picture, has exactly the size that was asked for.
+- If a crop is shrunk, no rectangle that's both wider and higher fits anywhere at that angle, within rounding.
+- Shrinking keeps the shape, within rounding, unless the minimum holds a side.
+- No other place inside the picture is nearer the intended center, within rounding.
+
+Under a ratio, these start from the size that the ratio asks for. That this keeps the intended area is only tested.
+
+**Round trips,** all bit for bit.
+- Four quarter turns the same way, or the same flip twice, restore the crop.
+- Dragging the dial anywhere, and back to where it was pressed, restores the crop.
+- After any mix of dial drags and `set_angle`, the earlier angle gives the earlier crop.
+- Canceling any drag restores the crop.
+
+**Size and shape.**
+- Both outputs meet the minimum, and `output_at_minimum()` has a side that's exactly at it. For `output()`, that's checked on every call, and it's proved to succeed whenever the minimum, in the chosen shape, has room.
+- `output()` is the crop's size rounded down to whole pixels, within rounding.
+- `crop()` has the chosen ratio within rounding, and both outputs have it to within a pixel.
+
+**During a drag,** the camera behind the overlay has the crop's angle, turns and flips. A drag of the frame or the picture changes only the intended center, and a drag of the dial only the angle.
+
+### Where the proofs stop
+They cover calls that return. The ranges that they need are checked on every call, and that nothing panics is only tested.
+
+They hold for whatever sine and cosine an angle is given, so it's only tested that those are right, and which way things turn. These are only tested too:
+- the overlay's positions and maps, and each output's `from_source`
+- that an output shows the same part of the picture as the frame did
+- where a drag ends up, `grip_at`, and `widest_angle()`
+
+tests/sessions.tests plays random sessions, on pictures with sides from 1 to 2,147,483,647 pixels. It checks the rules while the pointer is down too, and cancels and interrupts drags. tests/model.tests compares where drags of the frame, the picture and the handles end up with a slow model, on pictures of a usual size.
