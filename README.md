@@ -53,14 +53,14 @@ x runs right and y runs down, and the center of pixel (i, j) is (i + 0.5, j + 0.
 **Bad numbers.** A call that would change the cropper fails with `BadNumber`, and changes nothing, for a NaN, a position, size or angle beyond ±1e15, or a width or height under 1e-15.
 
 ## What's proved
-The proofs include float rounding. "Within rounding" below means a ten-billionth of the length or ratio in question, or less.
+The proofs include float rounding. "Within rounding" below means a ten-billionth or less: of a size or a ratio itself, or for a position, of the picture's side.
 
 **Nothing outside the picture.** No point of `crop()` is outside the picture by more than a trillionth of the picture's side. Neither output's `to_source` takes a point of the output further out than ten times that, even after the move onto the source's grid.
 
 **No needless zoom or slide.**
 - A free crop that meets the minimum, and has room anywhere in the picture, has exactly the size that was asked for.
 - If a crop is shrunk, no rectangle that's both wider and higher fits anywhere at that angle, within rounding.
-- Shrinking keeps the shape, within rounding, unless the minimum holds a side.
+- Shrinking keeps the shape, within rounding, unless a side is down to the minimum.
 - No other place inside the picture is nearer the intended center, within rounding.
 
 Under a ratio, these start from the size that the ratio asks for. That this keeps the intended area is only tested.
