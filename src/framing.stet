@@ -70,7 +70,7 @@ pub fn Framing.region(self) -> Region {
 pub fn Framing.crop_size(self) -> Extent {
   claim is_ordinary(result)
   claim if @has_room_for_minimum() { nearly_covers(result, @minimum.extent(), 2e-13) }
-  claim if @chosen_shape() is some(shape) { has_shape(result, shape, 2e-12) }
+  claim if @chosen_shape() is some(shape) { is_ordinary(shape) and has_shape(result, shape, 2e-12) }
 
   size = @region().size
   spec least = @least()
