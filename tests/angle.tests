@@ -1,5 +1,6 @@
-import cropframe { BadNumber }
-import ./helpers { crop_at, is_about, photo, photo_with }
+import cropframe { BadNumber, Cropper, Dial }
+import vectors { vec2 }
+import ./helpers { crop_at, is_about, photo, photo_with, pixels }
 
 expect photo().crop() == crop_at(200.0, 150.0, 400.0, 300.0)
 
@@ -16,6 +17,17 @@ test "turning the dial away and back restores the crop" (tenths: List<i16>) {
   for tenth in tenths { cropper.set_angle(F64(tenth) / 10.0) }
   cropper.set_angle(1.3)
   expect cropper.crop() == before
+}
+
+test "a dial that comes back to level in several drags restores the crop" {
+  var cropper = Cropper(pixels(1920, 1080), pixels(1080, 1080))
+  for tenths in [101.0, 102.0, -203.0] {
+    cropper.begin_drag(:dial(Dial { degrees_per_x: 0.1 }), vec2(0.0, 0.0))
+    cropper.drag_to(vec2(tenths, 0.0))
+    cropper.end_drag()
+  }
+
+  expect cropper.crop() == crop_at(960.0, 540.0, 1920.0, 1080.0)
 }
 
 test "a crop that's asked for is brought within the limits" {
