@@ -1,6 +1,7 @@
-import cropframe { BadNumber, Cropper, Dial }
+import cropframe { Aspect, BadNumber, Cropper, Dial, Handle }
+import random
 import vectors { vec2 }
-import ./helpers { crop_at, is_about, photo, photo_with, pixels }
+import ./helpers { crop_at, drag_by, is_about, is_near, photo, photo_with, pick, pixels }
 
 expect photo().crop() == crop_at(200.0, 150.0, 400.0, 300.0)
 
@@ -28,6 +29,43 @@ test "a dial that comes back to level in several drags restores the crop" {
   }
 
   expect cropper.crop() == crop_at(960.0, 540.0, 1920.0, 1080.0)
+}
+
+// An editor's keys add a step to the angle, so on the way back the floats don't quite cancel.
+test "it makes no difference that the dial came back in steps" (seed: u32) {
+  var rng = random.new(seed)
+  for _ in 0..20 {
+    (width, height) = (rng.between(100, 8000), rng.between(100, 8000))
+    minimum = pixels(pick(edit rng, [1, 100, width]), pick(edit rng, [1, 100, height]))
+    var direct = Cropper(pixels(width, height), minimum)
+    direct.set_aspect(pick(edit rng, [Aspect.free, Aspect.free, Aspect.ratio(3, 2)]))
+    size = vec2(F64(width), F64(height)) * vec2(rng.float() + 0.1, pick(edit rng, [0.5, 1.0]))
+    direct.set_crop(crop_at(F64(width) * rng.float(), F64(height) * rng.float(), size.x, size.y))
+    direct.set_angle(pick(edit rng, [0.0, 0.0, 90.0, -180.0, 360.0, F64(rng.between(-45, 45))]))
+
+    var stepped = copy direct
+    unit = pick(edit rng, [0.1, 0.01, 1.0 / 3.0])
+    steps = List.filled_by(rng.between(1, 200), _ => rng.between(-30, 30))
+    for step in steps + [-steps.sum()] { stepped.set_angle(stepped.angle() + F64(step) * unit) }
+    expect_same_output(stepped, direct)
+
+    handle = pick(edit rng, Handle.all)
+    drag_by(edit stepped, :handle(handle), 50.0 * handle.side.x, 50.0 * handle.side.y)
+    drag_by(edit direct, :handle(handle), 50.0 * handle.side.x, 50.0 * handle.side.y)
+    expect_same_output(stepped, direct)
+  }
+}
+
+fn expect_same_output(cropper: Cropper, other: Cropper) {
+  expect is_about(cropper.crop(), other.crop())
+  expected = other.output() catch _ {
+    expect cropper.output() fails _
+    return
+  }
+
+  output = cropper.output()
+  expect (output.width, output.height) == (expected.width, expected.height)
+  expect is_near(output.to_source.apply(vec2(0.0, 0.0)), expected.to_source.apply(vec2(0.0, 0.0)))
 }
 
 test "a crop that's asked for is brought within the limits" {
