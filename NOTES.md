@@ -20,6 +20,8 @@
 ## Other rules
 - The dial keeps the crop's shape, with one exception: once a side of a free crop is down to the
   minimum, that side stays, and the other one gives way.
+- An angle within a ten-billionth of a degree of level, or of any right angle, acts as exactly that.
+  `angle()` still returns what was set.
 - Choosing a ratio keeps the intended center and area, as far as they fit. Going back to free keeps
   the ratio's shape until the next resize.
 - The output's sides are rounded down to whole pixels, about the crop's center, so a ratio holds to

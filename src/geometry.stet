@@ -18,13 +18,18 @@ pub fn PixelSize.extent(self) -> Extent { vec2(F64(@width), F64(@height)) }
 pub type Tilt { pub readonly cos: F64, pub readonly sin: F64 }
   where -1.0 <= cos <= 1.0 and -1.0 <= sin <= 1.0
 
+// In degrees. It covers the rounding in thousands of a dial's steps, and moves no point of the
+// largest picture by a hundredth of a pixel.
+const right_angle_slack = 1e-10
+
 // Right angles come out exact, so that an edge of the frame can lie along an edge of the picture.
+// So do those that only miss by rounding, as 0.1 + 0.2 - 0.3 does.
 pub fn Tilt.new(degrees: F64) -> Tilt {
   require degrees.is_finite()
 
   within_turn = degrees % 360.0
   radians = within_turn.to_radians()
-  if within_turn % 90.0 == 0.0 {
+  if within_turn.is_near((within_turn / 90.0).round() * 90.0, right_angle_slack) {
     Tilt { cos: radians.cos().round(), sin: radians.sin().round() }
   } else {
     Tilt { cos: radians.cos(), sin: radians.sin() }
