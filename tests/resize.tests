@@ -85,6 +85,15 @@ test "a resize becomes the intent, but a push against a limit doesn't" {
   expect is_about(cropper.crop(), chosen)
 }
 
+test "a push against a limit leaves the intent alone at a very slight angle" {
+  var cropper = Cropper(pixels(each(4000..4050), 3000))
+  whole = cropper.crop()
+  cropper.set_angle(0.001)
+  drag_by(edit cropper, :handle(:right), 50.0, 0.0)
+  cropper.set_angle(0.0)
+  expect cropper.crop() == whole
+}
+
 test "a press finds a handle, the frame or the picture" {
   var cropper = photo_with(small)
   expect cropper.grip_at(vec2(200.0, 150.0)) == :picture
