@@ -1,6 +1,7 @@
-import cropframe { Cropper, Handle, Pixels, Rect, View }
+import cropframe { Aspect, Cropper, Handle, Pixels, Rect, View }
+import random
 import vectors { vec2 }
-import ./helpers { crop_at, drag_by, is_about, is_near, photo, photo_with, pixels }
+import ./helpers { crop_at, drag_by, is_about, is_near, photo, photo_with, pick, pixels }
 
 const small = crop_at(200.0, 150.0, 100.0, 100.0)
 
@@ -92,6 +93,36 @@ test "a push against a limit leaves the intent alone at a very slight angle" {
   drag_by(edit cropper, :handle(:right), 50.0, 0.0)
   cropper.set_angle(0.0)
   expect cropper.crop() == whole
+}
+
+// A tilted frame that's zoomed has two opposite corners on the picture's edges. Those may slide
+// along them, but no other handle can go outward.
+test "no blocked handle changes the intent, however slight the angle" (seed: u32) {
+  var rng = random.new(seed)
+  for _ in 0..50 {
+    (width, height) = (rng.between(300, 8000), rng.between(300, 8000))
+    bounds = vec2(F64(width), F64(height))
+    var cropper = Cropper(pixels(width, height), pixels(200, pick(edit rng, [200, height - 1])))
+    cropper.set_aspect(pick(edit rng, [Aspect.free, Aspect.free, Aspect.ratio(16, 9)]))
+    cropper.set_crop(crop_at(0.0, 0.0, 2e4, 2e4 * (rng.float() + 0.5)))
+    tilt = pick(edit rng, [4.0, -4.0]) * (rng.float() + 1.0) * 0.1.powi(rng.below(9))
+    cropper.set_angle(pick(edit rng, [0.0, 90.0]) + tilt)
+
+    overlay = cropper.overlay()
+    for handle in Handle.all {
+      at = overlay.to_source.apply(overlay.handle(handle))
+      clearance = at.min(bounds - at)
+      is_corner = handle.side.x != 0.0 and handle.side.y != 0.0
+      if is_corner and min(clearance.x, clearance.y) < 1e-9 { continue }
+
+      var pushed = copy cropper
+      drag_by(edit pushed, :handle(handle), 50.0 * handle.side.x, 50.0 * handle.side.y)
+      pushed.set_angle(0.0)
+      var left_alone = copy cropper
+      left_alone.set_angle(0.0)
+      expect pushed.crop() == left_alone.crop()
+    }
+  }
 }
 
 test "a press finds a handle, the frame or the picture" {
