@@ -47,19 +47,25 @@ fn Resize.grown_toward(self, wanted: Extent) -> Region { @grown(@as_far_as_allow
 fn Resize.limits(self) -> List<Limit> {
   above_least = @region.size - @least
   var limits: List<Limit> = [
-    Limit(vec2(-1.0, 0.0), above_least.x),
-    Limit(vec2(0.0, -1.0), above_least.y),
+    @limit(vec2(-1.0, 0.0), above_least.x),
+    @limit(vec2(0.0, -1.0), above_least.y),
   ]
   for corner in corners {
     at = @region.point(corner)
     movement = (@side + corner) / 2
     rightward = @region.tilt.apply(vec2(1.0, 0.0)) * movement
     downward = @region.tilt.apply(vec2(0.0, 1.0)) * movement
-    limits.extend([Limit(-rightward, at.x), Limit(rightward, @bounds.x - at.x)])
-    limits.extend([Limit(-downward, at.y), Limit(downward, @bounds.y - at.y)])
+    limits.extend([@limit(-rightward, at.x), @limit(rightward, @bounds.x - at.x)])
+    limits.extend([@limit(-downward, at.y), @limit(downward, @bounds.y - at.y)])
   }
 
   limits
+}
+
+// Rounding can leave a region a hair past a limit, or a hair short of it. Neither counts as room,
+// since at a slight angle a hair would let a corner run a long way beside the edge.
+fn Resize.limit(self, rate: Point, spare: F64) -> Limit {
+  Limit { rate, spare: if spare > @bounds.length() * 1e-14 { spare } else { 0.0 } }
 }
 
 // Goes straight toward a growth, and stops at the first limit.
@@ -88,9 +94,6 @@ fn Resize.nearest_allowed(self, wanted: Extent) -> Extent {
 
   nearest
 }
-
-// Rounding can leave a region a hair past a limit. It may stay there, but go no further.
-fn Limit.new(rate: Point, spare: F64) -> Limit { Limit { rate, spare: max(spare, 0.0) } }
 
 fn Limit.excess(self, growth: Extent) -> F64 { @rate.dot(growth) - @spare }
 
