@@ -67,6 +67,15 @@ test "an upright dial that starts past its limit can only come back" {
   expect cropper.angle() == 25.0
 }
 
+test "a dial with no limit stops at an angle that can be set again" {
+  var cropper = photo_with(small)
+  way = each(1.0, -1.0)
+  cropper.begin_drag(:dial(Dial { degrees_per_x: 1e15, limit: F64.infinity() }), vec2(0.0, 0.0))
+  cropper.drag_to(vec2(10.0 * way, 0.0))
+  cropper.set_angle(cropper.angle())
+  expect cropper.angle() == 1e15 * way
+}
+
 test "a turn in the middle of a drag isn't undone by the next move" {
   var cropper = photo_with(small)
   cropper.begin_drag(:frame, vec2(0.0, 0.0))
