@@ -29,7 +29,7 @@ pub fn two_flips_restore(edit cropper: Cropper, flip: Flip) {
 }
 
 pub fn dial_away_and_back_restores(edit cropper: Cropper, angles: [F64]) {
-  claim succeeds == (is_accepted((old cropper).angle()) and angles.all(angle => is_accepted(angle)))
+  claim succeeds == angles.all(angle => is_accepted(angle))
   claim if succeeds { cropper.has_framing_of(old cropper) }
   claim if succeeds { identical(cropper.crop(), (old cropper).crop()) }
 

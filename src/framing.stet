@@ -7,13 +7,16 @@ import vectors { vec2 }
 import ./aspect { Aspect, covering, reshaped }
 import ./camera { Camera }
 import ./geometry { Extent, PixelSize, Point, Tilt }
+import ./input { largest }
 import ./lemmas/shapes
 import ./orientation { Orientation, Turn }
 import ./region { Region, has_room, keeps_minimum, zooms_as_needed }
 import ./sizes { has_shape, is_ordinary, keeps_shape, nearly_covers }
 
-// Without -0, each angle has just one form, so setting it again restores the very same bits.
-pub type Degrees = F64 where it.is_finite() and (it != 0.0 or it.bits() == 0)
+// Any angle that's held can be set again. Without -0, each has just one form, so that restores the
+// very same bits.
+pub type Degrees = F64
+  where it.is_finite() and it.abs() <= largest and (it != 0.0 or it.bits() == 0)
 
 pub data Framing {
   picture: PixelSize,

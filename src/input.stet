@@ -3,7 +3,7 @@
 import ./geometry { Point }
 
 // Far beyond any screen or picture, and small enough that products and quotients stay finite.
-const largest = 1e15
+pub const largest = 1e15
 const smallest = 1e-15
 
 pub data BadNumber { what: Text, value: F64 }
