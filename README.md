@@ -50,7 +50,7 @@ x runs right and y runs down, and the center of pixel (i, j) is (i + 0.5, j + 0.
 
 **Too few pixels.** A small picture may have no room for the minimum size at some angle, turn or ratio. The frame still stays inside it, and `output()` fails with `TooFewPixels`. You can tell the person, upscale with `output_at_minimum()`, or stop the dial early with `Dial { limit: min(45.0, cropper.widest_angle()) }`.
 
-**Bad numbers.** A call that would change the cropper fails with `BadNumber`, and changes nothing, for a NaN, a position, size or angle beyond ±1e15, or a width or height under 1e-15.
+**Bad numbers.** A call that would change the cropper fails with `BadNumber`, and changes nothing, for a NaN, a position, size or angle beyond ±1e15, or a width or height under 1e-15. A dial's limit may be infinite, and the dial then stops at ±1e15.
 
 ## What's proved
 The proofs include float rounding. "Within rounding" below means a ten-billionth or less: of a size or a ratio itself, or for a position, of the picture's side.

@@ -6,6 +6,7 @@
 import ./camera { Camera }
 import ./framing { Framing }
 import ./geometry { Point }
+import ./input { largest }
 import ./overlay { Fit, Handle, Overlay }
 import ./region { Region, has_room }
 import ./resize { Resize }
@@ -108,8 +109,9 @@ fn is_only_rounding(change: Point, framing: Framing) -> Bool {
 fn dialed(take framing: Framing, dial: Dial, offset: Point) -> Framing {
   before = framing.angle()
   wanted = before + offset.x * dial.degrees_per_x + offset.y * dial.degrees_per_y
+  limit = min(dial.limit, largest)
 
   // An angle that was already past the limit doesn't jump back when the dial is touched.
-  framing.set_angle(wanted.clamp(min(-dial.limit, before), max(dial.limit, before)))
+  framing.set_angle(wanted.clamp(min(-limit, before), max(limit, before)))
   framing
 }
