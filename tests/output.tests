@@ -86,5 +86,11 @@ test "there are enough pixels up to the widest angle, and no further" {
   expect cropper.output() fails TooFewPixels { .. }
 }
 
+test "the widest angle isn't negative when the minimum only just fits" {
+  var cropper = Cropper(pixels(2_125_843_056, 554_110_467), pixels(72_633_100, 554_110_467))
+  cropper.set_aspect(:original)
+  expect cropper.widest_angle() == 0.0
+}
+
 expect photo().widest_angle() == 180.0
 expect Cropper(pixels(100, 50), pixels(256, 256)).widest_angle() == 0.0
