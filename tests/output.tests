@@ -1,6 +1,7 @@
-import cropframe { Cropper, TooFewPixels, Transform }
+import cropframe { Aspect, Cropper, Dial, Pixels, TooFewPixels, Transform }
+import random { Rng }
 import vectors { vec2 }
-import ./helpers { crop_at, is_near, photo, photo_with, pixels }
+import ./helpers { crop_at, is_near, photo, photo_with, pick, pixels }
 
 // Resamples a picture of letters, as an editor would. A slash ends each row.
 fn rendered(cropper: Cropper) -> Text {
@@ -90,6 +91,33 @@ test "the widest angle isn't negative when the minimum only just fits" {
   var cropper = Cropper(pixels(2_125_843_056, 554_110_467), pixels(72_633_100, 554_110_467))
   cropper.set_aspect(:original)
   expect cropper.widest_angle() == 0.0
+}
+
+test "a dial that stops at the widest angle works, and keeps enough pixels" (seed: u32) {
+  var rng = random.new(seed)
+  for _ in 0..1000 {
+    largest = pick(edit rng, [5, 8000, 2_147_483_647, 2_147_483_647])
+    (width, height) = (rng.between(1, largest), rng.between(1, largest))
+    minimum = pixels(any_minimum(edit rng, width), any_minimum(edit rng, height))
+    var cropper = Cropper(pixels(width, height), minimum)
+    cropper.set_aspect(pick(edit rng, [Aspect.free, Aspect.original, Aspect.ratio(16, 9)]))
+    if rng.below(4) == 0 { cropper.turn(:clockwise) }
+    had_enough = has_enough_pixels(cropper)
+
+    cropper.begin_drag(:dial(Dial { limit: cropper.widest_angle() }), vec2(0.0, 0.0))
+    cropper.drag_to(vec2(pick(edit rng, [1000.0, -1000.0]), 0.0))
+    expect cropper.angle().abs() == cropper.widest_angle()
+    expect has_enough_pixels(cropper) == had_enough
+  }
+}
+
+fn any_minimum(edit rng: Rng, side: Pixels) -> Pixels {
+  pick(edit rng, [1, rng.between(1, side), max(1, side - 1), side])
+}
+
+fn has_enough_pixels(cropper: Cropper) -> Bool {
+  _ = cropper.output() catch _ { return false }
+  true
 }
 
 expect photo().widest_angle() == 180.0
