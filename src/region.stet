@@ -97,7 +97,9 @@ fn tilt_that_spans(along: F64, across: F64, room: F64) -> F64 {
   diagonal = along.hypot(across)
   if along >= room { return 0.0 }
   if diagonal <= room { return 180.0 }
-  ((room / diagonal).asin() - along.atan2(across)).to_degrees()
+
+  // With only a hair to spare, the two angles may round the wrong way around.
+  max((room / diagonal).asin() - along.atan2(across), 0.0).to_degrees()
 }
 
 pub fn has_room(size: Extent, tilt: Tilt, bounds: Extent) -> Bool {
