@@ -44,11 +44,22 @@ pub type Cropper { framing: Framing, view: View, drag: Drag? = none }
   // A call that turns the picture, or changes the aspect, has to end the drag.
   claim if @drag is some(held) { held.leads_to(@framing) }
 
-// Starts with the whole picture in the frame. `minimum` is the smallest output that's allowed.
+  // Every claim on the crop and the output is measured against these two.
+  claim every method {
+    @framing.picture == old @framing.picture and @framing.minimum == old @framing.minimum
+  }
+
+  // The shape that was chosen lasts until the next is.
+  claim every method except [set_aspect, turn] { @aspect() == (old self).aspect() }
+
+// Starts with the whole picture in the frame, if that meets `minimum`, which is the smallest output
+// that's allowed.
 pub fn Cropper.new(
   picture: PixelSize,
   minimum: PixelSize = PixelSize { width: 1, height: 1 },
 ) -> Cropper {
+  claim result.framing.picture == picture and result.framing.minimum == minimum
+
   area = Rect { x: 0.0, y: 0.0, width: F64(picture.width), height: F64(picture.height) }
   Cropper { framing: Framing(picture, minimum), view: View { area } }
 }
@@ -96,6 +107,8 @@ pub fn Cropper.orientation(self) -> Orientation { @framing.orientation }
 
 // Gives the picture and the frame a quarter turn together.
 pub fn Cropper.turn(edit self, turn: Turn) {
+  claim @aspect() == (old self).aspect().turned()
+
   @end_drag()
   @framing.turn(turn)
 }
@@ -111,6 +124,8 @@ pub fn Cropper.aspect(self) -> Aspect { @framing.aspect }
 // Holds the frame to a shape. It keeps the intended center and area, so trying one ratio after
 // another doesn't wear the crop down.
 pub fn Cropper.set_aspect(edit self, aspect: Aspect) {
+  claim @aspect() == aspect
+
   @end_drag()
   @framing.set_aspect(aspect)
 }
