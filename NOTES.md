@@ -4,6 +4,18 @@
 - **What if the picture has no room for the minimum size** at some angle, turn or ratio? The spec
   doesn't say which gives way. Here the crop stays inside the picture and the dial keeps turning.
   `output` then fails, and the editor can choose to upscale, or to stop its dial earlier.
+- **Should a free frame keep its own shape when the minimum fits nowhere?** Here it takes the
+  minimum's, and its handles lock. With a minimum of 1080 by 1080, a 1920 by 1080 picture is cropped
+  to a square at 0.1 degrees. Keeping the shape would suit an editor that upscales, but the frame
+  would jump when the dial passed the widest angle.
+- **Is a ratio that's off by under a pixel good enough for the minimum?** Here it isn't. A picture of
+  1366 by 768, with that as its minimum, has too few pixels at 16:9.
+- **What does a press inside a very small frame take?** Here a handle within reach always wins. A
+  frame under twice the reach on screen can only be moved by the picture around it, and its corners
+  hide its edges. The handles could instead reach less far inward.
+- **Should a saved edit keep the intended crop?** Only a copy of the `Cropper` does. One that's rebuilt
+  from `crop()` doesn't zoom out again when the dial goes back. That would take a call to read the
+  intent.
 - **May a rotation move the crop to save zoom?** "Only as much as necessary" is taken strictly: the
   crop slides first, and the picture is enlarged only if the crop fits nowhere.
 - **Does a ratio turn with the picture?** A photo editor wants that, and a banner editor doesn't, so
@@ -30,7 +42,7 @@
   that the dial caused is still undone when the dial goes back.
 - A drag that moves nothing, such as a tap or a push against a limit, leaves the intent alone.
 - A second press during a drag keeps what the first one did, and canceling goes back only to that
-  press. Changing the view doesn't end a drag.
+  press. Changing the view doesn't end a drag, and only shows once that ends, unless it's the dial's.
 - A resize makes the frame on screen the new intent. A handle stops at the minimum, and never crosses
   the opposite one.
 - A free corner goes to the allowed place that's nearest the pointer. A free edge, or a corner under

@@ -40,20 +40,20 @@ demo/main.stet is a longer example, which prints an editing session as an SVG. B
 | `set_angle(degrees)`, `angle()` | The dial, clockwise. Any angle works. |
 | `turn(:clockwise)`, `flip(:horizontal)`, `orientation()` | Quarter turns and flips of what's on screen. |
 | `set_aspect(aspect)`, `aspect()` | `:free`, `:original`, `:ratio(16, 9)`, which turns with the picture, or `:fixed(3, 1)`, which doesn't. |
-| `set_crop(crop)`, `crop()` | The crop's center and size in source pixels. For a pinch or a wheel, scale the size and set it again. |
+| `set_crop(crop)`, `crop()` | The crop's center and size in source pixels. For a pinch or a wheel, scale the crop that the gesture began with, and set that. One that you read back on the way may have lost its shape to the minimum. |
 | `overlay()` | The frame, its handles and grid, the picture's corners, and the maps between screen and source. |
 | `output()` | The size in pixels at the source's resolution, and the maps between output and source. |
 | `output_at_minimum()` | The same, scaled down or up to just meet the minimum, as for an avatar. |
 | `widest_angle()` | How far the dial can go before the minimum no longer fits. |
 
-x runs right and y runs down, and the center of pixel (i, j) is (i + 0.5, j + 0.5). A `Cropper` is a plain value, so keep copies for undo. To rebuild a saved edit, flip horizontally if it was mirrored, turn clockwise, and then set the angle, aspect and crop.
+x runs right and y runs down, and the center of pixel (i, j) is (i + 0.5, j + 0.5). A `Cropper` is a plain value, so keep copies for undo. To rebuild a saved edit, flip horizontally if it was mirrored, turn clockwise, and then set the angle, aspect and crop. Any zoom that the dial had caused is then part of the crop.
 
 **Too few pixels.** A small picture may have no room for the minimum size at some angle, turn or ratio. The frame still stays inside it, and `output()` fails with `TooFewPixels`. You can tell the person, upscale with `output_at_minimum()`, or stop the dial early with `Dial { limit: min(45.0, cropper.widest_angle()) }`.
 
 **Bad numbers.** A call that would change the cropper fails with `BadNumber`, and changes nothing, for a NaN, a position, size or angle beyond ±1e15, or a width or height under 1e-15. A dial's limit may be infinite, and the dial then stops at ±1e15.
 
 ## What's proved
-The proofs include float rounding. "Within rounding" below means a ten-billionth or less: of a size or a ratio itself, or for a position, of the picture's side.
+The proofs include float rounding. "Within rounding" below means a ten-billionth or less: of a size or a ratio itself, or for a position, of the picture's side. No call changes the picture's size or the minimum, and only `set_aspect` and `turn` change the aspect.
 
 **Nothing outside the picture.** No point of `crop()` is outside the picture by more than a trillionth of the picture's side. Neither output's `to_source` takes a point of the output further out than ten times that, even after the move onto the source's grid.
 
@@ -81,7 +81,10 @@ Under a ratio, these start from the size that the ratio asks for. That this keep
 ### Where the proofs stop
 They cover calls that return. The ranges that they need are checked on every call, and that nothing panics is only tested.
 
-They hold for whatever sine and cosine an angle is given, so it's only tested that those are right, and which way things turn. These are only tested too:
+They hold for whatever sine and cosine an angle is given, so it's only tested that those are right. These are only tested too:
+- what a single turn or flip does to the picture, and which way the dial turns it
+- that a dial which comes back to level in steps, and so misses 0 by rounding, restores the crop
+- that a push against a limit leaves the intended crop alone
 - the overlay's positions and maps, and each output's `from_source`
 - that an output shows the same part of the picture as the frame did
 - where a drag ends up, `grip_at`, and `widest_angle()`
