@@ -13,9 +13,9 @@
 - **What does a press inside a very small frame take?** Here a handle within reach always wins. A
   frame under twice the reach on screen can only be moved by the picture around it, and its corners
   hide its edges. The handles could instead reach less far inward.
-- **Should a saved edit keep the intended crop?** Only a copy of the `Cropper` does. One that's rebuilt
-  from `crop()` doesn't zoom out again when the dial goes back. That would take a call to read the
-  intent.
+- **Should a saved edit keep the intended crop?** Only a copy of the `Cropper` does. One that's
+  rebuilt from `crop()` doesn't zoom out again when the dial goes back. That would take a call to
+  read the intent.
 - **May a rotation move the crop to save zoom?** "Only as much as necessary" is taken strictly: the
   crop slides first, and the picture is enlarged only if the crop fits nowhere.
 - **Does a ratio turn with the picture?** A photo editor wants that, and a banner editor doesn't, so
@@ -42,7 +42,8 @@
   that the dial caused is still undone when the dial goes back.
 - A drag that moves nothing, such as a tap or a push against a limit, leaves the intent alone.
 - A second press during a drag keeps what the first one did, and canceling goes back only to that
-  press. Changing the view doesn't end a drag, and only shows once that ends, unless it's the dial's.
+  press. Changing the view doesn't end a drag. While the frame, the picture or a handle is held,
+  the overlay keeps to the old view.
 - A resize makes the frame on screen the new intent. A handle stops at the minimum, and never crosses
   the opposite one.
 - A free corner goes to the allowed place that's nearest the pointer. A free edge, or a corner under
