@@ -1,25 +1,12 @@
 # Notes
 
 ## Open questions
-- **What if the picture has no room for the minimum size** at some angle, turn or ratio? The spec
-  doesn't say which gives way. Here the crop stays inside the picture and the dial keeps turning.
-  `output` then fails, and the editor can choose to upscale, or to stop its dial earlier.
-- **Should a free frame keep its own shape when the minimum fits nowhere?** Here it takes the
-  minimum's, and its handles lock. With a minimum of 1080 by 1080, a 1920 by 1080 picture is cropped
-  to a square at 0.1 degrees. Keeping the shape would suit an editor that upscales, but the frame
-  would jump when the dial passed the widest angle.
-- **Is a ratio that's off by under a pixel good enough for the minimum?** Here it isn't. A picture of
-  1366 by 768, with that as its minimum, has too few pixels at 16:9.
 - **What does a press inside a very small frame take?** Here a handle within reach always wins. A
   frame under twice the reach on screen can only be moved by the picture around it, and its corners
   hide its edges. The handles could instead reach less far inward.
 - **Should a saved edit keep the intended crop?** Only a copy of the `Cropper` does. One that's
   rebuilt from `crop()` doesn't zoom out again when the dial goes back. That would take a call to
   read the intent.
-- **May a rotation move the crop to save zoom?** "Only as much as necessary" is taken strictly: the
-  crop slides first, and the picture is enlarged only if the crop fits nowhere.
-- **Does a ratio turn with the picture?** A photo editor wants that, and a banner editor doesn't, so
-  there's an aspect for each. The minimum size belongs to the output, and never turns.
 
 ## Rules that must always hold
 1. My crop never includes anything outside the picture, within rounding.
@@ -30,12 +17,17 @@
 6. What I see in the frame is what I get in the output.
 
 ## Other rules
+- A rotation slides the crop first, and enlarges the picture only if the crop fits nowhere.
 - The dial keeps the crop's shape, with one exception: once a side of a free crop is down to the
   minimum, that side stays, and the other one gives way.
 - An angle within a ten-billionth of a degree of level, or of any right angle, acts as exactly that.
   `angle()` still returns what was set.
 - Choosing a ratio keeps the intended center and area, as far as they fit. Going back to free keeps
   the ratio's shape until the next resize.
+- `:ratio` and `:original` turn with the picture. `:fixed` doesn't, and nor does the minimum size,
+  which belongs to the output.
+- A ratio that misses the minimum by under a pixel still misses it. A picture of 1366 by 768, with
+  that as its minimum, has too few pixels at 16:9.
 - The output's sides are rounded down to whole pixels, about the crop's center, so a ratio holds to
   within a pixel. A level crop at full size also moves up to half a pixel, onto the source's grid.
 - Moving the frame or the picture changes the intended center and not the intended size, so zoom
@@ -48,5 +40,6 @@
   the opposite one.
 - A free corner goes to the allowed place that's nearest the pointer. A free edge, or a corner under
   a ratio, stops at the first limit. An edge under a ratio spreads evenly, and then to the open side.
-- Where the minimum fits nowhere, a free frame takes the minimum's shape. The frame is then as large
-  as fits, and can be moved but not resized.
+- Where the minimum fits nowhere, the dial keeps turning, the full-size output fails, and a free
+  frame takes the minimum's shape. The frame is then as large as fits, and can be moved but not
+  resized.

@@ -77,6 +77,19 @@ test "a crop with too few pixels is only scaled up on request" {
   expect is_near(output.to_source.apply(vec2(0.0, 0.0)), vec2(0.0, 150.0))
 }
 
+test "a free frame takes the minimum's shape where that fits nowhere, as README.md warns" {
+  var cropper = Cropper(pixels(1920, 1080), pixels(1080, 1080))
+  cropper.set_angle(0.1)
+  expect cropper.angle() == 0.1 and cropper.crop().width == cropper.crop().height
+  expect cropper.output() fails TooFewPixels { width: 1078, height: 1078, .. }
+}
+
+test "a ratio that misses the minimum by under a pixel still misses it" {
+  var cropper = Cropper(pixels(1366, 768), pixels(1366, 768))
+  cropper.set_aspect(:ratio(16, 9))
+  expect cropper.output() fails TooFewPixels { width: 1365, height: 768, .. }
+}
+
 test "there are enough pixels up to the widest angle, and no further" {
   var cropper = Cropper(pixels(400, 300), each(pixels(256, 256), pixels(390, 100), pixels(10, 300)))
   widest = cropper.widest_angle()
