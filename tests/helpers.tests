@@ -13,6 +13,8 @@ pub fn crop_at(x: F64, y: F64, width: F64, height: F64) -> Crop {
 // A picture of 400 by 300, with a minimum of 40 by 30.
 pub fn photo() -> Cropper { Cropper(pixels(400, 300), pixels(40, 30)) }
 
+pub fn large_photo() -> Cropper { Cropper(pixels(4000, 3000), pixels(40, 40)) }
+
 pub fn photo_with(crop: Crop, degrees: F64 = 0.0) -> Cropper {
   var cropper = photo()
   cropper.set_crop(crop)
