@@ -22,6 +22,17 @@ pub type Grip = frame | picture | handle(Handle) | dial(Dial)
 pub data Drag { grip: Grip, start: Point, before: Framing, camera: Camera }
 
 pub fn grip_at(overlay: Overlay, fit: Fit, pointer: Point, reach: F64) -> Grip {
+  // However small the frame is, its middle never resizes it, and no handle hides another.
+  claim if overlay.frame.has_area() and identical(pointer, overlay.frame.center()) {
+    result is not :handle(_)
+  }
+
+  claim every handle: Handle {
+    if overlay.frame.is_above_rounding(reach) and identical(pointer, overlay.handle(handle)) {
+      result == :handle(handle)
+    }
+  }
+
   offset = pointer - overlay.frame.center()
   past_edge = offset.abs() - overlay.frame.size() / 2
   if past_edge.x > reach or past_edge.y > reach { return :picture }

@@ -5,6 +5,7 @@ import ./camera { Camera }
 import ./framing { Framing }
 import ./geometry { Extent, Point }
 import ./region { corners }
+import ./sizes { is_ordinary }
 import ./transform { Transform }
 
 // x and y are the top left corner.
@@ -43,6 +44,17 @@ pub fn Rect.center(self) -> Point { vec2(@x, @y) + @size() / 2 }
 pub fn Rect.size(self) -> Extent { vec2(@width, @height) }
 
 fn Rect.scale_to_hold(self, size: Extent) -> F64 { min(@width / size.x, @height / size.y) }
+
+pub spec fn Rect.has_area(self) -> Bool {
+  is_ordinary(@size()) and @x.abs() <= 1e26 and @y.abs() <= 1e26
+}
+
+// Says that neither the sides nor `reach` are lost in the rounding of the screen's coordinates.
+pub spec fn Rect.is_above_rounding(self, reach: F64) -> Bool {
+  @has_area()
+    and min(@width, reach) >= 1e-14 * (@x.abs() + @width)
+    and min(@height, reach) >= 1e-14 * (@y.abs() + @height)
+}
 
 pub fn Overlay.handle(self, handle: Handle) -> Point {
   @frame.center() + @frame.size() * handle.side / 2

@@ -1,8 +1,9 @@
 // What a press takes hold of, on frames of every size.
 
-import cropframe { Crop, Cropper, Fit, Rect, View }
+import cropframe { Crop, Cropper, Fit, Grip, Point, Rect, View }
+import random
 import vectors { vec2 }
-import ./helpers { crop_at, large_photo }
+import ./helpers { crop_at, large_photo, pick }
 
 // On screen, this runs from (490, 365) to (510, 385).
 const face = crop_at(2000.0, 1500.0, 80.0, 80.0)
@@ -44,4 +45,55 @@ test "the middle of a low frame that fills the view takes the picture" {
   cropper = showing(crop_at(2000.0, 1500.0, 4000.0, 40.0), :frame)
   expect cropper.grip_at(vec2(500.0, 375.0)) == :picture
   expect cropper.grip_at(vec2(500.0, 372.0)) == :handle(:top)
+}
+
+// The scale is a quarter, so the presses fall exactly on each boundary, and just to either side.
+test "a press takes what a plain reading of the rule says" (seed: u32) {
+  var rng = random.new(seed)
+  size = vec2(F64(rng.between(10, 80)), F64(rng.between(10, 80))) * 4
+  cropper = showing(crop_at(F64(rng.between(500, 3500)), 1000.0, size.x, size.y), :picture)
+  frame = cropper.overlay().frame
+  reach = pick(edit rng, [0.0, 3.0, 12.0, 12.0, 44.0])
+  for x in presses_across(frame.x, frame.width, reach) {
+    for y in presses_across(frame.y, frame.height, reach) {
+      expect cropper.grip_at(vec2(x, y), reach) == plain_grip(frame, vec2(x, y), reach)
+    }
+  }
+}
+
+fn presses_across(start: F64, length: F64, reach: F64) -> List<F64> {
+  depths = [-reach, 0.0, reach, length / 4.0, length / 2.0].flat_map(depth => [
+    depth - 0.01,
+    depth,
+    depth + 0.01,
+  ])
+  depths.flat_map(depth => [start + depth, start + length - depth])
+}
+
+// This is for a view that fits the picture.
+fn plain_grip(frame: Rect, pointer: Point, reach: F64) -> Grip {
+  across = side_reaching(pointer.x, frame.x, frame.width, reach) else return :picture
+  down = side_reaching(pointer.y, frame.y, frame.height, reach) else return :picture
+  match (across, down) {
+    (:first, :first) => :handle(:top_left)
+    (:neither, :first) => :handle(:top)
+    (:last, :first) => :handle(:top_right)
+    (:first, :neither) => :handle(:left)
+    (:neither, :neither) => :frame
+    (:last, :neither) => :handle(:right)
+    (:first, :last) => :handle(:bottom_left)
+    (:neither, :last) => :handle(:bottom)
+    (:last, :last) => :handle(:bottom_right)
+  }
+}
+
+type Side = first | neither | last
+
+// Returns none for a press that's out of reach, outside the frame.
+fn side_reaching(at: F64, start: F64, length: F64, reach: F64) -> Side? {
+  end = start + length
+  inward = min(reach, length / 4.0)
+  if start - reach <= at <= start + inward { return :first }
+  if end - inward <= at <= end + reach { return :last }
+  if start < at < end { :neither } else { none }
 }

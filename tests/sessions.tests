@@ -49,6 +49,7 @@ test "the largest and smallest numbers that are accepted give an output inside t
     cropper.drag_to(vec2(1e15, -1e15))
     cropper.end_drag()
     session = Session { cropper, picture, minimum, rng: random.new(0) }
+    session.check_grips()
     session.check_minimum_output()
     session.check_full_size_output()
   }
@@ -178,6 +179,7 @@ fn Session.check_rules(edit self) {
   @check_round_trips()
   @check_shape()
   @check_overlay()
+  @check_grips()
   @check_minimum_output()
   @check_full_size_output()
 }
@@ -375,6 +377,20 @@ fn Session.check_overlay(self) {
   }
 
   expect (overlay.frame.size() / overlay.scale - size_of(@cropper)).length() <= @rounding()
+}
+
+// The frame's middle never resizes it, and each handle is taken where it's drawn. A side can be too
+// short for the screen's floats, and its handles are then drawn on the middle line.
+fn Session.check_grips(self) {
+  overlay = @cropper.overlay()
+  middle = overlay.frame.center()
+  expect @cropper.grip_at(middle) is :frame | :picture
+  for handle in Handle.all {
+    at = overlay.handle(handle)
+    if (handle.side.x == 0.0 or at.x != middle.x) and (handle.side.y == 0.0 or at.y != middle.y) {
+      expect @cropper.grip_at(at) == :handle(handle)
+    }
+  }
 }
 
 // Each corner of the output is inside the picture, and at the same corner of the frame on screen.
