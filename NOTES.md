@@ -1,9 +1,6 @@
 # Notes
 
 ## Open questions
-- **What does a press inside a very small frame take?** Here a handle within reach always wins. A
-  frame under twice the reach on screen can only be moved by the picture around it, and its corners
-  hide its edges. The handles could instead reach less far inward.
 - **Should a saved edit keep the intended crop?** Only a copy of the `Cropper` does. One that's
   rebuilt from `crop()` doesn't zoom out again when the dial goes back. That would take a call to
   read the intent.
@@ -15,6 +12,8 @@
 4. Four quarter turns, or the same flip twice, give me exactly the crop that I had.
 5. I never get an output that's smaller than the minimum, or of another shape than I chose.
 6. What I see in the frame is what I get in the output.
+7. However small the frame is, a press in its middle never resizes it, and each of its eight handles
+   can be taken where it's drawn.
 
 ## Other rules
 - A rotation slides the crop first, and enlarges the picture only if the crop fits nowhere.

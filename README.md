@@ -48,6 +48,8 @@ demo/main.stet is a longer example, which prints an editing session as an SVG. B
 
 x runs right and y runs down, and the center of pixel (i, j) is (i + 0.5, j + 0.5). A `Cropper` is a plain value, so keep copies for undo. To rebuild a saved edit, flip horizontally if it was mirrored, turn clockwise, and then set the angle, aspect and crop. Any zoom that the dial had caused is then part of the crop.
 
+**Presses.** Each side of the frame reaches `reach` outward. Inward it reaches as far, or a quarter of the way across the frame if that's less, so a small frame keeps a middle to drag. A press exactly at that distance takes the handle, and one that two neighboring sides both reach takes their corner. Any other press takes the picture, or the frame if it's inside and the view has `fit: :picture`.
+
 **Too few pixels.** A small picture may have no room for the minimum size at some angle, turn or ratio. The frame still stays inside it, and `output()` fails with `TooFewPixels`. You can tell the person, upscale with `output_at_minimum()`, or stop the dial early with `Dial { limit: min(45.0, cropper.widest_angle()) }`.
 
 Beware that a free frame then takes the minimum's shape, and can't be resized. With a minimum of 1080 by 1080, a picture of 1920 by 1080 is cropped to a square at 0.1 degrees. So if your editor upscales, give as its minimum the fewest source pixels that you would really accept, and not the size that you upscale to. Then scale `output()` up yourself.
@@ -80,6 +82,8 @@ Under a ratio, these start from the size that the ratio asks for. That this keep
 
 **During a drag,** the camera behind the overlay has the crop's angle, turns and flips. A drag of the frame or the picture changes only the intended center, and a drag of the dial only the angle.
 
+**Small frames.** A press in the very middle of the overlay's frame never takes a handle. A press where a handle is drawn takes that handle, unless a side or the reach is so short that it's lost in rounding, which is under 1e-14 of the frame's coordinates. Both are proved for sides from 1e-26 to 1e26 on screen, and positions up to 1e26.
+
 ### Where the proofs stop
 They cover calls that return. The ranges that they need are checked on every call, and that nothing panics is only tested.
 
@@ -89,6 +93,7 @@ They hold for whatever sine and cosine an angle is given, so it's only tested th
 - that a push against a limit leaves the intended crop alone
 - the overlay's positions and maps, and each output's `from_source`
 - that an output shows the same part of the picture as the frame did
-- where a drag ends up, `grip_at`, and `widest_angle()`
+- what a press takes anywhere else, and that `grip_at` goes by the overlay that's drawn
+- where a drag ends up, and `widest_angle()`
 
-tests/sessions.tests plays random sessions, on pictures with sides from 1 to 2,147,483,647 pixels. It checks the rules while the pointer is down too, and cancels and interrupts drags. tests/model.tests compares where drags of the frame, the picture and the handles end up with a slow model, on pictures of a usual size.
+tests/sessions.tests plays random sessions, on pictures with sides from 1 to 2,147,483,647 pixels. It checks the rules while the pointer is down too, and cancels and interrupts drags. tests/model.tests compares where drags of the frame, the picture and the handles end up with a slow model, on pictures of a usual size. tests/grip.tests compares presses on each boundary with a plain reading of the rule.

@@ -179,7 +179,8 @@ fn Cropper.camera(self) -> Camera {
 }
 
 // Returns what a press takes hold of: a corner or an edge within `reach`, or else the picture. If
-// the view fits the whole picture, a press inside the frame takes the frame.
+// the view fits the whole picture, a press inside the frame takes the frame. Inward, a side reaches
+// no further than a quarter of the way across the frame.
 pub fn Cropper.grip_at(self, pointer: Point, reach: F64 = 12.0) -> Grip {
   drag.grip_at(@overlay(), @view.fit, pointer, reach)
 }

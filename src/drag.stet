@@ -3,6 +3,7 @@
 // Each position is measured from where the drag began. So the result doesn't depend on how many
 // events arrive, and a frame that was held back by a limit meets the pointer again on its return.
 
+import vectors { vec2 }
 import ./camera { Camera }
 import ./framing { Framing }
 import ./geometry { Point }
@@ -33,12 +34,23 @@ pub fn grip_at(overlay: Overlay, fit: Fit, pointer: Point, reach: F64) -> Grip {
     }
   }
 
-  offset = pointer - overlay.frame.center()
-  past_edge = offset.abs() - overlay.frame.size() / 2
-  if past_edge.x > reach or past_edge.y > reach { return :picture }
+  spec frame = overlay.frame
+  prove every handle: Handle {
+    if frame.is_above_rounding(reach) and identical(pointer, overlay.handle(handle)) {
+      side_within_reach(pointer.x - frame.center().x, frame.width, reach) == handle.side.x
+        and side_within_reach(pointer.y - frame.center().y, frame.height, reach) == handle.side.y
+    }
+  } by {
+    if frame.is_above_rounding(reach) {
+      drawn_side_is_reached(frame.x, frame.width, handle.side.x, reach)
+      drawn_side_is_reached(frame.y, frame.height, handle.side.y, reach)
+    }
+  }
 
-  side =
-    offset.map(x => F64(1.0).copysign(x)) * past_edge.map(x => if x >= -reach { 1.0 } else { 0.0 })
+  offset = pointer - overlay.frame.center()
+  across = side_within_reach(offset.x, overlay.frame.width, reach) else return :picture
+  down = side_within_reach(offset.y, overlay.frame.height, reach) else return :picture
+  side = vec2(across, down)
   if Handle.all.first_where(handle => handle.side == side) is some(handle) {
     return :handle(handle)
   }
@@ -48,6 +60,17 @@ pub fn grip_at(overlay: Overlay, fit: Fit, pointer: Point, reach: F64) -> Grip {
     :frame => :picture
     :picture => :frame
   }
+}
+
+// Takes a press along one axis, as an offset from the frame's middle. Returns -1 or 1 for the side
+// that reaches it, 0 if it's between them, and none if it's beyond them.
+fn side_within_reach(offset: F64, length: F64, reach: F64) -> F64? {
+  past_edge = offset.abs() - length / 2.0
+  if past_edge > reach { return none }
+
+  // However small the frame is, the handles leave its middle half free.
+  if not (past_edge >= -min(reach, length / 4.0)) { return 0.0 }
+  if offset < 0.0 { -1.0 } else { 1.0 }
 }
 
 // Says that nothing has changed since the drag began, but for what its grip moves.
@@ -125,4 +148,25 @@ fn dialed(take framing: Framing, dial: Dial, offset: Point) -> Framing {
   // An angle that was already past the limit doesn't jump back when the dial is touched.
   framing.set_angle(wanted.clamp(min(-limit, before), max(limit, before)))
   framing
+}
+
+proof fn drawn_side_is_reached(start: F64, length: F64, side: F64, reach: F64) {
+  require 1e-26 <= length <= 1e26, start.abs() <= 1e26, side == -1.0 or side == 0.0 or side == 1.0
+  require min(length, reach) >= 1e-14 * (start.abs() + length)
+
+  spec middle = start + length / 2.0
+  spec offset = middle + length * side / 2.0 - middle
+
+  claim side_within_reach(offset, length, reach) == side
+
+  prove (offset - length * side / 2.0).abs() <= 1e-15 * (start.abs() + length)
+  spec past_edge = offset.abs() - length / 2.0
+  prove past_edge <= 1e-14 * (start.abs() + length)
+  if side == 0.0 {
+    prove past_edge < -(length / 4.0)
+  } else {
+    prove past_edge >= -(1e-14 * (start.abs() + length))
+    prove past_edge >= -(length / 4.0)
+    prove (offset < 0.0) == (side == -1.0)
+  }
 }
