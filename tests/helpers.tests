@@ -1,6 +1,8 @@
 import cropframe { Crop, Cropper, Grip, PixelSize, Pixels, Point }
+import json
 import random { Rng }
 import vectors { vec2 }
+import ../demo/saving { SavedEdit, rebuild, save }
 
 pub fn pixels(width: Pixels, height: Pixels) -> PixelSize { PixelSize { width, height } }
 
@@ -27,6 +29,11 @@ pub fn drag_by(edit cropper: Cropper, grip: Grip, x: F64, y: F64) {
   cropper.begin_drag(grip, vec2(0.0, 0.0))
   cropper.drag_to(vec2(x, y) * cropper.overlay().scale)
   cropper.end_drag()
+}
+
+// Saves an edit as JSON, and rebuilds it from that.
+pub fn reopened(cropper: Cropper, picture: PixelSize, minimum: PixelSize) -> Cropper {
+  rebuild(json.decode<SavedEdit>(json.encode(save(cropper, picture, minimum))))
 }
 
 pub fn is_near(a: Point, b: Point) -> Bool { (a - b).length() <= 1e-3 }
