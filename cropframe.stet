@@ -217,6 +217,15 @@ pub spec fn Cropper.has_framing_of(self, other: Cropper) -> Bool {
   identical(@framing, other.framing)
 }
 
+internal spec fn Cropper.was_made_with(self, picture: PixelSize, minimum: PixelSize) -> Bool {
+  @framing.picture == picture and @framing.minimum == minimum
+}
+
+// Says that this is the other one, bit for bit, but for its view and with its drag ended.
+internal spec fn Cropper.is_resting_copy_of(self, other: Cropper) -> Bool {
+  identical(self, Cropper { ..other, view: @view, drag: none })
+}
+
 // Says that only the angle differs from the earlier one's, and that a drag can change nothing else.
 internal spec fn Cropper.has_only_dialed_since(self, earlier: Cropper) -> Bool {
   @framing.is_same_but_for_angle(earlier.framing)

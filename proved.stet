@@ -1,6 +1,7 @@
 // Laws about several calls, each as a function that makes them. Users can't import this file.
 
-import ./cropframe { Crop, Cropper, Dial, Flip, Grip, Point, Turn }
+import ./cropframe { Crop, Cropper, Dial, Flip, Grip, PixelSize, Point, Turn }
+import ./demo/saving { rebuild, save }
 
 // The crop, the output and the resting overlay all follow from the framing.
 pub fn four_turns_restore(edit cropper: Cropper, turn: Turn) {
@@ -88,6 +89,16 @@ pub fn straightened(edit cropper: Cropper, wanted: Crop, degrees: F64) -> Crop {
   cropper.set_crop(wanted)
   cropper.set_angle(degrees)
   cropper.crop()
+}
+
+// A cropper has no state outside itself, so such a copy answers every later call in the same way.
+pub fn saved_and_rebuilt(cropper: Cropper, picture: PixelSize, minimum: PixelSize) -> Cropper {
+  proved require cropper.was_made_with(picture, minimum)
+
+  claim if succeeds { result.is_resting_copy_of(cropper) }
+  claim if succeeds { identical(result.crop(), cropper.crop()) }
+
+  rebuild(save(cropper, picture, minimum))
 }
 
 spec fn is_accepted(number: F64) -> Bool { number.abs() <= 1e15 }

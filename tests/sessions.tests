@@ -7,7 +7,7 @@ import cropframe {
 }
 import random { Rng }
 import vectors { vec2 }
-import ./helpers { crop_at, pick, pixels }
+import ./helpers { crop_at, pick, pixels, reopened }
 
 data Session { cropper: Cropper, picture: PixelSize, minimum: PixelSize, rng: Rng }
 
@@ -22,13 +22,26 @@ table Sizes | picture: Int  | minimum: Int  | ratio: Int {
 
 test "the rules hold through any session" (seed: u32) {
   for sizes in Sizes.all {
-    var rng = random.stream(seed, Int(sizes))
-    picture = any_size(edit rng, sizes.picture)
-    minimum = any_size(edit rng, sizes.minimum)
-    var session = Session { cropper: Cropper(picture, minimum), picture, minimum, rng }
+    var session = any_session(seed, sizes)
     for _ in 0..40 {
       session.take_step(sizes)
       session.check_rules()
+    }
+  }
+}
+
+test "a saved edit goes through any session just as the original does" (seed: u32) {
+  for sizes in Sizes.all {
+    var original = any_session(seed, sizes)
+    for _ in 0..original.rng.below(20) { original.take_step(sizes) }
+    var rebuilt = Session { ..original, cropper: original.reopened() }
+    original.change_view()
+    rebuilt.change_view()
+    for _ in 0..10 {
+      original.take_step(sizes)
+      rebuilt.take_step(sizes)
+      expect rebuilt.cropper.overlay() == original.cropper.overlay()
+      expect_same_results(rebuilt.cropper, original.cropper)
     }
   }
 }
@@ -53,6 +66,13 @@ test "the largest and smallest numbers that are accepted give an output inside t
     session.check_minimum_output()
     session.check_full_size_output()
   }
+}
+
+fn any_session(seed: u32, sizes: Sizes) -> Session {
+  var rng = random.stream(seed, Int(sizes))
+  picture = any_size(edit rng, sizes.picture)
+  minimum = any_size(edit rng, sizes.minimum)
+  Session { cropper: Cropper(picture, minimum), picture, minimum, rng }
 }
 
 fn any_size(edit rng: Rng, largest: Int) -> PixelSize {
@@ -177,6 +197,7 @@ fn Session.move_pointer(edit self, pressed: Cropper, grip: Grip, start: Point, p
 fn Session.check_rules(edit self) {
   @check_zoom_is_needed()
   @check_round_trips()
+  @check_saving()
   @check_shape()
   @check_overlay()
   @check_grips()
@@ -319,6 +340,24 @@ fn Session.check_round_trips(edit self) {
   var released = copy @cropper
   released.end_drag()
   expect other.crop() == @cropper.crop() and other.overlay() == released.overlay()
+}
+
+fn Session.reopened(self) -> Cropper { reopened(@cropper, @picture, @minimum) }
+
+fn Session.check_saving(edit self) {
+  rebuilt = @reopened()
+  expect_same_results(rebuilt, @cropper)
+  @check_same_framing(rebuilt)
+}
+
+fn expect_same_results(cropper: Cropper, other: Cropper) {
+  expect cropper.crop() == other.crop() and cropper.widest_angle() == other.widest_angle()
+  expect cropper.output_at_minimum() == other.output_at_minimum()
+  expect full_size_output(cropper) == full_size_output(other)
+}
+
+fn full_size_output(cropper: Cropper) -> Output? {
+  cropper.output() catch _ { return none }
 }
 
 fn Session.check_shape(self) {
