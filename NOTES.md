@@ -1,9 +1,7 @@
 # Notes
 
 ## Open questions
-- **Should a saved edit keep the intended crop?** Only a copy of the `Cropper` does. One that's
-  rebuilt from `crop()` doesn't zoom out again when the dial goes back. That would take a call to
-  read the intent.
+None.
 
 ## Rules that must always hold
 1. My crop never includes anything outside the picture, within rounding.
@@ -14,6 +12,7 @@
 6. What I see in the frame is what I get in the output.
 7. However small the frame is, a press in its middle never resizes it, and each of its eight handles
    can be taken where it's drawn.
+8. An edit that I save and rebuild behaves exactly as the one that I saved.
 
 ## Other rules
 - A rotation slides the crop first, and enlarges the picture only if the crop fits nowhere.

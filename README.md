@@ -41,12 +41,13 @@ demo/main.stet is a longer example, which prints an editing session as an SVG. B
 | `turn(:clockwise)`, `flip(:horizontal)`, `orientation()` | Quarter turns and flips of what's on screen. |
 | `set_aspect(aspect)`, `aspect()` | `:free`, `:original`, `:ratio(16, 9)`, which turns with the picture, or `:fixed(3, 1)`, which doesn't. |
 | `set_crop(crop)`, `crop()` | The crop's center and size in source pixels. For a pinch or a wheel, scale the crop that the gesture began with, and set that. One that you read back on the way may have lost its shape to the minimum. |
+| `intended_crop()` | The framing that's remembered, in the same form, before any ratio, minimum or edge of the picture is applied. So it needn't fit. During a drag, it's what ending the drag would keep. |
 | `overlay()` | The frame, its handles and grid, the picture's corners, and the maps between screen and source. |
 | `output()` | The size in pixels at the source's resolution, and the maps between output and source. |
 | `output_at_minimum()` | The same, scaled down or up to just meet the minimum, as for an avatar. |
 | `widest_angle()` | How far the dial can go before the minimum no longer fits. |
 
-x runs right and y runs down, and the center of pixel (i, j) is (i + 0.5, j + 0.5). A `Cropper` is a plain value, so keep copies for undo. To rebuild a saved edit, flip horizontally if it was mirrored, turn clockwise, and then set the angle, aspect and crop. Any zoom that the dial had caused is then part of the crop.
+x runs right and y runs down, and the center of pixel (i, j) is (i + 0.5, j + 0.5). A `Cropper` is a plain value, so keep copies for undo.
 
 **Presses.** Each side of the frame reaches `reach` outward. Inward it reaches as far, or a quarter of the way across the frame if that's less, so a small frame keeps a middle to drag. A press exactly at that distance takes the handle, and one that two neighboring sides both reach takes their corner. Any other press takes the picture, or the frame if it's inside and the view has `fit: :picture`.
 
@@ -55,6 +56,48 @@ x runs right and y runs down, and the center of pixel (i, j) is (i + 0.5, j + 0.
 Beware that a free frame then takes the minimum's shape, and can't be resized. With a minimum of 1080 by 1080, a picture of 1920 by 1080 is cropped to a square at 0.1 degrees. So if your editor upscales, give as its minimum the fewest source pixels that you would really accept, and not the size that you upscale to. Then scale `output()` up yourself.
 
 **Bad numbers.** A call that would change the cropper fails with `BadNumber`, and changes nothing, for a NaN, a position, size or angle beyond ±1e15, or a width or height under 1e-15. A dial's limit may be infinite, and the dial then stops at ±1e15.
+
+## Saving an edit
+Save the picture's size, the minimum, the orientation, the angle, the aspect and the intended crop. Rebuilt from those, an edit has exactly the same crop and outputs, and answers every later change just as the original would. The view and a drag in progress aren't saved, so call `set_view` again.
+
+```stet
+import json { Json }
+import local/cropframe { Aspect, Crop, Cropper, Orientation, PixelSize }
+
+pub data SavedEdit is Json {
+  picture: PixelSize,
+  minimum: PixelSize,
+  orientation: Orientation,
+  angle: F64,
+  aspect: Aspect,
+  intended_crop: Crop,
+}
+
+// `picture` and `minimum` are the ones that the cropper was made with.
+pub fn save(cropper: Cropper, picture: PixelSize, minimum: PixelSize) -> SavedEdit {
+  SavedEdit {
+    picture,
+    minimum,
+    orientation: cropper.orientation(),
+    angle: cropper.angle(),
+    aspect: cropper.aspect(),
+    intended_crop: cropper.intended_crop(),
+  }
+}
+
+// The order matters, since a flip reverses the angle, and a turn swaps widths and heights.
+pub fn rebuild(saved: SavedEdit) -> Cropper {
+  var cropper = Cropper(saved.picture, saved.minimum)
+  if saved.orientation.is_mirrored { cropper.flip(:horizontal) }
+  for _ in 0..saved.orientation.quarter_turns { cropper.turn(:clockwise) }
+  cropper.set_angle(saved.angle)
+  cropper.set_aspect(saved.aspect)
+  cropper.set_crop(saved.intended_crop)
+  cropper
+}
+```
+
+Store it with `json.encode(saved)`, and read it with `json.decode<SavedEdit>(text)`. Any other format will do, if it doesn't round the floats. Don't save `crop()` in place of `intended_crop()`, or the dial's zoom becomes permanent.
 
 ## What's proved
 The proofs include float rounding. "Within rounding" below means a ten-billionth or less: of a size or a ratio itself, or for a position, of the picture's side. No call changes the picture's size or the minimum, and only `set_aspect` and `turn` change the aspect.
@@ -75,6 +118,8 @@ Under a ratio, these start from the size that the ratio asks for. That this keep
 - After any mix of dial drags and `set_angle`, the earlier angle gives the earlier crop.
 - Canceling any drag restores the crop.
 
+**Saving.** If `rebuild` succeeds on what `save` gave it, the result is the same cropper bit for bit, but for its view and with any drag ended.
+
 **Size and shape.**
 - Both outputs meet the minimum, and `output_at_minimum()` has a side that's exactly at it. For `output()`, that's checked on every call, and it's proved to succeed whenever the minimum, in the chosen shape, has room.
 - `output()` is the crop's size rounded down to whole pixels, within rounding.
@@ -91,9 +136,10 @@ They hold for whatever sine and cosine an angle is given, so it's only tested th
 - what a single turn or flip does to the picture, and which way the dial turns it
 - that a dial which comes back to level in steps, and so misses 0 by rounding, restores the crop
 - that a push against a limit leaves the intended crop alone
+- that a saved edit comes through JSON unchanged
 - the overlay's positions and maps, and each output's `from_source`
 - that an output shows the same part of the picture as the frame did
 - what a press takes anywhere else, and that `grip_at` goes by the overlay that's drawn
 - where a drag ends up, and `widest_angle()`
 
-tests/sessions.tests plays random sessions, on pictures with sides from 1 to 2,147,483,647 pixels. It checks the rules while the pointer is down too, and cancels and interrupts drags. tests/model.tests compares where drags of the frame, the picture and the handles end up with a slow model, on pictures of a usual size. tests/grip.tests compares presses on each boundary with a plain reading of the rule.
+tests/sessions.tests plays random sessions, on pictures with sides from 1 to 2,147,483,647 pixels. It checks the rules while the pointer is down too, cancels and interrupts drags, and saves and rebuilds the edit after each call. The tests and proofs of saving call demo/saving.stet, and a test checks that this page shows the same code. tests/model.tests compares where drags of the frame, the picture and the handles end up with a slow model, on pictures of a usual size. tests/grip.tests compares presses on each boundary with a plain reading of the rule.

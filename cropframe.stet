@@ -36,7 +36,7 @@ pub type Transform = transform.Transform
 pub type Turn = orientation.Turn
 pub type View = overlay.View
 
-// What's in the frame, in the source picture's pixels. The width runs across the screen.
+// A part of the picture, in the source's pixels. The width runs across the screen.
 pub data Crop { center: Point, width: F64, height: F64 }
 
 // The state of one crop editor. It's a small, plain value, so keep copies of it for undo.
@@ -78,7 +78,15 @@ pub fn Cropper.crop(self) -> Crop {
   Crop { center: @framing.region().center, width: size.x, height: size.y }
 }
 
-// Asks for a crop, such as a saved one or a detected face. The frame gets as near as it can.
+// Returns the framing that's remembered, before any ratio, minimum or edge of the picture is
+// applied, so it needn't fit. During a drag, it's what ending the drag would keep. This is the one
+// to save.
+pub fn Cropper.intended_crop(self) -> Crop {
+  size = @orientation().convert_size(@framing.intended_size)
+  Crop { center: @framing.intended_center, width: size.x, height: size.y }
+}
+
+// Sets the intended crop, such as a saved one or a detected face. The frame gets as near as it can.
 pub fn Cropper.set_crop(edit self, crop: Crop) fails BadNumber {
   claim if succeeds { identical(@intended_crop(), crop) } else { identical(self, old self) }
 
@@ -243,11 +251,6 @@ spec fn Cropper.region_of(self, crop: Crop) -> Region {
     size: @orientation().convert_size(vec2(crop.width, crop.height)),
     tilt: Tilt(@orientation().convert_angle(@angle())),
   }
-}
-
-internal spec fn Cropper.intended_crop(self) -> Crop {
-  size = @orientation().convert_size(@framing.intended_size)
-  Crop { center: @framing.intended_center, width: size.x, height: size.y }
 }
 
 // Says that a crop of this size is allowed, and would be inside the picture somewhere.

@@ -1,4 +1,4 @@
-// Saves an edit and rebuilds it, as README.md says.
+// Saves an edit and rebuilds it, for an editor to copy. README.md shows this same code.
 
 import cropframe { Aspect, Crop, Cropper, Orientation, PixelSize }
 import json { Json }
@@ -9,7 +9,7 @@ pub data SavedEdit is Json {
   orientation: Orientation,
   angle: F64,
   aspect: Aspect,
-  crop: Crop,
+  intended_crop: Crop,
 }
 
 // `picture` and `minimum` are the ones that the cropper was made with.
@@ -20,7 +20,7 @@ pub fn save(cropper: Cropper, picture: PixelSize, minimum: PixelSize) -> SavedEd
     orientation: cropper.orientation(),
     angle: cropper.angle(),
     aspect: cropper.aspect(),
-    crop: cropper.crop(),
+    intended_crop: cropper.intended_crop(),
   }
 }
 
@@ -31,6 +31,6 @@ pub fn rebuild(saved: SavedEdit) -> Cropper {
   for _ in 0..saved.orientation.quarter_turns { cropper.turn(:clockwise) }
   cropper.set_angle(saved.angle)
   cropper.set_aspect(saved.aspect)
-  cropper.set_crop(saved.crop)
+  cropper.set_crop(saved.intended_crop)
   cropper
 }

@@ -1,5 +1,15 @@
-import cropframe { Cropper }
-import ./helpers { crop_at, large_photo, pixels, reopened }
+import cropframe { Cropper, Flip, Turn }
+import vectors { vec2 }
+import ../demo/saving { SavedEdit, rebuild, save }
+import ./helpers { crop_at, drag_by, is_about, large_photo, photo_with, pixels, reopened }
+
+const readme: [u8] = embed "../README.md"
+const recipe: [u8] = embed "../demo/saving.stet"
+
+test "README.md shows the code that's tested and proved" {
+  after_imports = recipe.find_bytes("pub data") else panic("the recipe has no type")
+  expect readme.contains(recipe[after_imports..])
+}
 
 fn reopened_photo(cropper: Cropper) -> Cropper {
   reopened(cropper, pixels(4000, 3000), pixels(40, 40))
@@ -12,6 +22,7 @@ test "a saved edit zooms out again when the dial goes back" {
   cropper.set_angle(10.0)
   expect cropper.crop().width.is_near(3288.56, 0.01)
     and cropper.crop().height.is_near(2466.42, 0.01)
+  expect cropper.intended_crop() == crop_at(2000.0, 1500.0, 4000.0, 3000.0)
 
   var rebuilt = reopened_photo(cropper)
   rebuilt.set_angle(0.0)
@@ -27,6 +38,7 @@ test "a saved edit that's turned and flipped slides back when the dial goes back
   crop = cropper.crop()
   expect (crop.width, crop.height) == (1500.0, 2000.0)
   expect crop.center.x.is_near(1115.04, 0.01) and crop.center.y.is_near(912.25, 0.01)
+  expect cropper.intended_crop() == crop_at(1000.0, 750.0, 1500.0, 2000.0)
 
   var rebuilt = reopened_photo(cropper)
   expect rebuilt.crop() == crop
@@ -38,8 +50,31 @@ test "a saved edit gets back what a ratio cut off" {
   var cropper = large_photo()
   cropper.set_aspect(:ratio(16, 9))
   expect output_size(cropper) == (4000, 2250)
+  expect cropper.intended_crop() == crop_at(2000.0, 1500.0, 4000.0, 3000.0)
 
   var rebuilt = reopened_photo(cropper)
   rebuilt.set_aspect(:original)
   expect output_size(rebuilt) == (4000, 3000)
+}
+
+test "during a drag, the intended crop is what ending it would keep" {
+  var cropper = large_photo()
+  cropper.begin_drag(:handle(:right), vec2(4000.0, 1500.0))
+  cropper.drag_to(vec2(3000.0, 1500.0))
+  expect cropper.intended_crop() == crop_at(1500.0, 1500.0, 3000.0, 3000.0)
+  cropper.cancel_drag()
+  expect cropper.intended_crop() == large_photo().intended_crop()
+}
+
+test "a saved edit is rebuilt after any turn and flip, even if it was saved with crop()" {
+  var cropper = photo_with(crop_at(150.0, 120.0, 300.0, 240.0), 12.0)
+  cropper.set_aspect(each(:free, :ratio(3, 2), :fixed(3, 2)))
+  cropper.turn(each(Turn.all))
+  cropper.flip(each(Flip.all))
+  drag_by(edit cropper, :handle(:top_left), 30.0, 10.0)
+
+  saved = save(cropper, pixels(400, 300), pixels(40, 30))
+  expect rebuild(saved).crop() == cropper.crop()
+  rebuilt = rebuild(SavedEdit { ..saved, intended_crop: cropper.crop() })
+  expect is_about(rebuilt.crop(), cropper.crop()) and rebuilt.orientation() == cropper.orientation()
 }

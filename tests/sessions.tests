@@ -205,11 +205,12 @@ fn Session.check_rules(edit self) {
   @check_full_size_output()
 }
 
-// The intent is hidden, but a difference in it shows at another angle.
+// A difference in the intent may only show in the crop at another angle.
 fn Session.check_same_framing(edit self, take other: Cropper) {
   var this = copy @cropper
   expect this.crop() == other.crop() and this.angle() == other.angle()
   expect this.orientation() == other.orientation() and this.aspect() == other.aspect()
+  expect this.intended_crop() == other.intended_crop()
   angle = @any_angle()
   this.set_angle(angle)
   other.set_angle(angle)

@@ -1,5 +1,5 @@
 import cropframe { Flip, Orientation, Turn }
-import ./helpers { crop_at, drag_by, is_about, photo, photo_with }
+import ./helpers { crop_at, photo, photo_with }
 
 test "a quarter turn keeps the same part of the picture, on its side" {
   var cropper = photo_with(crop_at(150.0, 120.0, 200.0, 100.0), 5.0)
@@ -33,20 +33,4 @@ test "both flips make a half turn" {
   expect "{cropper.angle()}" == "0"
   cropper.flip(:vertical)
   expect cropper.orientation() == Orientation { quarter_turns: 2 }
-}
-
-test "a saved edit is rebuilt as README.md says" {
-  var saved = photo_with(crop_at(150.0, 120.0, 300.0, 240.0), 12.0)
-  saved.set_aspect(each(:free, :ratio(3, 2), :fixed(3, 2)))
-  saved.turn(each(Turn.all))
-  saved.flip(each(Flip.all))
-  drag_by(edit saved, :handle(:top_left), 30.0, 10.0)
-
-  var rebuilt = photo()
-  if saved.orientation().is_mirrored { rebuilt.flip(:horizontal) }
-  for _ in 0..saved.orientation().quarter_turns { rebuilt.turn(:clockwise) }
-  rebuilt.set_angle(saved.angle())
-  rebuilt.set_aspect(saved.aspect())
-  rebuilt.set_crop(saved.crop())
-  expect is_about(rebuilt.crop(), saved.crop()) and rebuilt.orientation() == saved.orientation()
 }
