@@ -78,3 +78,19 @@ test "a saved edit is rebuilt after any turn and flip, even if it was saved with
   rebuilt = rebuild(SavedEdit { ..saved, intended_crop: cropper.crop() })
   expect is_about(rebuilt.crop(), cropper.crop()) and rebuilt.orientation() == cropper.orientation()
 }
+
+test "a saved edit is rebuilt after a ratio has stretched its intended crop" {
+  var cropper = large_photo()
+  cropper.set_crop(crop_at(2000.0, 1500.0, 1e15, 1e15))
+  cropper.set_aspect(:ratio(16, 9))
+  cropper.set_aspect(:free)
+  expect output_size(reopened_photo(cropper)) == (4000, 2250)
+}
+
+test "a saved edit is rebuilt after the minimum has stretched its intended crop" {
+  (picture, minimum) = (pixels(4000, 3000), pixels(1_000_000, 1_000_000))
+  var cropper = Cropper(picture, minimum)
+  cropper.set_aspect(:fixed(1, 2_147_483_647))
+  cropper.set_aspect(:free)
+  expect reopened(cropper, picture, minimum).crop() == cropper.crop()
+}
