@@ -91,12 +91,18 @@ pub fn straightened(edit cropper: Cropper, wanted: Crop, degrees: F64) -> Crop {
   cropper.crop()
 }
 
+pub fn intended_crop_can_be_set_again(edit cropper: Cropper) {
+  claim succeeds and cropper.has_framing_of(old cropper)
+
+  cropper.set_crop(cropper.intended_crop())
+}
+
 // A cropper has no state outside itself, so such a copy answers every later call in the same way.
 pub fn saved_and_rebuilt(cropper: Cropper, picture: PixelSize, minimum: PixelSize) -> Cropper {
   proved require cropper.was_made_with(picture, minimum)
 
-  claim if succeeds { result.is_resting_copy_of(cropper) }
-  claim if succeeds { identical(result.crop(), cropper.crop()) }
+  claim succeeds and result.is_resting_copy_of(cropper)
+  claim succeeds and identical(result.crop(), cropper.crop())
 
   rebuild(save(cropper, picture, minimum))
 }

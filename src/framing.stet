@@ -7,7 +7,7 @@ import vectors { vec2 }
 import ./aspect { Aspect, covering, reshaped }
 import ./camera { Camera }
 import ./geometry { Extent, PixelSize, Point, Tilt }
-import ./input { largest }
+import ./input { largest, smallest }
 import ./lemmas/shapes
 import ./orientation { Orientation, Turn }
 import ./region { Region, has_room, keeps_minimum, zooms_as_needed }
@@ -18,6 +18,10 @@ import ./sizes { has_shape, is_ordinary, keeps_shape, nearly_covers }
 pub type Degrees = F64
   where it.is_finite() and it.abs() <= largest and (it != 0.0 or it.bits() == 0)
 
+// Any intended crop that's held can be set again too.
+pub type IntendedCenter = Point where it.x.abs() <= largest and it.y.abs() <= largest
+pub type IntendedSize = Extent where smallest <= it.x <= largest and smallest <= it.y <= largest
+
 pub data Framing {
   picture: PixelSize,
   minimum: PixelSize,
@@ -26,8 +30,8 @@ pub data Framing {
 
   // These are in the source's own axes and pixels, so turns and flips leave them alone. The intent
   // needn't fit inside the picture.
-  intended_center: Point,
-  intended_size: Extent,
+  intended_center: IntendedCenter,
+  intended_size: IntendedSize,
   tilt_degrees: Degrees = 0.0,
 }
 

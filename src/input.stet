@@ -4,7 +4,7 @@ import ./geometry { Point }
 
 // Far beyond any screen or picture, and small enough that products and quotients stay finite.
 pub const largest = 1e15
-const smallest = 1e-15
+pub const smallest = 1e-15
 
 pub data BadNumber { what: Text, value: F64 }
 

@@ -68,6 +68,19 @@ test "the largest and smallest numbers that are accepted give an output inside t
   }
 }
 
+test "an edit is rebuilt after ratios are unlocked, on the largest and smallest numbers" {
+  sizes = [pixels(1, 1), pixels(2_147_483_647, 1), pixels(2_147_483_647, 2_147_483_647)]
+  (picture, minimum) = (sizes[each(0..3)], sizes[each(0..3)])
+  var session = Session { cropper: Cropper(picture, minimum), picture, minimum, rng: random.new(0) }
+  session.cropper.set_crop(crop_at(-1e15, 1e15, each(1e-15, 1e15), each(1e-15, 1e15)))
+  for aspect in [Aspect.fixed(1, 2_147_483_647), Aspect.ratio(7, 3), Aspect.original] {
+    session.cropper.set_aspect(aspect)
+    session.cropper.set_aspect(:free)
+    session.check_saving()
+    session.cropper.turn(:clockwise)
+  }
+}
+
 fn any_session(seed: u32, sizes: Sizes) -> Session {
   var rng = random.stream(seed, Int(sizes))
   picture = any_size(edit rng, sizes.picture)
