@@ -21,7 +21,8 @@ None.
 - An angle within a ten-billionth of a degree of level, or of any right angle, acts as exactly that.
   `angle()` still returns what was set.
 - Choosing a ratio keeps the intended center and area, as far as they fit. Going back to free keeps
-  the ratio's shape until the next resize.
+  the ratio's shape until the next resize. If that would take a side of the intended crop past 1e15,
+  it's scaled down to there, so that it can be set again.
 - `:ratio` and `:original` turn with the picture. `:fixed` doesn't, and nor does the minimum size,
   which belongs to the output.
 - A ratio that misses the minimum by under a pixel still misses it. A picture of 1366 by 768, with

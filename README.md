@@ -41,7 +41,7 @@ demo/main.stet is a longer example, which prints an editing session as an SVG. B
 | `turn(:clockwise)`, `flip(:horizontal)`, `orientation()` | Quarter turns and flips of what's on screen. |
 | `set_aspect(aspect)`, `aspect()` | `:free`, `:original`, `:ratio(16, 9)`, which turns with the picture, or `:fixed(3, 1)`, which doesn't. |
 | `set_crop(crop)`, `crop()` | The crop's center and size in source pixels. For a pinch or a wheel, scale the crop that the gesture began with, and set that. One that you read back on the way may have lost its shape to the minimum. |
-| `intended_crop()` | The framing that's remembered, in the same form, before any ratio, minimum or edge of the picture is applied. So it needn't fit. During a drag, it's what ending the drag would keep. |
+| `intended_crop()` | The framing that's remembered, in the same form, before any ratio, minimum or edge of the picture is applied. So it needn't fit, but it can always be set again. During a drag, it's what ending the drag would keep. |
 | `overlay()` | The frame, its handles and grid, the picture's corners, and the maps between screen and source. |
 | `output()` | The size in pixels at the source's resolution, and the maps between output and source. |
 | `output_at_minimum()` | The same, scaled down or up to just meet the minimum, as for an avatar. |
@@ -118,7 +118,7 @@ Under a ratio, these start from the size that the ratio asks for. That this keep
 - After any mix of dial drags and `set_angle`, the earlier angle gives the earlier crop.
 - Canceling any drag restores the crop.
 
-**Saving.** If `rebuild` succeeds on what `save` gave it, the result is the same cropper bit for bit, but for its view and with any drag ended.
+**Saving.** `rebuild` succeeds on whatever `save` gives it, and the result is the same cropper bit for bit, but for its view and with any drag ended. Setting the intended crop that was read succeeds, and leaves the framing as it was. Both rest on the intended crop and the angle staying in the range that's accepted, which is checked on every call that changes them.
 
 **Size and shape.**
 - Both outputs meet the minimum, and `output_at_minimum()` has a side that's exactly at it. For `output()`, that's checked on every call, and it's proved to succeed whenever the minimum, in the chosen shape, has room.

@@ -80,7 +80,7 @@ pub fn Cropper.crop(self) -> Crop {
 
 // Returns the framing that's remembered, before any ratio, minimum or edge of the picture is
 // applied, so it needn't fit. During a drag, it's what ending the drag would keep. This is the one
-// to save.
+// to save, and `set_crop` always accepts it.
 pub fn Cropper.intended_crop(self) -> Crop {
   size = @orientation().convert_size(@framing.intended_size)
   Crop { center: @framing.intended_center, width: size.x, height: size.y }

@@ -156,8 +156,15 @@ fn Framing.proportions(self) -> Extent? {
 
 pub fn Framing.set_aspect(edit self, aspect: Aspect) {
   // Unlocking a ratio shouldn't make the frame jump back to an older shape.
-  if aspect is :free and @aspect is not :free { @intended_size = @wanted_size() }
+  if aspect is :free and @aspect is not :free { @intended_size = within_largest(@wanted_size()) }
   @aspect = aspect
+}
+
+// A ratio can stretch a side past `largest`. Scaled down to that, the size is still far larger than
+// any picture in both length and area, so it gives the same crops, within rounding.
+fn within_largest(size: Extent) -> Extent {
+  longer = max(size.x, size.y)
+  if longer > largest { size / longer * largest } else { size }
 }
 
 pub fn Framing.turn(edit self, turn: Turn) {

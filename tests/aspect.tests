@@ -1,5 +1,5 @@
-import cropframe { Aspect }
-import ./helpers { crop_at, is_about, photo, photo_with }
+import cropframe { Aspect, Cropper }
+import ./helpers { crop_at, is_about, photo, photo_with, pixels }
 
 test "a ratio on a whole picture gives the largest frame of that shape" {
   var cropper = photo()
@@ -17,6 +17,16 @@ test "a ratio keeps a smaller crop's area, and unlocking it leaves the frame alo
   expect cropper.crop() == crop_at(150.0, 120.0, 100.0, 100.0)
   cropper.set_aspect(:free)
   expect cropper.crop() == crop_at(150.0, 120.0, 100.0, 100.0)
+}
+
+test "unlocking a ratio leaves the frame alone, even if the intent has to be scaled down" {
+  var cropper = each(photo(), Cropper(pixels(2_147_483_647, 2_000_000_000), pixels(1, 1_000_000)))
+  cropper.set_crop(crop_at(0.0, 0.0, 1e15, 1e15))
+  cropper.set_angle(each(0.0, 10.0))
+  cropper.set_aspect(:ratio(each(2, 7), 1))
+  locked = cropper.crop()
+  cropper.set_aspect(:free)
+  expect is_about(cropper.crop(), locked) and cropper.intended_crop().width == 1e15
 }
 
 test "a locked frame grows to the minimum in its own shape" {
