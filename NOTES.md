@@ -1,7 +1,9 @@
 # Notes
 
 ## Open questions
-None.
+- **Should a handle be taken where it's drawn even with a reach of 0?** Here rounding decides, as a
+  side then has no thickness. Any reach from a billionth up is enough on a real screen. Likewise, a
+  frame too small for the screen's floats has its handles drawn on its middle, and the middle wins.
 
 ## Rules that must always hold
 1. My crop never includes anything outside the picture, within rounding.

@@ -118,7 +118,7 @@ Under a ratio, these start from the size that the ratio asks for. That this keep
 - After any mix of dial drags and `set_angle`, the earlier angle gives the earlier crop.
 - Canceling any drag restores the crop.
 
-**Saving.** `rebuild` succeeds on whatever `save` gives it, and the result is the same cropper bit for bit, but for its view and with any drag ended. Setting the intended crop that was read succeeds, and leaves the framing as it was. Both rest on the intended crop and the angle staying in the range that's accepted, which is checked on every call that changes them.
+**Saving.** If `save` is given the cropper's own picture size and minimum, `rebuild` succeeds, and the result is the same cropper bit for bit, but for its view and with any drag ended. Setting the intended crop that was read succeeds, and leaves the framing as it was. Both rest on the intended crop and the angle staying in the range that's accepted, which is checked on every call that changes them.
 
 **Size and shape.**
 - Both outputs meet the minimum, and `output_at_minimum()` has a side that's exactly at it. For `output()`, that's checked on every call, and it's proved to succeed whenever the minimum, in the chosen shape, has room.
@@ -139,7 +139,7 @@ They hold for whatever sine and cosine an angle is given, so it's only tested th
 - that a saved edit comes through JSON unchanged
 - the overlay's positions and maps, and each output's `from_source`
 - that an output shows the same part of the picture as the frame did
-- what a press takes anywhere else, and that `grip_at` goes by the overlay that's drawn
+- whether the middle takes the frame or the picture, what a press takes anywhere else, and that `grip_at` goes by the overlay that's drawn
 - where a drag ends up, and `widest_angle()`
 
 tests/sessions.tests plays random sessions, on pictures with sides from 1 to 2,147,483,647 pixels. It checks the rules while the pointer is down too, cancels and interrupts drags, and saves and rebuilds the edit after each call. The tests and proofs of saving call demo/saving.stet, and a test checks that this page shows the same code. tests/model.tests compares where drags of the frame, the picture and the handles end up with a slow model, on pictures of a usual size. tests/grip.tests compares presses on each boundary with a plain reading of the rule.
