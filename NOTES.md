@@ -1,10 +1,5 @@
 # Notes
 
-## Open questions
-- **Should a handle be taken where it's drawn even with a reach of 0?** Here rounding decides, as a
-  side then has no thickness. Any reach from a billionth up is enough on a real screen. Likewise, a
-  frame too small for the screen's floats has its handles drawn on its middle, and the middle wins.
-
 ## Rules that must always hold
 1. My crop never includes anything outside the picture, within rounding.
 2. Straightening zooms in only as much as it has to.
@@ -15,6 +10,10 @@
 7. However small the frame is, a press in its middle never resizes it, and each of its eight handles
    can be taken where it's drawn.
 8. An edit that I save and rebuild behaves exactly as the one that I saved.
+9. What's between my fingers stays between them, within rounding, unless the picture's edge stops it.
+10. If I bring my fingers back to where they began, or cancel, I have exactly the edit that I had.
+11. Zooming without a twist never changes the angle or, beyond rounding, the crop's shape, and never
+    makes a full-size output fail that worked before.
 
 ## Other rules
 - A rotation slides the crop first, and enlarges the picture only if the crop fits nowhere.
@@ -36,11 +35,32 @@
 - A drag that moves nothing, such as a tap or a push against a limit, leaves the intent alone.
 - A second press during a drag keeps what the first one did, and canceling goes back only to that
   press. Changing the view doesn't end a drag. While the frame, the picture or a handle is held,
-  the overlay keeps to the old view.
+  and during a pinch, the overlay keeps to the old view.
 - A resize makes the frame on screen the new intent. A handle stops at the minimum, and never crosses
   the opposite one.
 - A free corner goes to the allowed place that's nearest the pointer. A free edge, or a corner under
   a ratio, stops at the first limit. An edge under a ratio spreads evenly, and then to the open side.
 - Where the minimum fits nowhere, the dial keeps turning, the full-size output fails, and a free
   frame takes the minimum's shape. The frame is then as large as fits, and can be moved but not
-  resized.
+  resized or zoomed.
+- With a reach of 0, a side has no thickness, so rounding decides whether a press on a drawn handle
+  takes it. A frame too small for the screen's floats has its handles drawn on its middle, and the
+  middle wins.
+- A pinch is a drag with two pointers. Each position is measured from where it began, and gives a
+  zoom, then a twist, and then a move.
+- A pinch's zoom divides the size of the crop that showed at the start by the fingers' distance over
+  their starting distance. It stops when either side reaches the minimum, or at the largest size
+  that fits anywhere at the starting angle. A factor within a trillionth of 1 counts as 1.
+- A twist is how far the line between the fingers has turned on screen, the shorter way. A half
+  turn, to within a ten-billionth of a degree, is clockwise. The part beyond the slack is added to
+  the angle, under the dial's rules for its limit and for the crop.
+- A pinch moves the point that began midway between the fingers to their midpoint, also when the
+  zoom has stopped. If the crop would then leave the picture, it takes the nearest place inside.
+- Fingers that begin on one spot only move the picture. Fingers that meet later zoom all the way
+  out, with no twist.
+- If a twist changes the frame's shape, the frame is centered where it was on screen, and as large
+  as fits there.
+- A dial that takes over from a pinch keeps the frame in place as the pinch did, so that nothing
+  jumps. Any other dial fits the view as it turns.
+- If a zoom changed the size, that size, before any twist, and the final center become the intended
+  crop. Otherwise the intended size stays, and so does the intended center if it gives the same crop.
