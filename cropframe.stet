@@ -15,6 +15,7 @@ import ./src/output
 import ./src/overlay
 import ./src/region { Region, has_room, widest_tilt }
 import ./src/transform
+import ./src/zoom
 
 pub type Aspect = aspect.Aspect
 pub type BadNumber = input.BadNumber
@@ -35,6 +36,7 @@ pub type TooFewPixels = output.TooFewPixels
 pub type Transform = transform.Transform
 pub type Turn = orientation.Turn
 pub type View = overlay.View
+pub type ZoomRange = zoom.ZoomRange
 
 // A part of the picture, in the source's pixels. The width runs across the screen.
 pub data Crop { center: Point, width: F64, height: F64 }
@@ -219,6 +221,9 @@ pub fn Cropper.end_drag(edit self) { @drag = none }
 pub fn Cropper.cancel_drag(edit self) {
   if @drag.take() is some(held) { @framing = held.before }
 }
+
+// Returns the smallest and largest factors by which the present crop can zoom, as for a slider.
+pub fn Cropper.zoom_range(self) -> ZoomRange { zoom.zoom_range(@framing) }
 
 // Says that two croppers have the same intent, angle, orientation and aspect, bit for bit.
 pub spec fn Cropper.has_framing_of(self, other: Cropper) -> Bool {

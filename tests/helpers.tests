@@ -1,4 +1,4 @@
-import cropframe { Crop, Cropper, Grip, PixelSize, Pixels, Point }
+import cropframe { Crop, Cropper, Fit, Grip, PixelSize, Pixels, Point, Rect, View }
 import json
 import random { Rng }
 import vectors { vec2 }
@@ -16,6 +16,19 @@ pub fn crop_at(x: F64, y: F64, width: F64, height: F64) -> Crop {
 pub fn photo() -> Cropper { Cropper(pixels(400, 300), pixels(40, 30)) }
 
 pub fn large_photo() -> Cropper { Cropper(pixels(4000, 3000), pixels(40, 40)) }
+
+pub const screen = Rect { x: 0.0, y: 0.0, width: 1000.0, height: 750.0 }
+
+// A picture of 4000 by 3000, with a minimum of 400 by 400, on that screen.
+pub fn photo_in_view(fit: Fit = :frame) -> Cropper {
+  var cropper = Cropper(pixels(4000, 3000), pixels(400, 400))
+  cropper.set_view(View { area: screen, fit })
+  cropper
+}
+
+// Two crops of that picture.
+pub const whole_picture = crop_at(2000.0, 1500.0, 4000.0, 3000.0)
+pub const middle_half = crop_at(2000.0, 1500.0, 2000.0, 1500.0)
 
 pub fn photo_with(crop: Crop, degrees: F64 = 0.0) -> Cropper {
   var cropper = photo()

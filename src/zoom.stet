@@ -1,0 +1,29 @@
+// Scales the crop, keeping its shape. A factor of 2 halves its sides, so things look twice as
+// large.
+
+import ./framing { Framing }
+import ./region { has_room }
+
+// The factors by which a crop can zoom, all the way out and all the way in.
+pub data ZoomRange { smallest: F64, largest: F64 }
+
+pub fn zoom_range(framing: Framing) -> ZoomRange {
+  region = framing.region()
+  (least, bounds) = (framing.least(), framing.picture.extent())
+  if not has_room(least, region.tilt, bounds) { return ZoomRange { smallest: 1.0, largest: 1.0 } }
+
+  filled = region.tilt.span(region.size) / bounds
+  above_least = region.size / least
+  (smallest, largest) = (max(filled.x, filled.y), min(above_least.x, above_least.y))
+  ZoomRange {
+    smallest: if zooms_out(smallest) { smallest } else { 1.0 },
+    largest: if zooms_in(largest) { largest } else { 1.0 },
+  }
+}
+
+// A crop that's at a limit can miss it by rounding, and that doesn't count as room to zoom.
+const factor_slack = 1e-12
+
+fn zooms_in(factor: F64) -> Bool { factor > 1.0 + factor_slack }
+
+fn zooms_out(factor: F64) -> Bool { factor < 1.0 - factor_slack }
