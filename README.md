@@ -37,11 +37,12 @@ demo/main.stet is a longer example, which prints an editing session as an SVG. B
 | `grip_at(pointer, reach)` | Says whether a press is on a handle, the frame or the picture. |
 | `begin_drag(grip, pointer)` | Takes hold of the `:frame`, the `:picture`, a `:handle(…)` or a `:dial(Dial {})`. |
 | `drag_to(pointer)`, `end_drag()`, `cancel_drag()` | Continue and end a drag. The frame slides along the picture's slanted edges. |
+| `zoom_by(factor, about)` | Zooms about a point on screen, which may be outside the frame. A factor of 2 shows things twice as large. |
 | `zoom_range()` | The `smallest` and `largest` factors by which the present crop can zoom. One that's at its limit is exactly 1. |
 | `set_angle(degrees)`, `angle()` | The dial, clockwise. Any angle works. |
 | `turn(:clockwise)`, `flip(:horizontal)`, `orientation()` | Quarter turns and flips of what's on screen. |
 | `set_aspect(aspect)`, `aspect()` | `:free`, `:original`, `:ratio(16, 9)`, which turns with the picture, or `:fixed(3, 1)`, which doesn't. |
-| `set_crop(crop)`, `crop()` | The crop's center and size in source pixels. For a pinch or a wheel, scale the crop that the gesture began with, and set that. One that you read back on the way may have lost its shape to the minimum. |
+| `set_crop(crop)`, `crop()` | The crop's center and size in source pixels. |
 | `intended_crop()` | The framing that's remembered, in the same form, before any ratio, minimum or edge of the picture is applied. So it needn't fit, but it can always be set again. During a drag, it's what ending the drag would keep. |
 | `overlay()` | The frame, its handles and grid, the picture's corners, and the maps between screen and source. |
 | `output()` | The size in pixels at the source's resolution, and the maps between output and source. |

@@ -13,6 +13,7 @@ import ./src/input { check_number, check_point, check_positive }
 import ./src/orientation
 import ./src/output
 import ./src/overlay
+import ./src/pinch { Gesture }
 import ./src/region { Region, has_room, widest_tilt }
 import ./src/transform
 import ./src/zoom
@@ -220,6 +221,16 @@ pub fn Cropper.end_drag(edit self) { @drag = none }
 // Puts back the framing from before the drag.
 pub fn Cropper.cancel_drag(edit self) {
   if @drag.take() is some(held) { @framing = held.before }
+}
+
+// Zooms about a point on screen, as a whole pinch with no twist would, so it ends any drag. A
+// factor of 2 shows things twice as large.
+pub fn Cropper.zoom_by(edit self, factor: F64, about: Point) fails BadNumber {
+  check_positive("the zoom's factor", factor)
+  check_point("the pointer's position", about)
+  camera = @camera()
+  @end_drag()
+  @framing = drag.pinched(@framing, camera, Gesture { factor, from: about, to: about })
 }
 
 // Returns the smallest and largest factors by which the present crop can zoom, as for a slider.

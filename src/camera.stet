@@ -16,6 +16,10 @@ pub fn Camera.to_source(self) -> Transform {
   mapping(@at, @focus, offset => @offset_in_source(offset))
 }
 
+pub fn Camera.point_in_source(self, point: Point) -> Point {
+  @focus + @offset_in_source(point - @at)
+}
+
 pub fn Camera.offset_in_source(self, offset: Point) -> Point {
   @tilt.undo(@orientation.undo(offset)) / @scale
 }

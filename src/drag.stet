@@ -8,9 +8,11 @@ import ./camera { Camera }
 import ./framing { Framing }
 import ./geometry { Point }
 import ./input { largest }
-import ./overlay { Fit, Handle, Overlay }
+import ./overlay { Fit, Handle, Overlay, pinned_camera }
+import ./pinch { Gesture }
 import ./region { Region, has_room }
 import ./resize { Resize }
+import ./zoom { zoomed_size }
 
 // A ruler that adds so many degrees for each unit that the pointer goes right or down, and stops at
 // `limit` degrees either way.
@@ -113,11 +115,24 @@ pub fn Drag.steady_camera(self, now: Framing) -> Camera? {
 
 // The intended size is left alone, since the person didn't choose any zoom that the dial caused.
 fn moved(framing: Framing, offset: Point) -> Framing {
-  before = framing.region()
-  center =
-    Region { ..before, center: before.center + offset }.slid_inside(framing.picture.extent()).center
-  if is_only_rounding(center - before.center, framing) { return framing }
+  center = center_after_move(framing, offset)
+  if is_only_rounding(center - framing.region().center, framing) { return framing }
   Framing { ..framing, intended_center: center }
+}
+
+fn center_after_move(framing: Framing, offset: Point) -> Point {
+  before = framing.region()
+  Region { ..before, center: before.center + offset }.slid_inside(framing.picture.extent()).center
+}
+
+// Applies a gesture to a framing that's shown by `camera`.
+pub fn pinched(before: Framing, camera: Camera, gesture: Gesture) -> Framing {
+  size = zoomed_size(before, gesture.factor)
+  framing = Framing { ..before, intended_size: size else before.intended_size }
+  held = camera.point_in_source(gesture.from)
+  offset = held - pinned_camera(camera, before, framing).point_in_source(gesture.to)
+  if size is none { return moved(framing, offset) }
+  Framing { ..framing, intended_center: center_after_move(framing, offset) }
 }
 
 fn resized(framing: Framing, handle: Handle, offset: Point) -> Framing {

@@ -1,7 +1,7 @@
-// Scales the crop, keeping its shape. A factor of 2 halves its sides, so things look twice as
-// large.
+// Scales the crop, keeping its shape. A factor of 2 shows things twice as large.
 
 import ./framing { Framing }
+import ./geometry { Extent }
 import ./region { has_room }
 
 // The factors by which a crop can zoom, all the way out and all the way in.
@@ -19,6 +19,13 @@ pub fn zoom_range(framing: Framing) -> ZoomRange {
     smallest: if zooms_out(smallest) { smallest } else { 1.0 },
     largest: if zooms_in(largest) { largest } else { 1.0 },
   }
+}
+
+// Returns the region's size after as much of a zoom as is allowed, or none if it's unchanged.
+pub fn zoomed_size(framing: Framing, factor: F64) -> Extent? {
+  range = zoom_range(framing)
+  allowed = factor.clamp(range.smallest, range.largest)
+  if zooms_in(allowed) or zooms_out(allowed) { framing.region().size / allowed } else { none }
 }
 
 // A crop that's at a limit can miss it by rounding, and that doesn't count as room to zoom.

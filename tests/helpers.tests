@@ -49,6 +49,10 @@ pub fn reopened(cropper: Cropper, picture: PixelSize, minimum: PixelSize) -> Cro
   rebuild(json.decode<SavedEdit>(json.encode(save(cropper, picture, minimum))))
 }
 
+pub fn output_size(cropper: Cropper) -> (Int, Int) {
+  (cropper.output().width, cropper.output().height)
+}
+
 pub fn is_near(a: Point, b: Point) -> Bool { (a - b).length() <= 1e-3 }
 
 pub fn is_about(a: Crop, b: Crop) -> Bool {

@@ -1,7 +1,9 @@
 import cropframe { Cropper, Flip, Turn }
 import vectors { vec2 }
 import ../demo/saving { SavedEdit, rebuild, save }
-import ./helpers { crop_at, drag_by, is_about, large_photo, photo_with, pixels, reopened }
+import ./helpers {
+  crop_at, drag_by, is_about, large_photo, output_size, photo_with, pixels, reopened,
+}
 
 const readme: [u8] = embed "../README.md"
 const recipe: [u8] = embed "../demo/saving.stet"
@@ -14,8 +16,6 @@ test "README.md shows the code that's tested and proved" {
 fn reopened_photo(cropper: Cropper) -> Cropper {
   reopened(cropper, pixels(4000, 3000), pixels(40, 40))
 }
-
-fn output_size(cropper: Cropper) -> (Int, Int) { (cropper.output().width, cropper.output().height) }
 
 test "a saved edit zooms out again when the dial goes back" {
   var cropper = large_photo()
