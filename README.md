@@ -37,6 +37,7 @@ demo/main.stet is a longer example, which prints an editing session as an SVG. B
 | `grip_at(pointer, reach)` | Says whether a press is on a handle, the frame or the picture. |
 | `begin_drag(grip, pointer)` | Takes hold of the `:frame`, the `:picture`, a `:handle(…)` or a `:dial(Dial {})`. |
 | `drag_to(pointer)`, `end_drag()`, `cancel_drag()` | Continue and end a drag. The frame slides along the picture's slanted edges. |
+| `begin_pinch(first, second)`, `pinch_to(first, second)` | A drag with two pointers, which zooms and moves the picture behind the frame. End or cancel it like any other. |
 | `zoom_by(factor, about)` | Zooms about a point on screen, which may be outside the frame. A factor of 2 shows things twice as large. |
 | `zoom_range()` | The `smallest` and `largest` factors by which the present crop can zoom. One that's at its limit is exactly 1. |
 | `set_angle(degrees)`, `angle()` | The dial, clockwise. Any angle works. |

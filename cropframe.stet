@@ -13,7 +13,7 @@ import ./src/input { check_number, check_point, check_positive }
 import ./src/orientation
 import ./src/output
 import ./src/overlay
-import ./src/pinch { Gesture }
+import ./src/pinch { Fingers, Gesture, Pinch }
 import ./src/region { Region, has_room, widest_tilt }
 import ./src/transform
 import ./src/zoom
@@ -206,13 +206,32 @@ pub fn Cropper.begin_drag(edit self, grip: Grip, pointer: Point) fails BadNumber
     }
   }
 
-  @drag = Drag { grip, start: pointer, before: @framing, camera: @camera() }
+  @drag = Drag { hold: :pointer(grip, pointer), before: @framing, camera: @camera() }
 }
 
-// Call this whenever the pointer moves. It changes nothing unless there's a drag.
+// Call this whenever the pointer moves. It changes nothing unless one pointer is dragging.
 pub fn Cropper.drag_to(edit self, pointer: Point) fails BadNumber {
   check_point("the pointer's position", pointer)
-  if @drag is some(held) { @framing = held.framing_at(pointer) }
+  if @drag is some(held) and held.framing_at(pointer) is some(now) { @framing = now }
+}
+
+// Call this when a second finger goes down. A pinch is a drag, so it takes over from any other, and
+// it's ended or canceled in the same way.
+pub fn Cropper.begin_pinch(edit self, first: Point, second: Point) fails BadNumber {
+  pinch = Pinch { start: checked_fingers(first, second) }
+  @drag = Drag { hold: :pinch(pinch), before: @framing, camera: @camera() }
+}
+
+// Call this whenever either finger moves. It changes nothing unless there's a pinch.
+pub fn Cropper.pinch_to(edit self, first: Point, second: Point) fails BadNumber {
+  fingers = checked_fingers(first, second)
+  if @drag is some(held) and held.framing_under(fingers) is some(now) { @framing = now }
+}
+
+fn checked_fingers(first: Point, second: Point) -> Fingers fails BadNumber {
+  check_point("the pointer's position", first)
+  check_point("the pointer's position", second)
+  Fingers { first, second }
 }
 
 // Keeps what the drag did, and fits the view again.
@@ -254,7 +273,7 @@ internal spec fn Cropper.is_resting_copy_of(self, other: Cropper) -> Bool {
 internal spec fn Cropper.has_only_dialed_since(self, earlier: Cropper) -> Bool {
   @framing.is_same_but_for_angle(earlier.framing)
     and if @drag is some(held) {
-      held.grip is :dial(_) and held.before.is_same_but_for_angle(earlier.framing)
+      held.hold is :pointer(:dial(_), _) and held.before.is_same_but_for_angle(earlier.framing)
     } else {
       true
     }

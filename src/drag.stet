@@ -1,4 +1,4 @@
-// Turns a pointer's movement into a framing.
+// Turns the movement of one pointer, or of two, into a framing.
 //
 // Each position is measured from where the drag began. So the result doesn't depend on how many
 // events arrive, and a frame that was held back by a limit meets the pointer again on its return.
@@ -9,7 +9,7 @@ import ./framing { Framing }
 import ./geometry { Point }
 import ./input { largest }
 import ./overlay { Fit, Handle, Overlay, pinned_camera }
-import ./pinch { Gesture }
+import ./pinch { Fingers, Gesture, Pinch }
 import ./region { Region, has_room }
 import ./resize { Resize }
 import ./zoom { zoomed_size }
@@ -21,8 +21,11 @@ pub data Dial { degrees_per_x: F64 = 0.25, degrees_per_y: F64 = 0.0, limit: F64 
 // What the pointer has hold of.
 pub type Grip = frame | picture | handle(Handle) | dial(Dial)
 
-// `start`, `before` and `camera` are as they were when the drag began.
-pub data Drag { grip: Grip, start: Point, before: Framing, camera: Camera }
+// One pointer or two, and where they went down.
+pub type Hold = pointer(Grip, Point) | pinch(Pinch)
+
+// `before` and `camera` are as they were when the drag began.
+pub data Drag { hold: Hold, before: Framing, camera: Camera }
 
 pub fn grip_at(overlay: Overlay, fit: Fit, pointer: Point, reach: F64) -> Grip {
   // However small the frame is, its middle never resizes it, and no handle hides another.
@@ -82,18 +85,21 @@ pub spec fn Drag.leads_to(self, now: Framing) -> Bool {
 
 spec fn Drag.only_changes_its_part(self, now: Framing) -> Bool {
   Framing { intended_center, intended_size, tilt_degrees, .. } = now
-  match @grip {
-    :frame | :picture => identical(now, Framing { ..@before, intended_center })
-    :handle(_) => identical(now, Framing { ..@before, intended_center, intended_size })
-    :dial(_) => identical(now, Framing { ..@before, tilt_degrees })
+  match @hold {
+    :pointer(:frame | :picture, _) => identical(now, Framing { ..@before, intended_center })
+    :pointer(:handle(_), _) => identical(now, Framing { ..@before, intended_center, intended_size })
+    :pointer(:dial(_), _) => identical(now, Framing { ..@before, tilt_degrees })
+    :pinch(_) => identical(now, Framing { ..@before, intended_center, intended_size })
   }
 }
 
-pub fn Drag.framing_at(self, pointer: Point) -> Framing {
-  claim @only_changes_its_part(result)
+// Returns none for a pinch.
+pub fn Drag.framing_at(self, pointer: Point) -> Framing? {
+  claim if result is some(now) { @only_changes_its_part(now) }
 
-  offset = pointer - @start
-  match @grip {
+  :pointer(grip, start) = @hold else return none
+  offset = pointer - start
+  match grip {
     :frame => moved(@before, @camera.offset_in_source(offset))
     :picture => moved(@before, -@camera.offset_in_source(offset))
     :handle(handle) => resized(@before, handle, offset / @camera.scale)
@@ -101,15 +107,27 @@ pub fn Drag.framing_at(self, pointer: Point) -> Framing {
   }
 }
 
+// Returns none unless this is a pinch.
+pub fn Drag.framing_under(self, fingers: Fingers) -> Framing? {
+  claim if result is some(now) { @only_changes_its_part(now) }
+
+  :pinch(pinch) = @hold else return none
+
+  // This is exact, however coarsely the screen's coordinates round.
+  if fingers == pinch.start { return @before }
+  pinched(@before, @camera, pinch.gesture(fingers))
+}
+
 // Returns the camera that keeps what isn't being dragged still, or none if the usual one will do.
 pub fn Drag.steady_camera(self, now: Framing) -> Camera? {
-  match @grip {
-    :frame | :handle(_) => @camera
-    :picture => Camera {
+  match @hold {
+    :pointer(:frame | :handle(_), _) => @camera
+    :pointer(:picture, _) => Camera {
       ..@camera,
       focus: @camera.focus + (now.region().center - @before.region().center),
     }
-    :dial(_) => none
+    :pointer(:dial(_), _) => none
+    :pinch(_) => pinned_camera(@camera, @before, now)
   }
 }
 

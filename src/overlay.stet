@@ -90,6 +90,8 @@ pub fn resting_camera(framing: Framing, view: View) -> Camera {
 // Returns a camera that shows `now` in the frame where `camera` showed `before`. A crop of another
 // shape is centered in that frame, and as large as fits.
 pub fn pinned_camera(camera: Camera, before: Framing, now: Framing) -> Camera {
+  if now == before { return camera }
+
   growth = before.crop_size() / now.crop_size()
   middle = camera.from_source().apply(before.region().center)
   now.camera(middle, camera.scale * min(growth.x, growth.y))
