@@ -37,7 +37,7 @@ demo/main.stet is a longer example, which prints an editing session as an SVG. B
 | `grip_at(pointer, reach)` | Says whether a press is on a handle, the frame or the picture. |
 | `begin_drag(grip, pointer)` | Takes hold of the `:frame`, the `:picture`, a `:handle(…)` or a `:dial(Dial {})`. |
 | `drag_to(pointer)`, `end_drag()`, `cancel_drag()` | Continue and end a drag. The frame slides along the picture's slanted edges. |
-| `begin_pinch(first, second)`, `pinch_to(first, second)` | A drag with two pointers, which zooms and moves the picture behind the frame. End or cancel it like any other. |
+| `begin_pinch(first, second, twist)`, `pinch_to(first, second)` | A drag with two pointers, which zooms and moves the picture behind the frame. With the optional `Twist { limit, slack }`, it turns the dial too. End or cancel it like any other. |
 | `zoom_by(factor, about)` | Zooms about a point on screen, which may be outside the frame. A factor of 2 shows things twice as large. |
 | `zoom_range()` | The `smallest` and `largest` factors by which the present crop can zoom. One that's at its limit is exactly 1. |
 | `set_angle(degrees)`, `angle()` | The dial, clockwise. Any angle works. |
@@ -58,7 +58,7 @@ x runs right and y runs down, and the center of pixel (i, j) is (i + 0.5, j + 0.
 
 Beware that a free frame then takes the minimum's shape, and can't be resized. With a minimum of 1080 by 1080, a picture of 1920 by 1080 is cropped to a square at 0.1 degrees. So if your editor upscales, give as its minimum the fewest source pixels that you would really accept, and not the size that you upscale to. Then scale `output()` up yourself.
 
-**Bad numbers.** A call that would change the cropper fails with `BadNumber`, and changes nothing, for a NaN, a position, size or angle beyond ±1e15, or a width or height under 1e-15. A dial's limit may be infinite, and the dial then stops at ±1e15.
+**Bad numbers.** A call that would change the cropper fails with `BadNumber`, and changes nothing, for a NaN, a position, size or angle beyond ±1e15, a width or height under 1e-15, a zoom factor that isn't from 1e-15 to 1e15, or a negative limit or slack. Those two may be infinite, and with no limit, the angle stops at ±1e15.
 
 ## Saving an edit
 Save the picture's size, the minimum, the orientation, the angle, the aspect and the intended crop. Rebuilt from those, an edit has exactly the same crop and outputs, and answers every later change just as the original would. The view and a drag in progress aren't saved, so call `set_view` again.

@@ -9,7 +9,7 @@ import ./src/camera { Camera }
 import ./src/drag { Drag }
 import ./src/framing { Framing }
 import ./src/geometry { Tilt }
-import ./src/input { check_number, check_point, check_positive }
+import ./src/input { check_not_negative, check_number, check_point, check_positive }
 import ./src/orientation
 import ./src/output
 import ./src/overlay
@@ -36,6 +36,7 @@ pub type Rect = overlay.Rect
 pub type TooFewPixels = output.TooFewPixels
 pub type Transform = transform.Transform
 pub type Turn = orientation.Turn
+pub type Twist = pinch.Twist
 pub type View = overlay.View
 pub type ZoomRange = zoom.ZoomRange
 
@@ -201,9 +202,7 @@ pub fn Cropper.begin_drag(edit self, grip: Grip, pointer: Point) fails BadNumber
   check_point("the pointer's position", pointer)
   if grip is :dial(dial) {
     check_point("the dial's speed", vec2(dial.degrees_per_x, dial.degrees_per_y))
-    if not (dial.limit >= 0.0) {
-      fail BadNumber { what: "the dial's limit", value: dial.limit }
-    }
+    check_not_negative("the dial's limit", dial.limit)
   }
 
   @drag = Drag { hold: :pointer(grip, pointer), before: @framing, camera: @camera() }
@@ -216,10 +215,16 @@ pub fn Cropper.drag_to(edit self, pointer: Point) fails BadNumber {
 }
 
 // Call this when a second finger goes down. A pinch is a drag, so it takes over from any other, and
-// it's ended or canceled in the same way.
-pub fn Cropper.begin_pinch(edit self, first: Point, second: Point) fails BadNumber {
-  pinch = Pinch { start: checked_fingers(first, second) }
-  @drag = Drag { hold: :pinch(pinch), before: @framing, camera: @camera() }
+// it's ended or canceled in the same way. It only changes the angle if it's given a `twist`.
+pub fn Cropper.begin_pinch(edit self, first: Point, second: Point, twist: Twist? = none)
+    fails BadNumber {
+  start = checked_fingers(first, second)
+  if twist is some(Twist { limit, slack }) {
+    check_not_negative("the twist's limit", limit)
+    check_not_negative("the twist's slack", slack)
+  }
+
+  @drag = Drag { hold: :pinch(Pinch { start, twist }), before: @framing, camera: @camera() }
 }
 
 // Call this whenever either finger moves. It changes nothing unless there's a pinch.

@@ -5,9 +5,8 @@
 
 import vectors { vec2 }
 import ./camera { Camera }
-import ./framing { Framing }
+import ./framing { Framing, limited_angle }
 import ./geometry { Point }
-import ./input { largest }
 import ./overlay { Fit, Handle, Overlay, pinned_camera }
 import ./pinch { Fingers, Gesture, Pinch }
 import ./region { Region, has_room }
@@ -89,7 +88,9 @@ spec fn Drag.only_changes_its_part(self, now: Framing) -> Bool {
     :pointer(:frame | :picture, _) => identical(now, Framing { ..@before, intended_center })
     :pointer(:handle(_), _) => identical(now, Framing { ..@before, intended_center, intended_size })
     :pointer(:dial(_), _) => identical(now, Framing { ..@before, tilt_degrees })
-    :pinch(_) => identical(now, Framing { ..@before, intended_center, intended_size })
+    :pinch(pinch) if pinch.twist is none =>
+      identical(now, Framing { ..@before, intended_center, intended_size })
+    :pinch(_) => identical(now, Framing { ..@before, intended_center, intended_size, tilt_degrees })
   }
 }
 
@@ -115,7 +116,7 @@ pub fn Drag.framing_under(self, fingers: Fingers) -> Framing? {
 
   // This is exact, however coarsely the screen's coordinates round.
   if fingers == pinch.start { return @before }
-  pinched(@before, @camera, pinch.gesture(fingers))
+  pinched(@before, @camera, pinch.gesture(fingers, @before.angle()))
 }
 
 // Returns the camera that keeps what isn't being dragged still, or none if the usual one will do.
@@ -146,7 +147,9 @@ fn center_after_move(framing: Framing, offset: Point) -> Point {
 // Applies a gesture to a framing that's shown by `camera`.
 pub fn pinched(before: Framing, camera: Camera, gesture: Gesture) -> Framing {
   size = zoomed_size(before, gesture.factor)
-  framing = Framing { ..before, intended_size: size else before.intended_size }
+  var framing = Framing { ..before, intended_size: size else before.intended_size }
+  if gesture.angle is some(degrees) { framing.set_angle(degrees) }
+
   held = camera.point_in_source(gesture.from)
   offset = held - pinned_camera(camera, before, framing).point_in_source(gesture.to)
   if size is none { return moved(framing, offset) }
@@ -176,10 +179,7 @@ fn is_only_rounding(change: Point, framing: Framing) -> Bool {
 fn dialed(take framing: Framing, dial: Dial, offset: Point) -> Framing {
   before = framing.angle()
   wanted = before + offset.x * dial.degrees_per_x + offset.y * dial.degrees_per_y
-  limit = min(dial.limit, largest)
-
-  // An angle that was already past the limit doesn't jump back when the dial is touched.
-  framing.set_angle(wanted.clamp(min(-limit, before), max(limit, before)))
+  framing.set_angle(limited_angle(before, wanted, dial.limit))
   framing
 }
 

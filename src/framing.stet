@@ -178,6 +178,13 @@ pub fn Framing.set_angle(edit self, degrees: F64) {
   @tilt_degrees = @orientation.convert_angle(degrees)
 }
 
+// Returns where a dial stops on its way from `before` to `wanted`. An angle that was already past
+// the limit doesn't jump back when the dial is touched.
+pub fn limited_angle(before: F64, wanted: F64, limit: F64) -> F64 {
+  stop = min(limit, largest)
+  wanted.clamp(min(-stop, before), max(stop, before))
+}
+
 // Says that a camera shows the picture at this framing's angle, with its turns and flips.
 pub spec fn Framing.is_turned_like(self, camera: Camera) -> Bool {
   identical(camera.tilt, Tilt(@tilt_degrees)) and camera.orientation == @orientation

@@ -20,7 +20,7 @@ pub type Tilt { pub readonly cos: F64, pub readonly sin: F64 }
 
 // In degrees. It covers the rounding in thousands of a dial's steps, and moves no point of the
 // largest picture by a hundredth of a pixel.
-const right_angle_slack = 1e-10
+pub const right_angle_slack = 1e-10
 
 // Right angles come out exact, so that an edge of the frame can lie along an edge of the picture.
 // So do those that only miss by rounding, as 0.1 + 0.2 - 0.3 does.

@@ -20,6 +20,11 @@ pub fn check_positive(what: Str, value: F64) fails BadNumber {
   if not (smallest <= value <= largest) { fail BadNumber { what, value } }
 }
 
+// This one allows infinity.
+pub fn check_not_negative(what: Str, value: F64) fails BadNumber {
+  if not (value >= 0.0) { fail BadNumber { what, value } }
+}
+
 pub fn check_point(what: Str, point: Point) fails BadNumber {
   check_number(what, point.x)
   check_number(what, point.y)

@@ -1,18 +1,43 @@
 // What two fingers ask for, on screen.
 
-import ./geometry { Point }
+import ./framing { limited_angle }
+import ./geometry { Point, right_angle_slack }
 
-// Zooms by `factor`, and takes what was at `from` to `to`.
-pub data Gesture { factor: F64, from: Point, to: Point }
+// Lets a pinch turn the dial, as far as `limit` degrees either way. The first `slack` degrees of
+// the fingers' turn don't count, so an unsteady hand doesn't spoil a level horizon.
+pub data Twist { limit: F64, slack: F64 }
+
+// Zooms by `factor`, sets any new `angle`, and takes what was at `from` to `to`.
+pub data Gesture { factor: F64, angle: F64? = none, from: Point, to: Point }
 
 pub data Fingers { first: Point, second: Point }
 
-pub data Pinch { start: Fingers }
+pub data Pinch { start: Fingers, twist: Twist? }
 
-pub fn Pinch.gesture(self, now: Fingers) -> Gesture {
+// `angle` is the dial's, from when the pinch began.
+pub fn Pinch.gesture(self, now: Fingers, angle: F64) -> Gesture {
   move = Gesture { factor: 1.0, from: @start.middle(), to: now.middle() }
   if @start.are_together() { return move }
-  Gesture { ..move, factor: now.distance() / @start.distance() }
+
+  zoom = Gesture { ..move, factor: now.distance() / @start.distance() }
+  twist = @twist else return zoom
+  if now.are_together() { return zoom }
+
+  turn = shorter_way(now.direction() - @start.direction())
+  beyond_slack = turn - turn.clamp(-twist.slack, twist.slack)
+  Gesture { ..zoom, angle: limited_angle(angle, angle + beyond_slack, twist.limit) }
+}
+
+// Takes a turn of up to 360 degrees either way. A half turn, within rounding, is clockwise.
+fn shorter_way(degrees: F64) -> F64 {
+  most = 180.0 + right_angle_slack
+  if degrees > most {
+    degrees - 360.0
+  } else if degrees <= most - 360.0 {
+    degrees + 360.0
+  } else {
+    degrees
+  }
 }
 
 fn Fingers.are_together(self) -> Bool { @first == @second }
@@ -21,3 +46,7 @@ fn Fingers.middle(self) -> Point { (@first + @second) / 2 }
 
 // `length` would give 0 for fingers that are a hair apart.
 fn Fingers.distance(self) -> F64 { (@second.x - @first.x).hypot(@second.y - @first.y) }
+
+fn Fingers.direction(self) -> F64 {
+  (@second.y - @first.y).atan2(@second.x - @first.x).to_degrees()
+}
