@@ -60,7 +60,7 @@
   out, with no twist.
 - If a twist changes the frame's shape, the frame is centered where it was on screen, and as large
   as fits there.
-- A dial that takes over from a pinch keeps the frame in place as the pinch did, so that nothing
-  jumps. Any other dial fits the view as it turns.
+- A dial that takes over from a pinch, even by way of other drags, keeps the frame in place as the
+  pinch did, so that nothing jumps. Any other dial fits the view as it turns.
 - If a zoom changed the size, that size, before any twist, and the final center become the intended
   crop. Otherwise the intended size stays, and so does the intended center if it gives the same crop.

@@ -6,7 +6,7 @@ pub module
 import vectors { vec2 }
 import ./src/aspect
 import ./src/camera { Camera }
-import ./src/drag { Drag }
+import ./src/drag { Drag, Hold }
 import ./src/framing { Framing }
 import ./src/geometry { Tilt }
 import ./src/input { check_not_negative, check_number, check_point, check_positive }
@@ -205,7 +205,12 @@ pub fn Cropper.begin_drag(edit self, grip: Grip, pointer: Point) fails BadNumber
     check_not_negative("the dial's limit", dial.limit)
   }
 
-  @drag = Drag { hold: :pointer(grip, pointer), before: @framing, camera: @camera() }
+  @take_hold(:pointer(grip, pointer))
+}
+
+fn Cropper.take_hold(edit self, hold: Hold) {
+  has_pinched = hold is :pinch(_) or (@drag is some(held) and held.has_pinched)
+  @drag = Drag { hold, before: @framing, camera: @camera(), has_pinched }
 }
 
 // Call this whenever the pointer moves. It changes nothing unless one pointer is dragging.
@@ -224,7 +229,7 @@ pub fn Cropper.begin_pinch(edit self, first: Point, second: Point, twist: Twist?
     check_not_negative("the twist's slack", slack)
   }
 
-  @drag = Drag { hold: :pinch(Pinch { start, twist }), before: @framing, camera: @camera() }
+  @take_hold(:pinch(Pinch { start, twist }))
 }
 
 // Call this whenever either finger moves. It changes nothing unless there's a pinch.

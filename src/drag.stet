@@ -24,7 +24,13 @@ pub type Grip = frame | picture | handle(Handle) | dial(Dial)
 pub type Hold = pointer(Grip, Point) | pinch(Pinch)
 
 // `before` and `camera` are as they were when the drag began.
-pub data Drag { hold: Hold, before: Framing, camera: Camera }
+pub data Drag {
+  hold: Hold,
+  before: Framing,
+  camera: Camera,
+  // It's a pinch, or took over from one, perhaps by way of other drags.
+  has_pinched: Bool,
+}
 
 pub fn grip_at(overlay: Overlay, fit: Fit, pointer: Point, reach: F64) -> Grip {
   // However small the frame is, its middle never resizes it, and no handle hides another.
@@ -127,8 +133,9 @@ pub fn Drag.steady_camera(self, now: Framing) -> Camera? {
       ..@camera,
       focus: @camera.focus + (now.region().center - @before.region().center),
     }
-    :pointer(:dial(_), _) => none
-    :pinch(_) => pinned_camera(@camera, @before, now)
+    // After a pinch, fitting the view again would be a jump.
+    :pointer(:dial(_), _) if not @has_pinched => none
+    :pointer(:dial(_), _) | :pinch(_) => pinned_camera(@camera, @before, now)
   }
 }
 

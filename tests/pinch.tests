@@ -1,8 +1,8 @@
 // Zooming and moving the picture with two fingers.
 
-import cropframe { BadNumber, Fit, Grip, Rect, View }
+import cropframe { BadNumber, Dial, Fit, Grip, Rect, View }
 import vectors { vec2 }
-import ./helpers { crop_at, is_about, middle_half, photo_in_view, screen, whole_picture }
+import ./helpers { crop_at, is_about, is_near, middle_half, photo_in_view, screen, whole_picture }
 
 test "a pinch zooms and moves as far as the picture's edge, and comes back exactly" {
   var cropper = photo_in_view()
@@ -45,7 +45,7 @@ test "canceling a pinch goes back to where it took over from a drag" {
 test "nothing jumps when a pinch takes over from a drag, or a drag from it" {
   var cropper = photo_in_view(each(Fit.all))
   cropper.set_crop(middle_half)
-  grip = each(Grip.frame, Grip.picture, Grip.handle(:top_left))
+  grip = each(Grip.frame, Grip.picture, Grip.handle(:top_left), Grip.dial(Dial {}))
   cropper.begin_drag(grip, vec2(500.0, 375.0))
   cropper.drag_to(vec2(600.0, 400.0))
   dragged = cropper.overlay()
@@ -56,6 +56,21 @@ test "nothing jumps when a pinch takes over from a drag, or a drag from it" {
   pinched = cropper.overlay()
   cropper.begin_drag(grip, vec2(500.0, 375.0))
   expect cropper.overlay() == pinched
+}
+
+test "a dial that took over from a pinch keeps the frame in place until it's let go" {
+  var cropper = photo_in_view(:picture)
+  cropper.begin_pinch(vec2(450.0, 375.0), vec2(550.0, 375.0))
+  cropper.pinch_to(vec2(400.0, 375.0), vec2(600.0, 375.0))
+  for _ in 0..2 {
+    cropper.begin_drag(:dial(Dial {}), vec2(0.0, 0.0))
+    cropper.drag_to(vec2(40.0, 0.0))
+    frame = cropper.overlay().frame
+    expect is_near(frame.center(), screen.center()) and is_near(frame.size(), screen.size())
+  }
+
+  cropper.end_drag()
+  expect cropper.angle() == 20.0 and cropper.overlay().frame.width < 500.0
 }
 
 test "fingers that begin on one spot only move the picture" {
