@@ -1,15 +1,18 @@
 // Compares where a drag ends up with a slow model of the rules in NOTES.md. The model knows no
 // formula for the limits. It works on screen, asks whether a frame is allowed, and searches.
 
-import cropframe { Aspect, Cropper, Fit, Flip, Grip, Handle, Point, Rect, Turn, View }
+import cropframe { Aspect, Crop, Cropper, Fit, Flip, Grip, Handle, Point, Rect, Turn, Twist, View }
 import random { Rng }
 import vectors { vec2 }
-import ./helpers { crop_at, pick, pixels }
+import ./helpers { crop_at, is_about, pick, pixels }
 
 data Frame { center: Point, size: Point }
 
 // What's on screen when the pointer goes down. The picture's corners are in order around it.
 data Scene { frame: Frame, picture: List<Point>, minimum: Point, slack: F64 = 1e-9 }
+
+// How two fingers have spread and turned, and where their midpoint went.
+data Hand { factor: F64, turn: F64, from: Point, to: Point }
 
 // The searches find a length on screen to about 1e-5.
 const tolerance = 1e-3
@@ -51,6 +54,51 @@ test "a locked corner stops at the first limit, and an edge spreads to the open 
   }
 }
 
+test "a pinch zooms, twists and moves, and remembers just what the person chose" (seed: u32) {
+  var rng = random.new(seed)
+  for aspect in [
+    Aspect.free,
+    Aspect.free,
+    Aspect.original,
+    Aspect.ratio(16, 9),
+    Aspect.fixed(1, 3),
+  ] {
+    (before, scene) = any_editor(edit rng, aspect)
+    hand = any_hand(edit rng, scene.frame.center)
+    twist = Twist { limit: pick(edit rng, [10.0, 45.0, 400.0]), slack: pick(edit rng, [0.0, 5.0]) }
+    asked: Twist? = if rng.below(4) > 0 { twist } else { none }
+
+    var cropper = copy before
+    line = any_offset(edit rng)
+    cropper.begin_pinch(hand.from - line, hand.from + line, asked)
+    radians = hand.turn.to_radians()
+    turned = line.rotate(vec2(radians.cos(), radians.sin())) * hand.factor
+    cropper.pinch_to(hand.to - turned, hand.to + turned)
+    expect_same_edit(cropper, scene.pinched(before, hand, asked))
+  }
+}
+
+test "a wheel acts as a pinch, and a slider's factors are where it stops" (seed: u32) {
+  var rng = random.new(seed)
+  for aspect in [
+    Aspect.free,
+    Aspect.free,
+    Aspect.original,
+    Aspect.ratio(16, 9),
+    Aspect.fixed(1, 3),
+  ] {
+    (before, scene) = any_editor(edit rng, aspect)
+    range = before.zoom_range()
+    expect (scene.frame.size / range.smallest - scene.zoomed(1e-3)).length() <= tolerance
+    expect (scene.frame.size / range.largest - scene.zoomed(1e3)).length() <= tolerance
+
+    hand = any_hand(edit rng, scene.frame.center)
+    var cropper = copy before
+    cropper.zoom_by(hand.factor, hand.from)
+    expect_same_edit(cropper, scene.pinched(before, Hand { ..hand, to: hand.from }, none))
+  }
+}
+
 // The minimum has room at any angle. The frame often starts against one or more of its limits.
 fn any_editor(edit rng: Rng, aspect: Aspect) -> (Cropper, Scene) {
   picture = pixels(rng.between(300, 900), rng.between(300, 900))
@@ -68,14 +116,28 @@ fn any_editor(edit rng: Rng, aspect: Aspect) -> (Cropper, Scene) {
   size = vec2(rng.float(), rng.float()) * pick(edit rng, [100.0, 300.0, 900.0]) + 1
   cropper.set_crop(crop_at(at.x, at.y, size.x, size.y))
 
+  (cropper, scene_of(cropper, vec2(F64(minimum.width), F64(minimum.height))))
+}
+
+fn scene_of(cropper: Cropper, minimum: Point) -> Scene {
   overlay = cropper.overlay()
-  scene = Scene {
+  Scene {
     frame: Frame { center: overlay.frame.center(), size: overlay.frame.size() },
     picture: overlay.picture_corners,
-    minimum: vec2(F64(minimum.width), F64(minimum.height)) * overlay.scale,
+    minimum: minimum * overlay.scale,
   }
+}
 
-  (cropper, scene)
+// Each part is often left out, since what's remembered depends on that.
+fn any_hand(edit rng: Rng, middle: Point) -> Hand {
+  factors = [1.0, 0.5 + rng.float(), (rng.float() * 8.0 - 4.0).exp()]
+  from = middle + any_offset(edit rng) * F64(rng.below(2))
+  Hand {
+    factor: pick(edit rng, factors),
+    turn: (rng.float() * 2.0 - 1.0) * pick(edit rng, [0.0, 10.0, 179.0]),
+    from,
+    to: from + any_offset(edit rng) * F64(rng.below(2)),
+  }
 }
 
 fn any_offset(edit rng: Rng) -> Point {
@@ -97,6 +159,12 @@ fn dragged(take cropper: Cropper, grip: Grip, offset: Point) -> Frame {
 fn expect_same(real: Frame, expected: Frame) {
   expect (real.center - expected.center).length() <= tolerance
   expect (real.size - expected.size).length() <= tolerance
+}
+
+fn expect_same_edit(real: Cropper, expected: Cropper) {
+  expect real.angle().is_near(expected.angle(), 1e-6)
+  expect is_about(real.crop(), expected.crop())
+  expect is_about(real.intended_crop(), expected.intended_crop())
 }
 
 fn is_corner(side: Point) -> Bool { side.x != 0.0 and side.y != 0.0 }
@@ -190,4 +258,47 @@ fn Scene.with_locked_handle(self, side: Point, offset: Point) -> Frame {
   one = @looser().grown_to_limit(even, side + side.perpendicular(), wanted - even.size)
   other = @looser().grown_to_limit(even, side - side.perpendicular(), wanted - even.size)
   if one.size.x > other.size.x { one } else { other }
+}
+
+// Returns the frame's size after a zoom. If it fits anywhere, it fits in the picture's middle.
+fn Scene.zoomed(self, factor: F64) -> Point {
+  in_middle = Frame { center: (@picture[0] + @picture[2]) / 2, size: @frame.size }
+  @grown_to_limit(in_middle, vec2(0.0, 0.0), @frame.size / factor - @frame.size).size
+}
+
+// Makes a pinch's edit with nothing but `set_crop` and `set_angle`.
+fn Scene.pinched(self, take cropper: Cropper, hand: Hand, twist: Twist?) -> Cropper {
+  start = cropper.overlay()
+  zoomed = @zoomed(hand.factor)
+  has_zoomed = (zoomed - @frame.size).length() > 1e-6
+  if has_zoomed {
+    size = zoomed / start.scale
+    cropper.set_crop(Crop { ..cropper.intended_crop(), width: size.x, height: size.y })
+  }
+
+  if twist is some(Twist { limit, slack }) {
+    angle = cropper.angle()
+    if hand.turn > slack and angle < limit {
+      cropper.set_angle(min(angle + hand.turn - slack, limit))
+    }
+
+    if hand.turn < -slack and angle > -limit {
+      cropper.set_angle(max(angle + hand.turn + slack, -limit))
+    }
+  }
+
+  // The move is searched for on a view that's been fitted again, where lengths differ by `stretch`.
+  refitted = cropper.overlay()
+  scene = scene_of(cropper, @minimum / start.scale)
+  stretch = (scene.frame.size / @frame.size).max_abs_component()
+  held = refitted.from_source.apply(start.to_source.apply(hand.from))
+  moved = scene.moved(held + (@frame.center - hand.to) * stretch - scene.frame.center)
+  if has_zoomed or (moved.center - scene.frame.center).length() > 1e-6 {
+    cropper.set_crop(Crop {
+      ..cropper.intended_crop(),
+      center: refitted.to_source.apply(moved.center),
+    })
+  }
+
+  cropper
 }
