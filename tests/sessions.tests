@@ -3,7 +3,7 @@
 
 import cropframe {
   Aspect, Cropper, Dial, Fit, Flip, Grip, Handle, Orientation, Output, PixelSize, Point, Rect, Turn,
-  View,
+  Twist, View,
 }
 import random { Rng }
 import vectors { vec2 }
@@ -68,6 +68,26 @@ test "the largest and smallest numbers that are accepted give an output inside t
   }
 }
 
+test "a pinch or a wheel keeps the rules on the largest and smallest numbers" {
+  sizes = [pixels(1, 1), pixels(2_147_483_647, 1), pixels(2_147_483_647, 2_147_483_647)]
+  (picture, minimum) = (sizes[each(0..3)], sizes[each(0..3)])
+  var session = Session { cropper: Cropper(picture, minimum), picture, minimum, rng: random.new(0) }
+  area = Rect { x: 1e15, y: -1e15, width: each(1e-15, 1e15), height: 1e15 }
+  session.cropper.set_view(View { area, fit: each(Fit.all) })
+  session.cropper.set_aspect(each(Aspect.free, Aspect.fixed(1, 2_147_483_647)))
+  session.cropper.set_angle(each(0.0, 5e-324, 1e15))
+  (far, near) = (vec2(1e15, -1e15), vec2(0.0, 5e-324))
+  for (from, to, factor) in [(near, far, 1e-15), (far, near, 1e15), (far, -far, 1.0)] {
+    session.cropper.begin_pinch(from, vec2(0.0, 0.0), Twist { limit: F64.infinity(), slack: 0.0 })
+    session.cropper.pinch_to(to, vec2(0.0, 0.0))
+    session.check_rules()
+    before = copy session.cropper
+    session.cropper.zoom_by(factor, -far)
+    session.check_only_zoomed(before)
+    session.check_rules()
+  }
+}
+
 test "an edit is rebuilt after ratios are unlocked, on the largest and smallest numbers" {
   sizes = [pixels(1, 1), pixels(2_147_483_647, 1), pixels(2_147_483_647, 2_147_483_647)]
   (picture, minimum) = (sizes[each(0..3)], sizes[each(0..3)])
@@ -105,15 +125,27 @@ fn Session.any_pointer(edit self) -> Point {
   vec2(@up_to(reach), @up_to(reach))
 }
 
+fn Session.any_fingers(edit self) -> (Point, Point) {
+  first = @any_pointer()
+  (first, if @rng.below(8) == 0 { first } else { @any_pointer() })
+}
+
+fn Session.any_twist(edit self) -> Twist? {
+  if @rng.below(2) == 0 { return none }
+  Twist { limit: pick(edit @rng, [0.0, 45.0, F64.infinity()]), slack: pick(edit @rng, [0.0, 5.0]) }
+}
+
 fn Session.any_grip(edit self) -> Grip {
   if @rng.below(3) > 0 { return :handle(pick(edit @rng, Handle.all)) }
   pick(edit @rng, [Grip.frame, Grip.picture, Grip.dial(Dial {})])
 }
 
 fn Session.take_step(edit self, sizes: Sizes) {
-  match @rng.below(10) {
+  match @rng.below(13) {
     0..=4 => @change_framing(sizes)
     5 => @change_view()
+    6 => @roll_wheel()
+    7..=8 => @pinch(sizes)
     else => @drag(sizes)
   }
 }
@@ -160,17 +192,65 @@ fn Session.drag(edit self, sizes: Sizes) {
     @check_rules()
   }
 
+  if @rng.below(10) == 0 {
+    @move_pointer(pressed, grip, start, start)
+    @check_same_framing(before)
+  }
+
+  @let_go(before, sizes)
+}
+
+// Does the same with two fingers.
+fn Session.pinch(edit self, sizes: Sizes) {
+  before = copy @cropper
+  start = @any_fingers()
+  twist = @any_twist()
+  @cropper.begin_pinch(start.0, start.1, twist)
+  pressed = copy self
+  expect pressed.cropper.overlay() == before.overlay()
+  for _ in 0..@rng.between(1, 4) {
+    if @rng.below(8) == 0 { @change_view() }
+    (first, second) = @any_fingers()
+    @cropper.pinch_to(first, second)
+    var direct = copy pressed.cropper
+    direct.pinch_to(first, second)
+    @check_same_framing(direct)
+
+    if twist is none { @check_only_zoomed(before) }
+    @check_frame_stays(pressed)
+    @check_point_is_held(pressed, (start.0 + start.1) / 2, (first + second) / 2)
+    @check_rules()
+  }
+
+  if @rng.below(10) == 0 {
+    @cropper.pinch_to(start.0, start.1)
+    @check_same_framing(before)
+  }
+
+  @let_go(before, sizes)
+}
+
+fn Session.roll_wheel(edit self) {
+  before = copy @cropper
+  range = before.zoom_range()
+  factors = [1e-15, 1e15, range.smallest, range.largest, 1.0 + @up_to(1e-11), @up_to(3.0).exp()]
+  factor = pick(edit @rng, factors)
+  @cropper.zoom_by(factor, @any_pointer())
+  @check_only_zoomed(before)
+  expected = before.crop().width / factor.clamp(range.smallest, range.largest)
+  expect @cropper.crop().width.is_near(expected, 1e-11 * expected)
+  if expected == before.crop().width { @check_same_framing(before) }
+  if factor <= range.smallest { expect @cropper.zoom_range().smallest == 1.0 }
+  if factor >= range.largest { expect @cropper.zoom_range().largest == 1.0 }
+}
+
+fn Session.let_go(edit self, before: Cropper, sizes: Sizes) {
   match @rng.below(10) {
     0 => {
       @cropper.cancel_drag()
       @check_same_framing(before)
     }
     1 => {
-      @move_pointer(pressed, grip, start, start)
-      @cropper.end_drag()
-      @check_same_framing(before)
-    }
-    2 => {
       var released = copy self
       released.cropper.end_drag()
       released.change_framing(sizes)
@@ -178,6 +258,7 @@ fn Session.drag(edit self, sizes: Sizes) {
       expect @cropper.overlay() == released.cropper.overlay()
       @check_same_framing(released.cropper)
     }
+    2 => @pinch(sizes)
     3 => @drag(sizes)  // A second press, as when the editor missed the release.
     else => {
       held = copy @cropper
@@ -189,6 +270,7 @@ fn Session.drag(edit self, sizes: Sizes) {
   // The drag is over, so late events do nothing.
   ended = copy @cropper
   @cropper.drag_to(@any_pointer())
+  @cropper.pinch_to(@any_pointer(), @any_pointer())
   @check_same_framing(ended)
   @cropper.cancel_drag()
   @check_same_framing(ended)
@@ -331,6 +413,38 @@ fn Session.meets_limit(self, handle: Handle, growth: Point) -> Bool {
 
 fn uses_up(room: Point, step: Point, rounding: F64) -> Bool {
   (step.x > 0.0 and step.x >= room.x - rounding) or (step.y > 0.0 and step.y >= room.y - rounding)
+}
+
+fn Session.check_only_zoomed(self, before: Cropper) {
+  expect @cropper.angle() == before.angle()
+  growth = size_of(@cropper) / size_of(before)
+  expect growth.x.is_near(growth.y, 1e-11 * growth.y)
+  if full_size_output(before) is not none { expect full_size_output(@cropper) is not none }
+}
+
+// The frame has the same center, is no larger either way, and is as large one way.
+fn Session.check_frame_stays(self, pressed: Session) {
+  (before, after) = (pressed.cropper.overlay(), @cropper.overlay())
+  slip = (after.frame.center() - before.frame.center()).length()
+  expect slip <= @screen_rounding() * after.scale + pressed.screen_rounding() * before.scale
+  expect (after.frame.size() / before.frame.size()).max_abs_component().is_near(1.0, 1e-14)
+}
+
+// What was at `from` is at `to`, unless the crop would have to go on past an edge that it's at.
+fn Session.check_point_is_held(self, pressed: Session, from: Point, to: Point) {
+  (before, after) = (pressed.cropper.overlay(), @cropper.overlay())
+  (held, under) = (before.to_source.apply(from), after.to_source.apply(to))
+  rounding =
+    @screen_rounding() + pressed.screen_rounding() + 1e-14 * (held.length() + under.length())
+  var low = @bounds(), high = vec2(0.0, 0.0)
+  for handle in Handle.all {
+    at = after.to_source.apply(after.handle(handle))
+    (low, high) = (low.min(at), high.max(at))
+  }
+
+  short = held - under
+  unused = short.min(@bounds() - high).max((-short).min(low))
+  expect unused.x <= rounding and unused.y <= rounding
 }
 
 // If the crop is larger at another angle, then here it has no room to spare.
