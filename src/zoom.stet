@@ -15,9 +15,14 @@ pub fn zoom_range(framing: Framing) -> ZoomRange {
   filled = region.tilt.span(region.size) / bounds
   above_least = region.size / least
   (smallest, largest) = (max(filled.x, filled.y), min(above_least.x, above_least.y))
+
+  // A handle stops at the minimum to within the picture's rounding, which is more than a small
+  // crop's own.
+  spare = region.size - least
+  is_at_minimum = min(spare.x, spare.y) <= bounds.length() * 1e-14
   ZoomRange {
     smallest: if zooms_out(smallest) { smallest } else { 1.0 },
-    largest: if zooms_in(largest) { largest } else { 1.0 },
+    largest: if zooms_in(largest) and not is_at_minimum { largest } else { 1.0 },
   }
 }
 

@@ -3,7 +3,8 @@
 import cropframe { BadNumber, Cropper, Rect, View, ZoomRange }
 import vectors { vec2 }
 import ./helpers {
-  crop_at, is_about, middle_half, output_size, photo_in_view, pixels, screen, whole_picture,
+  crop_at, drag_by, is_about, middle_half, output_size, photo_in_view, pixels, screen,
+  whole_picture,
 }
 
 const no_zoom = ZoomRange { smallest: 1.0, largest: 1.0 }
@@ -62,6 +63,17 @@ test "a zoom against a limit forgets nothing, and any other becomes the intent" 
   cropper.zoom_by(2.0, vec2(500.0, 375.0))
   cropper.set_angle(0.0)
   expect is_about(cropper.crop(), crop_at(2000.0, 1500.0, 1644.279, 1233.209))
+}
+
+test "a crop that a handle took to the minimum can't zoom in, even by rounding" {
+  var cropper = Cropper(pixels(40_000, 30_000))
+  cropper.set_crop(crop_at(20_000.0, 2500.0, 30_000.0 + F64(each(0..50)) * 97.3, 5000.0))
+  drag_by(edit cropper, :handle(:right), -50_000.0, 0.0)
+  cropper.set_angle(0.01)
+  intended = cropper.intended_crop()
+  expect cropper.zoom_range().largest == 1.0
+  cropper.zoom_by(2.0, vec2(0.0, 0.0))
+  expect cropper.intended_crop() == intended
 }
 
 test "after a zoom, a view that fits the picture shows all of it again" {
