@@ -87,6 +87,10 @@ pub fn resting_camera(framing: Framing, view: View) -> Camera {
   }
 }
 
+// Pinches and resizes that take over from each other can shrink the picture on screen without end.
+// At this scale it has long been a dot, and a pointer's offset in the source still stays finite.
+const least_scale = 1e-100
+
 // Returns a camera that shows `now` in the frame where `camera` showed `before`. A crop of another
 // shape is centered in that frame, and as large as fits.
 pub fn pinned_camera(camera: Camera, before: Framing, now: Framing) -> Camera {
@@ -94,7 +98,7 @@ pub fn pinned_camera(camera: Camera, before: Framing, now: Framing) -> Camera {
 
   growth = before.crop_size() / now.crop_size()
   middle = camera.from_source().apply(before.region().center)
-  now.camera(middle, camera.scale * min(growth.x, growth.y))
+  now.camera(middle, max(camera.scale * min(growth.x, growth.y), least_scale))
 }
 
 pub fn lay_out(framing: Framing, camera: Camera) -> Overlay {

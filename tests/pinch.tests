@@ -2,7 +2,9 @@
 
 import cropframe { BadNumber, Dial, Fit, Grip, Rect, View }
 import vectors { vec2 }
-import ./helpers { crop_at, is_about, is_near, middle_half, photo_in_view, screen, whole_picture }
+import ./helpers {
+  crop_at, is_about, is_near, middle_half, output_size, photo_in_view, screen, whole_picture,
+}
 
 test "a pinch zooms and moves as far as the picture's edge, and comes back exactly" {
   var cropper = photo_in_view()
@@ -71,6 +73,18 @@ test "a dial that took over from a pinch keeps the frame in place until it's let
 
   cropper.end_drag()
   expect cropper.angle() == 20.0 and cropper.overlay().frame.width < 500.0
+}
+
+test "pinches and resizes can shrink the frame on screen without end" {
+  var cropper = photo_in_view()
+  cropper.set_aspect(each(:free, :ratio(1, 1)))
+  for _ in 0..1000 {
+    cropper.begin_drag(:handle(:bottom_right), vec2(1000.0, 750.0))
+    cropper.drag_to(vec2(0.0, 0.0))
+    cropper.begin_pinch(vec2(-50.0, 0.0), vec2(50.0, 0.0))
+    cropper.pinch_to(vec2(0.0, 0.0), vec2(0.0, 0.0))
+    expect output_size(cropper) == (3000, 3000)
+  }
 }
 
 test "fingers that begin on one spot only move the picture" {
