@@ -223,6 +223,8 @@ pub fn Cropper.drag_to(edit self, pointer: Point) fails BadNumber {
 // it's ended or canceled in the same way. It only changes the angle if it's given a `twist`.
 pub fn Cropper.begin_pinch(edit self, first: Point, second: Point, twist: Twist? = none)
     fails BadNumber {
+  claim if fails { identical(self, old self) }
+
   start = checked_fingers(first, second)
   if twist is some(Twist { limit, slack }) {
     check_not_negative("the twist's limit", limit)
@@ -234,6 +236,8 @@ pub fn Cropper.begin_pinch(edit self, first: Point, second: Point, twist: Twist?
 
 // Call this whenever either finger moves. It changes nothing unless there's a pinch.
 pub fn Cropper.pinch_to(edit self, first: Point, second: Point) fails BadNumber {
+  claim if fails { identical(self, old self) }
+
   fingers = checked_fingers(first, second)
   if @drag is some(held) and held.framing_under(fingers) is some(now) { @framing = now }
 }
@@ -255,6 +259,10 @@ pub fn Cropper.cancel_drag(edit self) {
 // Zooms about a point on screen, as a whole pinch with no twist would, so it ends any drag. A
 // factor of 2 shows things twice as large.
 pub fn Cropper.zoom_by(edit self, factor: F64, about: Point) fails BadNumber {
+  claim succeeds == (1e-15 <= factor <= 1e15 and about.x.abs() <= 1e15 and about.y.abs() <= 1e15)
+  claim if fails { identical(self, old self) }
+  claim @angle() == (old self).angle()
+
   check_positive("the zoom's factor", factor)
   check_point("the pointer's position", about)
   camera = @camera()
@@ -263,7 +271,12 @@ pub fn Cropper.zoom_by(edit self, factor: F64, about: Point) fails BadNumber {
 }
 
 // Returns the smallest and largest factors by which the present crop can zoom, as for a slider.
-pub fn Cropper.zoom_range(self) -> ZoomRange { zoom.zoom_range(@framing) }
+pub fn Cropper.zoom_range(self) -> ZoomRange {
+  claim result.smallest <= 1.0 <= result.largest
+  claim if not @framing.has_room_for_minimum() { result.smallest == result.largest }
+
+  zoom.zoom_range(@framing)
+}
 
 // Says that two croppers have the same intent, angle, orientation and aspect, bit for bit.
 pub spec fn Cropper.has_framing_of(self, other: Cropper) -> Bool {
@@ -287,6 +300,13 @@ internal spec fn Cropper.has_only_dialed_since(self, earlier: Cropper) -> Bool {
     } else {
       true
     }
+}
+
+// Says that this pinch is in progress, and began on the earlier one's framing.
+internal spec fn Cropper.is_pinching_since(self, earlier: Cropper, pinch: Pinch) -> Bool {
+  @drag is some(held)
+    and identical(held.hold, :pinch(pinch))
+    and identical(held.before, earlier.framing)
 }
 
 // Returns the part of the picture that a crop stands for, at this angle and orientation.

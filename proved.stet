@@ -1,7 +1,8 @@
 // Laws about several calls, each as a function that makes them. Users can't import this file.
 
-import ./cropframe { Crop, Cropper, Dial, Flip, Grip, PixelSize, Point, Turn }
+import ./cropframe { Crop, Cropper, Dial, Flip, Grip, PixelSize, Point, Turn, Twist }
 import ./demo/saving { rebuild, save }
+import ./src/pinch { Fingers, Pinch }
 
 // The crop, the output and the resting overlay all follow from the framing.
 pub fn four_turns_restore(edit cropper: Cropper, turn: Turn) {
@@ -79,6 +80,41 @@ pub fn canceled_drag_restores(edit cropper: Cropper, grip: Grip, press: Point, p
   cropper.cancel_drag()
 }
 
+// The fingers go down, wander, and come back to where they were.
+pub fn pinched_back_restores(
+  edit cropper: Cropper,
+  start: Fingers,
+  twist: Twist?,
+  path: [Fingers],
+) {
+  claim succeeds
+    == (is_allowed(twist) and are_on_screen(start) and path.all(at => are_on_screen(at)))
+  claim if succeeds { cropper.has_framing_of(old cropper) }
+
+  cropper.begin_pinch(start.first, start.second, twist)
+  for fingers in path {
+    invariant cropper.is_pinching_since(old cropper, Pinch { start, twist })
+
+    cropper.pinch_to(fingers.first, fingers.second)
+  }
+
+  cropper.pinch_to(start.first, start.second)
+  cropper.end_drag()
+}
+
+pub fn canceled_pinch_restores(
+  edit cropper: Cropper,
+  start: Fingers,
+  twist: Twist?,
+  path: [Fingers],
+) {
+  claim if succeeds { cropper.has_framing_of(old cropper) }
+
+  cropper.begin_pinch(start.first, start.second, twist)
+  for fingers in path { cropper.pinch_to(fingers.first, fingers.second) }
+  cropper.cancel_drag()
+}
+
 // A crop that fits keeps its size exactly. Any crop goes as near as it can to where it's wanted.
 pub fn straightened(edit cropper: Cropper, wanted: Crop, degrees: F64) -> Crop {
   claim if succeeds { cropper.is_nearest(result, wanted.center) }
@@ -113,4 +149,12 @@ spec fn is_on_screen(point: Point) -> Bool { is_accepted(point.x) and is_accepte
 
 spec fn is_usable(dial: Dial) -> Bool {
   is_accepted(dial.degrees_per_x) and is_accepted(dial.degrees_per_y) and dial.limit >= 0.0
+}
+
+spec fn are_on_screen(fingers: Fingers) -> Bool {
+  is_on_screen(fingers.first) and is_on_screen(fingers.second)
+}
+
+spec fn is_allowed(twist: Twist?) -> Bool {
+  if twist is some(Twist { limit, slack }) { limit >= 0.0 and slack >= 0.0 } else { true }
 }
