@@ -73,6 +73,7 @@ pub fn Cropper.crop(self) -> Crop {
 
   // So all that's claimed of the region's size, shape and place holds of the crop.
   claim identical(@region_of(result), @framing.region())
+  claim identical(vec2(result.width, result.height), @framing.crop_size())
   claim @is_nearest(result, @framing.intended_center)
   claim if @could_hold(@intended_crop()) {
     result.width == @intended_crop().width and result.height == @intended_crop().height
@@ -237,6 +238,13 @@ pub fn Cropper.begin_pinch(edit self, first: Point, second: Point, twist: Twist?
 // Call this whenever either finger moves. It changes nothing unless there's a pinch.
 pub fn Cropper.pinch_to(edit self, first: Point, second: Point) fails BadNumber {
   claim if fails { identical(self, old self) }
+  claim if succeeds and old @drag is some(held) and held.is_pinch_without_twist() {
+    zoom.is_zoom_of(
+      @framing.crop_size(),
+      held.before.crop_size(),
+      held.before.has_room_for_minimum(),
+    )
+  }
 
   fingers = checked_fingers(first, second)
   if @drag is some(held) and held.framing_under(fingers) is some(now) { @framing = now }
@@ -262,6 +270,11 @@ pub fn Cropper.zoom_by(edit self, factor: F64, about: Point) fails BadNumber {
   claim succeeds == (1e-15 <= factor <= 1e15 and about.x.abs() <= 1e15 and about.y.abs() <= 1e15)
   claim if fails { identical(self, old self) }
   claim @angle() == (old self).angle()
+  claim zoom.is_zoom_of(
+    @framing.crop_size(),
+    (old @framing).crop_size(),
+    (old @framing).has_room_for_minimum(),
+  )
 
   check_positive("the zoom's factor", factor)
   check_point("the pointer's position", about)

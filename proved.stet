@@ -1,8 +1,10 @@
 // Laws about several calls, each as a function that makes them. Users can't import this file.
 
-import ./cropframe { Crop, Cropper, Dial, Flip, Grip, PixelSize, Point, Turn, Twist }
+import vectors { vec2 }
+import ./cropframe { Crop, Cropper, Dial, Flip, Grip, Output, PixelSize, Point, Turn, Twist }
 import ./demo/saving { rebuild, save }
 import ./src/pinch { Fingers, Pinch }
+import ./src/sizes { has_shape }
 
 // The crop, the output and the resting overlay all follow from the framing.
 pub fn four_turns_restore(edit cropper: Cropper, turn: Turn) {
@@ -115,6 +117,42 @@ pub fn canceled_pinch_restores(
   cropper.cancel_drag()
 }
 
+// Zooming keeps the angle, the crop's shape and a full-size output that worked.
+pub fn output_after_wheel(edit cropper: Cropper, factor: F64, about: Point) -> Output {
+  proved require 1e-15 <= factor <= 1e15, is_on_screen(about)
+
+  claim cropper.angle() == (old cropper).angle()
+  claim if (old cropper).crop() returns before { have_same_shape(cropper.crop(), before) }
+  claim if (old cropper).output() returns _ { succeeds }
+
+  cropper.zoom_by(factor, about)
+  cropper.output()
+}
+
+// So does a pinch with no twist, wherever the fingers have been on the way.
+pub fn output_after_pinch(
+  edit cropper: Cropper,
+  start: Fingers,
+  path: [Fingers],
+  end: Fingers,
+) -> Output {
+  proved require are_on_screen(start), path.all(at => are_on_screen(at)), are_on_screen(end)
+
+  claim cropper.angle() == (old cropper).angle()
+  claim if (old cropper).crop() returns before { have_same_shape(cropper.crop(), before) }
+  claim if (old cropper).output() returns _ { succeeds }
+
+  cropper.begin_pinch(start.first, start.second)
+  for fingers in path {
+    invariant cropper.is_pinching_since(old cropper, Pinch { start, twist: none })
+
+    cropper.pinch_to(fingers.first, fingers.second)
+  }
+
+  cropper.pinch_to(end.first, end.second)
+  cropper.output()
+}
+
 // A crop that fits keeps its size exactly. Any crop goes as near as it can to where it's wanted.
 pub fn straightened(edit cropper: Cropper, wanted: Crop, degrees: F64) -> Crop {
   claim if succeeds { cropper.is_nearest(result, wanted.center) }
@@ -157,4 +195,9 @@ spec fn are_on_screen(fingers: Fingers) -> Bool {
 
 spec fn is_allowed(twist: Twist?) -> Bool {
   if twist is some(Twist { limit, slack }) { limit >= 0.0 and slack >= 0.0 } else { true }
+}
+
+spec fn have_same_shape(crop: Crop, other: Crop) -> Bool {
+  (size, other_size) = (vec2(crop.width, crop.height), vec2(other.width, other.height))
+  identical(size, other_size) or has_shape(size, other_size, 1e-11)
 }

@@ -7,11 +7,12 @@ import vectors { vec2 }
 import ./camera { Camera }
 import ./framing { Framing, limited_angle }
 import ./geometry { Point }
+import ./lemmas/zooms
 import ./overlay { Fit, Handle, Overlay, pinned_camera }
 import ./pinch { Fingers, Gesture, Pinch }
 import ./region { Region, has_room }
 import ./resize { Resize }
-import ./zoom { zoomed_size }
+import ./zoom { is_zoom_of, zoomed_size }
 
 // A ruler that adds so many degrees for each unit that the pointer goes right or down, and stops at
 // `limit` degrees either way.
@@ -94,10 +95,13 @@ spec fn Drag.only_changes_its_part(self, now: Framing) -> Bool {
     :pointer(:frame | :picture, _) => identical(now, Framing { ..@before, intended_center })
     :pointer(:handle(_), _) => identical(now, Framing { ..@before, intended_center, intended_size })
     :pointer(:dial(_), _) => identical(now, Framing { ..@before, tilt_degrees })
-    :pinch(pinch) if pinch.twist is none =>
-      identical(now, Framing { ..@before, intended_center, intended_size })
+    :pinch(pinch) if pinch.twist is none => now.is_same_but_for_intent(@before)
     :pinch(_) => identical(now, Framing { ..@before, intended_center, intended_size, tilt_degrees })
   }
+}
+
+pub spec fn Drag.is_pinch_without_twist(self) -> Bool {
+  @hold is :pinch(pinch) and pinch.twist is none
 }
 
 // Returns none for a pinch.
@@ -117,6 +121,10 @@ pub fn Drag.framing_at(self, pointer: Point) -> Framing? {
 // Returns none unless this is a pinch.
 pub fn Drag.framing_under(self, fingers: Fingers) -> Framing? {
   claim if result is some(now) { @only_changes_its_part(now) }
+  claim if @is_pinch_without_twist() {
+    result is some(now)
+      and is_zoom_of(now.crop_size(), @before.crop_size(), @before.has_room_for_minimum())
+  }
 
   :pinch(pinch) = @hold else return none
 
@@ -153,6 +161,13 @@ fn center_after_move(framing: Framing, offset: Point) -> Point {
 
 // Applies a gesture to a framing that's shown by `camera`.
 pub fn pinched(before: Framing, camera: Camera, gesture: Gesture) -> Framing {
+  claim if gesture.angle is none {
+    result.is_same_but_for_intent(before)
+      and is_zoom_of(result.crop_size(), before.crop_size(), before.has_room_for_minimum())
+  } by {
+    if gesture.angle is none { zooms.zooming_keeps_shape(before, gesture.factor, result) }
+  }
+
   size = zoomed_size(before, gesture.factor)
   var framing = Framing { ..before, intended_size: size else before.intended_size }
   if gesture.angle is some(degrees) { framing.set_angle(degrees) }

@@ -10,8 +10,10 @@ import ./geometry { Extent, PixelSize, Point, Tilt }
 import ./input { largest, smallest }
 import ./lemmas/shapes
 import ./orientation { Orientation, Turn }
-import ./region { Region, has_room, keeps_minimum, zooms_as_needed }
-import ./sizes { has_shape, is_ordinary, keeps_shape, nearly_covers }
+import ./region { Region, has_room, keeps_minimum, only_needs_scaling, zooms_as_needed }
+import ./sizes {
+  has_shape, is_ordinary, is_scaled_down, keeps_shape, nearly_covers, nearly_has_room,
+}
 
 // Any angle that's held can be set again. Without -0, each has just one form, so that restores the
 // very same bits.
@@ -59,6 +61,11 @@ pub fn Framing.region(self) -> Region {
   claim keeps_minimum(result.size, @least(), tilt, bounds)
   claim result.size == @wanted_size() or result.is_largest(bounds)
   claim result.is_nearest(@intended_center, bounds)
+  claim nearly_has_room(result.size, tilt, bounds)
+  claim if only_needs_scaling(@wanted_size(), @least(), tilt, bounds) {
+    is_scaled_down(result.size, @wanted_size())
+  }
+
   claim if @proportions() is some(proportions) { has_shape(result.size, proportions, 1e-12) }
 
   wanted = Region { center: @intended_center, size: @wanted_size(), tilt: Tilt(@tilt_degrees) }
@@ -192,6 +199,11 @@ pub spec fn Framing.is_turned_like(self, camera: Camera) -> Bool {
 
 pub spec fn Framing.is_same_but_for_angle(self, other: Framing) -> Bool {
   identical(Framing { ..self, tilt_degrees: other.tilt_degrees }, other)
+}
+
+pub spec fn Framing.is_same_but_for_intent(self, other: Framing) -> Bool {
+  Framing { intended_center, intended_size, .. } = self
+  identical(self, Framing { ..other, intended_center, intended_size })
 }
 
 pub spec fn Framing.is_intended_size_allowed(self) -> Bool {

@@ -32,6 +32,8 @@ pub fn Region.fitted(self, least: Extent, bounds: Extent) -> Region {
   claim keeps_minimum(result.size, least, @tilt, bounds)
   claim result.size == @size or result.is_largest(bounds)
   claim result.is_nearest(@center, bounds)
+  claim nearly_has_room(result.size, @tilt, bounds)
+  claim if only_needs_scaling(@size, least, @tilt, bounds) { is_scaled_down(result.size, @size) }
 
   shape = shape_to_fit(@size, least, @tilt, bounds)
   size = shrunk_to_fit(shape, @tilt, bounds)
@@ -128,6 +130,7 @@ fn shrunk_to_fit(size: Extent, tilt: Tilt, bounds: Extent) -> Extent {
   if has_room(size, tilt, bounds) { return size }
   span = tilt.span(size)
   zoom = max(span.x / bounds.x, span.y / bounds.y)
+  prove 1.0 <= zoom <= 1e26
   proof spans.zoom_divides_span(size.x, size.y, tilt.cos, tilt.sin, bounds.x, zoom)
   proof spans.zoom_divides_span(size.y, size.x, tilt.cos, tilt.sin, bounds.y, zoom)
   size / zoom
@@ -140,6 +143,7 @@ fn shape_to_fit(wanted: Extent, least: Extent, tilt: Tilt, bounds: Extent) -> Ex
 
   claim covers(result, least) and nearly_covers(wanted, result, 3e-14)
   claim keeps_shape(result, wanted, least, 1e-14)
+  claim if only_needs_scaling(wanted, least, tilt, bounds) { identical(result, wanted) }
   claim (identical(result, wanted) and covers(shrunk_to_fit(wanted, tilt, bounds), least))
     or nearly_has_room(result, tilt, bounds)
     or (identical(result, least) and not has_room(least, tilt, bounds))
@@ -150,6 +154,7 @@ fn shape_to_fit(wanted: Extent, least: Extent, tilt: Tilt, bounds: Extent) -> Ex
   }
 
   shrunk = shrunk_to_fit(wanted, tilt, bounds)
+  prove if only_needs_scaling(wanted, least, tilt, bounds) { covers(shrunk, least) }
   if covers(shrunk, least) { return wanted }
   if not has_room(least, tilt, bounds) { return least }
 
@@ -219,6 +224,11 @@ pub spec fn zooms_as_needed(size: Extent, wanted: Extent, tilt: Tilt, bounds: Ex
 pub spec fn keeps_minimum(size: Extent, least: Extent, tilt: Tilt, bounds: Extent) -> Bool {
   nearly_covers(size, least, 1e-13)
     or (not has_room(least, tilt, bounds) and is_scaled_down(size, least))
+}
+
+// Says that a size fits but for rounding, and that mending that can't take it below `least`.
+pub spec fn only_needs_scaling(size: Extent, least: Extent, tilt: Tilt, bounds: Extent) -> Bool {
+  nearly_has_room(size, tilt, bounds) and covers(size, least + least * 1e-13)
 }
 
 // The next two use no formula for how far a rectangle reaches. This one says that no region that's

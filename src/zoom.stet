@@ -2,10 +2,13 @@
 
 import ./framing { Framing }
 import ./geometry { Extent }
+import ./input
 import ./region { has_room }
+import ./sizes { has_shape }
 
-// The factors by which a crop can zoom, all the way out and all the way in.
+// The factors by which a crop can zoom, all the way out and all the way in. A zoom accepts both.
 pub data ZoomRange { smallest: F64, largest: F64 }
+  where smallest >= input.smallest and largest <= input.largest
 
 pub fn zoom_range(framing: Framing) -> ZoomRange {
   region = framing.region()
@@ -39,3 +42,9 @@ const factor_slack = 1e-12
 fn zooms_in(factor: F64) -> Bool { factor > 1.0 + factor_slack }
 
 fn zooms_out(factor: F64) -> Bool { factor < 1.0 - factor_slack }
+
+// Says that a crop's size `to` has the shape of `from`, and is the very same if the minimum has no
+// room.
+pub spec fn is_zoom_of(to: Extent, from: Extent, has_room_for_minimum: Bool) -> Bool {
+  identical(to, from) or (has_room_for_minimum and has_shape(to, from, 1e-11))
+}

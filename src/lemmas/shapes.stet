@@ -46,7 +46,7 @@ proof fn taller_is_no_wider(size: Extent, other: Extent) {
   prove size.x / other.y <= other.x / other.y + 1e-15 * (other.x / other.y)
 }
 
-proof fn nearly_narrower_is_no_wider(size: Extent, other: Extent) {
+pub proof fn nearly_narrower_is_no_wider(size: Extent, other: Extent) {
   require is_ordinary(size), is_ordinary(other)
   require size.x <= other.x + 2e-13 * other.x, other.y <= size.y + 2e-13 * size.y
 

@@ -13,7 +13,7 @@ pub spec fn span_of(along: F64, across: F64, cos: F64, sin: F64) -> F64 {
 // Dividing the sides by a zoom divides their span by it.
 pub proof fn zoom_divides_span(along: F64, across: F64, cos: F64, sin: F64, room: F64, zoom: F64) {
   require 0.0 <= along <= 1e25, 0.0 <= across <= 1e25, -1.0 <= cos <= 1.0, -1.0 <= sin <= 1.0
-  require 1.0 <= room <= 1e10, 1.0 <= zoom <= 1e26
+  require 1.0 <= room <= 1e10, 1e-15 <= zoom <= 1e26
 
   spec needed = span_of(along, across, cos, sin) / room
   spec span = span_of(along / zoom, across / zoom, cos, sin)

@@ -1,0 +1,186 @@
+// Lemmas that say why a zoomed size keeps its shape when it's fitted. It may pass one limit by
+// rounding, but is then clear of the other, so no side has to give way.
+
+import ../framing { Framing }
+import ../geometry { Extent, Tilt }
+import ../region { has_room, only_needs_scaling }
+import ../sizes {
+  has_shape, is_in_pixels, is_no_wider, is_ordinary, is_scaled_down, nearly_covers, nearly_has_room,
+}
+import ../zoom { is_zoom_of, zoom_range, zoomed_size }
+import ./shapes
+import ./spans { span_of }
+
+proof fn moving_keeps_size(before: Framing, after: Framing) {
+  require identical(after, Framing { ..before, intended_center: after.intended_center })
+
+  claim if before.crop_size() returns from and after.crop_size() returns to { identical(to, from) }
+
+  prove if before.crop_size() returns _ { before.region() returns _ }
+  prove if before.region() returns from and after.region() returns to {
+    identical(to.size, from.size)
+  }
+}
+
+pub proof fn zooming_keeps_shape(before: Framing, factor: F64, after: Framing) {
+  require identical(after.intended_size, zoomed_size(before, factor) else before.intended_size)
+  require after.is_same_but_for_intent(before)
+
+  claim if before.crop_size() returns from and after.crop_size() returns to {
+    is_zoom_of(to, from, before.has_room_for_minimum())
+  }
+
+  if before.crop_size() returns old_size and after.crop_size() returns new_size {
+    prove zoomed_size(before, factor) is none or before.has_room_for_minimum()
+    if zoomed_size(before, factor) is none {
+      moving_keeps_size(before, after)
+    } else if before.chosen_shape() is some(shape) {
+      shape_chain(new_size, shape, old_size)
+    } else if before.region() returns from and after.region() returns to {
+      zooming_keeps_free_shape(before, factor, after)
+      shapes.turning_keeps_ratio(to.size, from.size)
+      prove has_shape(new_size, old_size, 2e-12)
+      shape_chain(new_size, old_size, old_size)
+    }
+  }
+}
+
+proof fn zooming_keeps_free_shape(before: Framing, factor: F64, after: Framing) {
+  require before.aspect is :free
+  require zoomed_size(before, factor) is some(size) and identical(size, after.intended_size)
+  require after.is_same_but_for_intent(before)
+
+  claim if before.region() returns from and after.region() returns to {
+    has_shape(to.size, from.size, 1e-12)
+  }
+
+  prove zoom_range(before) returns _
+
+  if before.region() returns from
+      and after.region() returns to
+      and zoom_range(before) returns range {
+    (least, bounds) = (before.least(), before.picture.extent())
+    allowed = factor.clamp(range.smallest, range.largest)
+    prove identical(after.intended_size, from.size / allowed)
+    prove identical(to.tilt, from.tilt) and identical(after.least(), least)
+    if allowed > 1.0 {
+      zooming_in_has_room(from.size, least, from.tilt, bounds, allowed)
+      prove to.size == (from.size / allowed).max(least)
+      prove identical(to.size, (from.size / allowed).max(least))
+      prove has_shape(to.size, from.size, 1e-12)
+    } else {
+      zooming_out_clears_least(from.size, least, from.tilt, bounds, allowed)
+      prove is_scaled_down(to.size, from.size / allowed)
+      shape_chain(to.size, from.size / allowed, from.size)
+      prove has_shape(to.size, from.size, 1e-12)
+    }
+  }
+}
+
+proof fn zooming_in_has_room(size: Extent, least: Extent, tilt: Tilt, bounds: Extent, factor: F64) {
+  require is_ordinary(size), is_in_pixels(least), is_in_pixels(bounds)
+  require nearly_has_room(size, tilt, bounds)
+  require 1.0 + 1e-12 < factor, factor <= size.x / least.x, factor <= size.y / least.y
+
+  spec wanted = (size / factor).max(least)
+
+  claim has_room(wanted, tilt, bounds) and has_shape(wanted, size, 1e-12)
+
+  side_stays_at_least(size.x, least.x, factor)
+  side_stays_at_least(size.y, least.y, factor)
+  smaller_has_room(size.x, size.y, wanted.x, wanted.y, tilt.cos, tilt.sin, bounds.x)
+  smaller_has_room(size.y, size.x, wanted.y, wanted.x, tilt.cos, tilt.sin, bounds.y)
+  divided_has_shape(size, factor)
+  shapes.nearly_narrower_is_no_wider(wanted, size / factor)
+  shapes.nearly_narrower_is_no_wider(size / factor, wanted)
+  prove is_no_wider(wanted, size, 1e-12)
+  prove is_no_wider(size, wanted, 1e-12)
+}
+
+proof fn zooming_out_clears_least(
+  size: Extent,
+  least: Extent,
+  tilt: Tilt,
+  bounds: Extent,
+  factor: F64,
+) {
+  require is_ordinary(size), is_in_pixels(least), is_in_pixels(bounds)
+  require nearly_covers(size, least, 1e-13)
+  require 1e-15 <= factor < 1.0 - 1e-12,
+    0.0 < size.x / factor <= 1e15,
+    0.0 < size.y / factor <= 1e15
+  require factor >= tilt.span(size).x / bounds.x, factor >= tilt.span(size).y / bounds.y
+
+  spec wanted = size / factor
+
+  claim only_needs_scaling(wanted, least, tilt, bounds) and has_shape(wanted, size, 1e-14)
+  claim identical(wanted.max(least), wanted)
+
+  side_clears_least(size.x, least.x, factor)
+  side_clears_least(size.y, least.y, factor)
+  spans.zoom_divides_span(size.x, size.y, tilt.cos, tilt.sin, bounds.x, factor)
+  spans.zoom_divides_span(size.y, size.x, tilt.cos, tilt.sin, bounds.y, factor)
+  divided_has_shape(size, factor)
+}
+
+proof fn shape_chain(first: Extent, middle: Extent, last: Extent) {
+  require is_ordinary(first), is_ordinary(middle), is_ordinary(last)
+
+  claim if has_shape(first, last, 2e-12) { has_shape(first, last, 1e-11) }
+  claim if has_shape(first, middle, 1e-15) and has_shape(middle, last, 1e-14) {
+    has_shape(first, last, 1e-12)
+  }
+
+  claim if has_shape(first, middle, 2e-12) and has_shape(middle, last, 2e-12) {
+    has_shape(first, last, 1e-11)
+  }
+}
+
+proof fn divided_has_shape(size: Extent, factor: F64) {
+  require 0.5 <= size.x <= 1e26, 0.5 <= size.y <= 1e26, 1e-15 <= factor <= 1e27
+  require 0.5 <= size.x / factor <= 1e26, 0.5 <= size.y / factor <= 1e26
+
+  claim has_shape(size / factor, size, 1e-14)
+
+  prove is_no_wider(size / factor, size, 1e-14)
+  prove is_no_wider(size, size / factor, 1e-14)
+}
+
+proof fn side_stays_at_least(side: F64, least: F64, factor: F64) {
+  require 1e-26 <= side <= 1e26, 1.0 <= least <= 1e10, 1.0 + 1e-12 < factor <= side / least
+
+  spec zoomed = side / factor
+  spec wanted = max(zoomed, least)
+
+  claim factor <= 1e27 and 0.5 <= zoomed <= wanted <= side - 5e-13 * side
+  claim wanted <= zoomed + 2e-13 * zoomed and zoomed <= wanted + 2e-13 * wanted
+
+  prove factor * least <= side + 1e-15 * side
+  prove least <= zoomed + 1e-14 * zoomed
+}
+
+proof fn side_clears_least(side: F64, least: F64, factor: F64) {
+  require 1.0 <= least <= 1e10, least - 1e-13 * least <= side <= 1e26
+  require 1e-15 <= factor < 1.0 - 1e-12, 0.0 < side / factor <= 1e15
+
+  claim side <= 1e25 and side / factor >= least + least * 1e-13
+  claim side / factor > least
+
+  prove side >= 0.5
+}
+
+proof fn smaller_has_room(
+  along: F64,
+  across: F64,
+  shorter: F64,
+  narrower: F64,
+  cos: F64,
+  sin: F64,
+  room: F64,
+) {
+  require 0.0 <= along <= 1e26, 0.0 <= across <= 1e26, -1.0 <= cos <= 1.0, -1.0 <= sin <= 1.0
+  require 0.0 <= shorter <= along - 5e-13 * along, 0.0 <= narrower <= across - 5e-13 * across
+  require 1.0 <= room <= 1e10, span_of(along, across, cos, sin) <= room + 1e-14 * room
+
+  claim span_of(shorter, narrower, cos, sin) <= room
+}
