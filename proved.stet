@@ -143,11 +143,7 @@ pub fn output_after_pinch(
   claim if (old cropper).output() returns _ { succeeds }
 
   cropper.begin_pinch(start.first, start.second)
-  for fingers in path {
-    invariant cropper.is_pinching_since(old cropper, Pinch { start, twist: none })
-
-    cropper.pinch_to(fingers.first, fingers.second)
-  }
+  for fingers in path { cropper.pinch_to(fingers.first, fingers.second) }
 
   cropper.pinch_to(end.first, end.second)
   cropper.output()

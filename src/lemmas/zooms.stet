@@ -16,7 +16,6 @@ proof fn moving_keeps_size(before: Framing, after: Framing) {
 
   claim if before.crop_size() returns from and after.crop_size() returns to { identical(to, from) }
 
-  prove if before.crop_size() returns _ { before.region() returns _ }
   prove if before.region() returns from and after.region() returns to {
     identical(to.size, from.size)
   }
@@ -39,7 +38,6 @@ pub proof fn zooming_keeps_shape(before: Framing, factor: F64, after: Framing) {
     } else if before.region() returns from and after.region() returns to {
       zooming_keeps_free_shape(before, factor, after)
       shapes.turning_keeps_ratio(to.size, from.size)
-      prove has_shape(new_size, old_size, 2e-12)
       shape_chain(new_size, old_size, old_size)
     }
   }
@@ -120,6 +118,8 @@ proof fn zooming_out_clears_least(
   side_clears_least(size.y, least.y, factor)
   spans.zoom_divides_span(size.x, size.y, tilt.cos, tilt.sin, bounds.x, factor)
   spans.zoom_divides_span(size.y, size.x, tilt.cos, tilt.sin, bounds.y, factor)
+
+  // Both sides are divided by the same factor.
   divided_has_shape(size, factor)
 }
 
@@ -141,9 +141,6 @@ proof fn divided_has_shape(size: Extent, factor: F64) {
   require 0.5 <= size.x / factor <= 1e26, 0.5 <= size.y / factor <= 1e26
 
   claim has_shape(size / factor, size, 1e-14)
-
-  prove is_no_wider(size / factor, size, 1e-14)
-  prove is_no_wider(size, size / factor, 1e-14)
 }
 
 proof fn side_stays_at_least(side: F64, least: F64, factor: F64) {
@@ -154,9 +151,6 @@ proof fn side_stays_at_least(side: F64, least: F64, factor: F64) {
 
   claim factor <= 1e27 and 0.5 <= zoomed <= wanted <= side - 5e-13 * side
   claim wanted <= zoomed + 2e-13 * zoomed and zoomed <= wanted + 2e-13 * wanted
-
-  prove factor * least <= side + 1e-15 * side
-  prove least <= zoomed + 1e-14 * zoomed
 }
 
 proof fn side_clears_least(side: F64, least: F64, factor: F64) {
@@ -165,8 +159,6 @@ proof fn side_clears_least(side: F64, least: F64, factor: F64) {
 
   claim side <= 1e25 and side / factor >= least + least * 1e-13
   claim side / factor > least
-
-  prove side >= 0.5
 }
 
 proof fn smaller_has_room(
