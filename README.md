@@ -60,6 +60,47 @@ Beware that a free frame then takes the minimum's shape, and can't be resized. W
 
 **Bad numbers.** A call that would change the cropper fails with `BadNumber`, and changes nothing, for a NaN, a position, size or angle beyond ±1e15, a width or height under 1e-15, a zoom factor that isn't from 1e-15 to 1e15, or a negative limit or slack. Those two may be infinite, and with no limit, the angle stops at ±1e15.
 
+## Pinch, wheel and slider
+What's between the fingers, or under the wheel's pointer, stays there unless the picture's edge stops it. A zoom keeps the crop's shape, and stops at the minimum or at the largest size that fits.
+
+```stet
+import local/cropframe { Cropper, Point, Twist }
+
+// Call this with the fingers that are down, oldest first, whenever one lands or lifts.
+pub fn on_fingers_changed(edit cropper: Cropper, fingers: [Point]) {
+  match fingers {
+    [] => cropper.end_drag()
+    [only] => cropper.begin_drag(cropper.grip_at(only), only)
+    [first, second, ..] => cropper.begin_pinch(first, second, Twist { limit: 45.0, slack: 5.0 })
+  }
+}
+
+pub fn on_fingers_moved(edit cropper: Cropper, fingers: [Point]) {
+  match fingers {
+    [] => {}
+    [only] => cropper.drag_to(only)
+    [first, second, ..] => cropper.pinch_to(first, second)
+  }
+}
+
+pub fn on_wheel(edit cropper: Cropper, notches: F64, pointer: Point) {
+  cropper.zoom_by((0.1 * notches).exp(), pointer)
+}
+
+// The slider runs from 0, which is all the way out, to 1.
+pub fn on_slider(edit cropper: Cropper, position: F64) {
+  range = cropper.zoom_range()
+  factor = range.smallest * (range.largest / range.smallest).pow(position)
+  cropper.zoom_by(factor, cropper.overlay().frame.center())
+}
+```
+
+During a pinch the frame stays put in either view, and the picture moves behind it. Ending the pinch fits the view again, so don't end it while a finger is still down: a drag and a pinch take over from each other with no jump. `drag_to` does nothing during a pinch, and `pinch_to` does nothing outside one.
+
+Leave out the `Twist`, and a pinch never changes the angle. With it, the fingers' turn beyond `slack` degrees is added to the angle, as far as `limit` either way. Pass the fingers in the same order each time, since swapping them is a half turn.
+
+A zoom that changes the size becomes the intended crop. One that pushes against a limit forgets nothing, and dialing back undoes any zoom that a twist forced.
+
 ## Saving an edit
 Save the picture's size, the minimum, the orientation, the angle, the aspect and the intended crop. Rebuilt from those, an edit has exactly the same crop and outputs, and answers every later change just as the original would. The view and a drag in progress aren't saved, so call `set_view` again.
 
@@ -119,7 +160,10 @@ Under a ratio, these start from the size that the ratio asks for. That this keep
 - Four quarter turns the same way, or the same flip twice, restore the crop.
 - Dragging the dial anywhere, and back to where it was pressed, restores the crop.
 - After any mix of dial drags and `set_angle`, the earlier angle gives the earlier crop.
-- Canceling any drag restores the crop.
+- Moving two fingers anywhere, and back to where they began, restores the crop, the intended crop and the angle.
+- Canceling any drag or pinch restores the crop.
+
+**Zooming,** by `zoom_by` or a pinch with no twist, keeps the angle exactly, and the crop's shape within rounding. If `output()` succeeded before, it still does. `zoom_range()` always includes 1, and nothing else where the minimum has no room. That `zoom_by` accepts both its ends is checked on every call. A pinch or a zoom is refused for just the bad numbers above, and that changes nothing.
 
 **Saving.** If `save` is given the cropper's own picture size and minimum, `rebuild` succeeds, and the result is the same cropper bit for bit, but for its view and with any drag ended. Setting the intended crop that was read succeeds, and leaves the framing as it was. Both rest on the intended crop and the angle staying in the range that's accepted, which is checked on every call that changes them.
 
@@ -143,6 +187,8 @@ They hold for whatever sine and cosine an angle is given, so it's only tested th
 - the overlay's positions and maps, and each output's `from_source`
 - that an output shows the same part of the picture as the frame did
 - whether the middle takes the frame or the picture, what a press takes anywhere else, and that `grip_at` goes by the overlay that's drawn
-- where a drag ends up, and `widest_angle()`
+- where a drag or a pinch ends up, how far a zoom can go, and `widest_angle()`
+- that what's between the fingers stays between them, that the frame stays put, and that nothing jumps when a pinch takes over or is taken over
+- what a pinch or a zoom leaves as the intended crop
 
-tests/sessions.tests plays random sessions, on pictures with sides from 1 to 2,147,483,647 pixels. It checks the rules while the pointer is down too, cancels and interrupts drags, and saves and rebuilds the edit after each call. The tests and proofs of saving call demo/saving.stet, and a test checks that this page shows the same code. tests/model.tests compares where drags of the frame, the picture and the handles end up with a slow model, on pictures of a usual size. tests/grip.tests compares presses on each boundary with a plain reading of the rule.
+tests/sessions.tests plays random sessions, on pictures with sides from 1 to 2,147,483,647 pixels. It checks the rules while the pointer is down too, cancels and interrupts drags and pinches, and saves and rebuilds the edit after each call. The tests and proofs of saving call demo/saving.stet, and tests check that this page shows the same code as that and demo/gestures.stet. tests/model.tests compares where pinches, zooms and drags of the frame, the picture and the handles end up with a slow model, on pictures of a usual size. tests/grip.tests compares presses on each boundary with a plain reading of the rule.

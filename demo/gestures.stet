@@ -1,0 +1,31 @@
+// Wires fingers, a wheel and a slider to a cropper. README.md shows this code.
+
+import cropframe { Cropper, Point, Twist }
+
+// Call this with the fingers that are down, oldest first, whenever one lands or lifts.
+pub fn on_fingers_changed(edit cropper: Cropper, fingers: [Point]) {
+  match fingers {
+    [] => cropper.end_drag()
+    [only] => cropper.begin_drag(cropper.grip_at(only), only)
+    [first, second, ..] => cropper.begin_pinch(first, second, Twist { limit: 45.0, slack: 5.0 })
+  }
+}
+
+pub fn on_fingers_moved(edit cropper: Cropper, fingers: [Point]) {
+  match fingers {
+    [] => {}
+    [only] => cropper.drag_to(only)
+    [first, second, ..] => cropper.pinch_to(first, second)
+  }
+}
+
+pub fn on_wheel(edit cropper: Cropper, notches: F64, pointer: Point) {
+  cropper.zoom_by((0.1 * notches).exp(), pointer)
+}
+
+// The slider runs from 0, which is all the way out, to 1.
+pub fn on_slider(edit cropper: Cropper, position: F64) {
+  range = cropper.zoom_range()
+  factor = range.smallest * (range.largest / range.smallest).pow(position)
+  cropper.zoom_by(factor, cropper.overlay().frame.center())
+}
