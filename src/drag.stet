@@ -6,7 +6,7 @@
 import vectors { vec2 }
 import ./camera { Camera }
 import ./framing { Framing, limited_angle }
-import ./geometry { Point }
+import ./geometry { PixelSize, Point }
 import ./lemmas/zooms
 import ./overlay { Fit, Handle, Overlay, pinned_camera }
 import ./pinch { Fingers, Gesture, Pinch }
@@ -149,14 +149,14 @@ pub fn Drag.steady_camera(self, now: Framing) -> Camera? {
 
 // The intended size is left alone, since the person didn't choose any zoom that the dial caused.
 fn moved(framing: Framing, offset: Point) -> Framing {
-  center = center_after_move(framing, offset)
-  if is_only_rounding(center - framing.region().center, framing) { return framing }
+  before = framing.region()
+  center = center_after_move(before, offset, framing.picture)
+  if is_only_rounding(center - before.center, framing) { return framing }
   Framing { ..framing, intended_center: center }
 }
 
-fn center_after_move(framing: Framing, offset: Point) -> Point {
-  before = framing.region()
-  Region { ..before, center: before.center + offset }.slid_inside(framing.picture.extent()).center
+fn center_after_move(region: Region, offset: Point, picture: PixelSize) -> Point {
+  Region { ..region, center: region.center + offset }.slid_inside(picture.extent()).center
 }
 
 // Applies a gesture to a framing that's shown by `camera`.
@@ -175,7 +175,8 @@ pub fn pinched(before: Framing, camera: Camera, gesture: Gesture) -> Framing {
   held = camera.point_in_source(gesture.from)
   offset = held - pinned_camera(camera, before, framing).point_in_source(gesture.to)
   if size is none { return moved(framing, offset) }
-  Framing { ..framing, intended_center: center_after_move(framing, offset) }
+  center = center_after_move(framing.region(), offset, framing.picture)
+  Framing { ..framing, intended_center: center }
 }
 
 fn resized(framing: Framing, handle: Handle, offset: Point) -> Framing {
