@@ -50,7 +50,8 @@
   zoom, then a twist, and then a move.
 - A pinch's zoom divides the size of the crop that showed at the start by the fingers' distance over
   their starting distance. It stops when either side reaches the minimum, or at the largest size
-  that fits anywhere at the starting angle. A factor within a trillionth of 1 counts as 1.
+  that fits anywhere at the starting angle. A factor within a trillionth of 1 counts as 1, and a
+  side that's over the minimum by under 1e-14 of the picture's diagonal counts as at it.
 - A twist is how far the line between the fingers has turned on screen, the shorter way. A half
   turn, to within a ten-billionth of a degree, is clockwise. The part beyond the slack is added to
   the angle, under the dial's rules for its limit and for the crop.

@@ -56,7 +56,7 @@ x runs right and y runs down, and the center of pixel (i, j) is (i + 0.5, j + 0.
 
 **Too few pixels.** A small picture may have no room for the minimum size at some angle, turn or ratio. The frame still stays inside it, and `output()` fails with `TooFewPixels`. You can tell the person, upscale with `output_at_minimum()`, or stop the dial early with `Dial { limit: min(45.0, cropper.widest_angle()) }`.
 
-Beware that a free frame then takes the minimum's shape, and can't be resized. With a minimum of 1080 by 1080, a picture of 1920 by 1080 is cropped to a square at 0.1 degrees. So if your editor upscales, give as its minimum the fewest source pixels that you would really accept, and not the size that you upscale to. Then scale `output()` up yourself.
+Beware that a free frame then takes the minimum's shape, and can't be resized or zoomed. With a minimum of 1080 by 1080, a picture of 1920 by 1080 is cropped to a square at 0.1 degrees. So if your editor upscales, give as its minimum the fewest source pixels that you would really accept, and not the size that you upscale to. Then scale `output()` up yourself.
 
 **Bad numbers.** A call that would change the cropper fails with `BadNumber`, and changes nothing, for a NaN, a position, size or angle beyond ±1e15, a width or height under 1e-15, a zoom factor that isn't from 1e-15 to 1e15, or a negative limit or slack. Those two may be infinite, and with no limit, the angle stops at ±1e15.
 
