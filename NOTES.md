@@ -1,5 +1,10 @@
 # Notes
 
+## Open question
+May an export to a box go under the minimum, as a thumbnail would? Its ticket doesn't say, so rule 5
+stands. With a minimum of 400 by 400, a 4:3 crop fails in a box of 500 by 500, where it would be 500
+by 375.
+
 ## Rules that must always hold
 1. My crop never includes anything outside the picture, within rounding.
 2. Straightening zooms in only as much as it has to.
@@ -14,6 +19,9 @@
 10. If I bring my fingers back to where they began, or cancel, I have exactly the edit that I had.
 11. Zooming without a twist never changes the angle or, beyond rounding, the crop's shape, and never
     makes a full-size output fail that worked before.
+12. My export is never wider or higher than the box that I gave.
+13. If I chose a ratio, and my box has that ratio and is no larger than the crop, any export that I
+    get is exactly the box's size.
 
 ## Other rules
 - A rotation slides the crop first, and enlarges the picture only if the crop fits nowhere.
@@ -30,6 +38,10 @@
   that as its minimum, has too few pixels at 16:9.
 - The output's sides are rounded down to whole pixels, about the crop's center, so a ratio holds to
   within a pixel. A level crop at full size also moves up to half a pixel, onto the source's grid.
+- An export to a box is the full-size output if that fits. Otherwise the crop itself, before any
+  rounding, is scaled down until it just fits. The box doesn't turn with the picture.
+- Where the full-size output fails, an export fails in the same way, whatever the box. Otherwise it
+  fails, and blames the box, if a side would be under the minimum once it's rounded down.
 - Moving the frame or the picture changes the intended center and not the intended size, so zoom
   that the dial caused is still undone when the dial goes back.
 - A drag that moves nothing, such as a tap or a push against a limit, leaves the intent alone.
