@@ -20,6 +20,7 @@ import ./src/zoom
 
 pub type Aspect = aspect.Aspect
 pub type BadNumber = input.BadNumber
+pub type BoxTooSmall = output.BoxTooSmall
 pub type Dial = drag.Dial
 pub type Fit = overlay.Fit
 pub type Flip = orientation.Flip
@@ -165,6 +166,12 @@ pub fn Cropper.output_at_minimum(self) -> Output {
   claim output.is_inside(result, @framing.picture.extent())
 
   output.at_minimum(@framing)
+}
+
+// Returns `output()` if that fits in the box, and otherwise the crop scaled down until it just
+// fits. It fails where `output()` does, and where scaling down would take a side under the minimum.
+pub fn Cropper.output_in_box(self, box: PixelSize) -> Output fails TooFewPixels | BoxTooSmall {
+  output.in_box(@framing, box)
 }
 
 // Returns how many degrees the dial can go either way before the picture has no room for the

@@ -23,6 +23,16 @@ TooFewPixels is Shown {
   }
 }
 
+// The crop has enough pixels, but wouldn't once it's scaled down to fit the box. `width` and
+// `height` are what it would have.
+pub data BoxTooSmall { width: Int, height: Int, minimum: PixelSize }
+
+BoxTooSmall is Shown {
+  fn text(self) -> Text {
+    "the box leaves {@width} by {@height} pixels, and the minimum is {@minimum.width} by {@minimum.height}"
+  }
+}
+
 pub fn at_full_size(framing: Framing) -> Output fails TooFewPixels {
   claim if framing.has_room_for_minimum() { succeeds }
   claim if succeeds { is_inside(result, framing.picture.extent()) }
@@ -63,6 +73,26 @@ pub fn at_minimum(framing: Framing) -> Output {
   prove width >= minimum.width and height >= minimum.height
   proof if framing.chosen_shape() is some(shape) {
     rounding.pixels_keep_ratio(width, height, size, scale, shape)
+  }
+
+  centered_output(framing, width, height, scale)
+}
+
+pub fn in_box(framing: Framing, box: PixelSize) -> Output fails TooFewPixels | BoxTooSmall {
+  full = at_full_size(framing)
+  if full.width <= box.width and full.height <= box.height { return full }
+  scaled_to_fit(framing, box)
+}
+
+// This scales the crop, and not its full-size output, so that a side is only rounded once.
+fn scaled_to_fit(framing: Framing, box: PixelSize) -> Output fails BoxTooSmall {
+  size = framing.crop_size()
+  scale = min(F64(box.width) / size.x, F64(box.height) / size.y)
+  width = whole_pixels(size.x * scale)
+  height = whole_pixels(size.y * scale)
+  minimum = framing.minimum
+  if width < minimum.width or height < minimum.height {
+    fail BoxTooSmall { width, height, minimum }
   }
 
   centered_output(framing, width, height, scale)
