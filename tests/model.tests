@@ -1,7 +1,10 @@
 // Compares where a drag ends up with a slow model of the rules in NOTES.md. The model knows no
 // formula for the limits. It works on screen, asks whether a frame is allowed, and searches.
 
-import cropframe { Aspect, Crop, Cropper, Fit, Flip, Grip, Handle, Point, Rect, Turn, Twist, View }
+import cropframe {
+  Aspect, BoxTooSmall, Crop, Cropper, Fit, Flip, Grip, Handle, PixelSize, Point, Rect, Turn, Twist,
+  View,
+}
 import random { Rng }
 import vectors { vec2 }
 import ./helpers { crop_at, is_about, pick, pixels }
@@ -97,6 +100,37 @@ test "a wheel acts as a pinch, and a slider's factors are where it stops" (seed:
     cropper.zoom_by(hand.factor, hand.from)
     expect_same_edit(cropper, scene.pinched(before, Hand { ..hand, to: hand.from }, none))
   }
+}
+
+test "an export to a box has the size that counting its pixels gives" (seed: u32) {
+  var rng = random.new(seed)
+  for _ in 0..200 {
+    minimum = pixels(rng.between(1, 8), rng.between(1, 8))
+    var cropper = Cropper(pixels(60, 50), minimum)
+    for _ in 0..rng.below(4) { cropper.turn(:clockwise) }
+    cropper.set_angle(pick(edit rng, [0.0, 3.5, -120.0]))
+    (width, height) = (rng.between(80, 300), rng.between(80, 300))
+    cropper.set_crop(crop_at(30.0, 25.0, F64(width) / 10.0, F64(height) / 10.0))
+
+    box = pixels(rng.between(1, 32), rng.between(1, 32))
+    (columns, rows) = counted_in_box(width, height, box)
+    if columns >= minimum.width and rows >= minimum.height {
+      output = cropper.output_in_box(box)
+      expect (output.width, output.height) == (columns, rows)
+    } else {
+      expect cropper.output_in_box(box) fails BoxTooSmall { .. }
+    }
+  }
+}
+
+// The crop's sides are in tenths of a pixel, so nothing here rounds. A column counts if the crop,
+// scaled to reach its far edge, is no higher than the box. Rows go likewise.
+fn counted_in_box(width: Int, height: Int, box: PixelSize) -> (Int, Int) {
+  if width / 10 <= box.width and height / 10 <= box.height { return (width / 10, height / 10) }
+  var columns = 0, rows = 0
+  while columns < box.width and (columns + 1) * height <= box.height * width { columns += 1 }
+  while rows < box.height and (rows + 1) * width <= box.width * height { rows += 1 }
+  (columns, rows)
 }
 
 // The minimum has room at any angle. The frame often starts against one or more of its limits.

@@ -2,12 +2,14 @@
 // pointer is down. The checks do their own geometry, from what the public calls return.
 
 import cropframe {
-  Aspect, Cropper, Dial, Fit, Flip, Grip, Handle, Orientation, Output, PixelSize, Point, Rect, Turn,
-  Twist, View,
+  Aspect, BoxTooSmall, Cropper, Dial, Fit, Flip, Grip, Handle, Orientation, Output, PixelSize,
+  Pixels, Point, Rect, TooFewPixels, Turn, Twist, View,
 }
 import random { Rng }
 import vectors { vec2 }
 import ./helpers { crop_at, pick, pixels, reopened }
+
+const longest_side = 2_147_483_647
 
 data Session { cropper: Cropper, picture: PixelSize, minimum: PixelSize, rng: Rng }
 
@@ -61,10 +63,11 @@ test "the largest and smallest numbers that are accepted give an output inside t
     cropper.begin_drag(grip, vec2(-1e15, 1e15))
     cropper.drag_to(vec2(1e15, -1e15))
     cropper.end_drag()
-    session = Session { cropper, picture, minimum, rng: random.new(0) }
+    var session = Session { cropper, picture, minimum, rng: random.new(0) }
     session.check_grips()
     session.check_minimum_output()
     session.check_full_size_output()
+    session.check_exports()
   }
 }
 
@@ -138,6 +141,17 @@ fn Session.any_twist(edit self) -> Twist? {
 fn Session.any_grip(edit self) -> Grip {
   if @rng.below(3) > 0 { return :handle(pick(edit @rng, Handle.all)) }
   pick(edit @rng, [Grip.frame, Grip.picture, Grip.dial(Dial {})])
+}
+
+fn Session.any_box(edit self) -> PixelSize {
+  crop = @cropper.crop()
+  pixels(@any_box_side(crop.width, @minimum.width), @any_box_side(crop.height, @minimum.height))
+}
+
+// It's often within a pixel of the crop's side or the minimum's, where the answer changes in kind.
+fn Session.any_box_side(edit self, crop: F64, minimum: Pixels) -> Pixels {
+  sides = [1.0, F64(minimum), crop * @rng.float(), crop * @rng.float(), crop, F64(longest_side)]
+  (pick(edit @rng, sides) + @up_to(2.0)).to_int_clamped(1, longest_side)
 }
 
 fn Session.take_step(edit self, sizes: Sizes) {
@@ -298,6 +312,7 @@ fn Session.check_rules(edit self) {
   @check_grips()
   @check_minimum_output()
   @check_full_size_output()
+  @check_exports()
 }
 
 // A difference in the intent may only show in the crop at another angle.
@@ -475,6 +490,8 @@ fn Session.reopened(self) -> Cropper { reopened(@cropper, @picture, @minimum) }
 fn Session.check_saving(edit self) {
   rebuilt = @reopened()
   expect_same_results(rebuilt, @cropper)
+  box = @any_box()
+  expect exported(rebuilt, box) == exported(@cropper, box)
   @check_same_framing(rebuilt)
 }
 
@@ -486,6 +503,10 @@ fn expect_same_results(cropper: Cropper, other: Cropper) {
 
 fn full_size_output(cropper: Cropper) -> Output? {
   cropper.output() catch _ { return none }
+}
+
+fn exported(cropper: Cropper, box: PixelSize) -> Output? {
+  cropper.output_in_box(box) catch _ { return none }
 }
 
 fn Session.check_shape(self) {
@@ -509,6 +530,56 @@ fn Session.check_minimum_output(self) {
   output = @cropper.output_at_minimum()
   @check_output(output)
   expect output.width == @minimum.width or output.height == @minimum.height
+}
+
+fn Session.check_exports(edit self) {
+  any_box = @any_box()
+  @check_export(any_box)
+  if @any_box_of_ratio() is some(box) {
+    is_allowed = box.width >= @minimum.width and box.height >= @minimum.height
+    expected: PixelSize? = if is_allowed { box } else { none }
+    expect exported(@cropper, box).map(output => pixels(output.width, output.height)) == expected
+  }
+}
+
+// Returns a box that has exactly the chosen ratio, and is no larger than the crop.
+fn Session.any_box_of_ratio(edit self) -> PixelSize? {
+  (width, height) = match @cropper.aspect() {
+    :free => return none
+    :original if @cropper.orientation().quarter_turns % 2 == 0 => (@picture.width, @picture.height)
+    :original => (@picture.height, @picture.width)
+    :ratio(across, down) | :fixed(across, down) => (across, down)
+  }
+
+  unit = pixels(width / width.gcd(height), height / width.gcd(height))
+  room = size_of(@cropper) / vec2(F64(unit.width), F64(unit.height))
+  most = min(room.x, room.y).floor().to_int_clamped(0, longest_side / max(unit.width, unit.height))
+  if most == 0 { return none }
+  counts = [1, most, @rng.between(1, most), @rng.between(1, most)]
+  count = pick(edit @rng, counts)
+  pixels(unit.width * count, unit.height * count)
+}
+
+fn Session.check_export(self, box: PixelSize) {
+  full = full_size_output(@cropper) else {
+    expect @cropper.output_in_box(box) fails TooFewPixels { .. }
+    return
+  }
+
+  if full.width <= box.width and full.height <= box.height {
+    expect @cropper.output_in_box(box) == full
+  } else if exported(@cropper, box) is some(output) {
+    @check_output(output)
+    expect output.width <= box.width and output.height <= box.height
+    expect output.width == box.width or output.height == box.height
+    filled = size_of(@cropper) / pixel_width(output) / vec2(F64(box.width), F64(box.height))
+    expect pixel_width(output) > 1.0 and filled.max_abs_component().is_near(1.0, 1e-14)
+  } else {
+    // It may only fail if the crop overflows the box even when it just meets the minimum.
+    expect @cropper.output_in_box(box) fails BoxTooSmall { .. }
+    needed = size_of(@cropper) / pixel_width(@cropper.output_at_minimum())
+    expect (needed / vec2(F64(box.width), F64(box.height))).max_abs_component() > 1.0 + 1e-13
+  }
 }
 
 // Returns the width of one of the output's pixels, in the source's.
