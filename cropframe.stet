@@ -171,6 +171,24 @@ pub fn Cropper.output_at_minimum(self) -> Output {
 // Returns `output()` if that fits in the box, and otherwise the crop scaled down until it just
 // fits. It fails where `output()` does, and where scaling down would take a side under the minimum.
 pub fn Cropper.output_in_box(self, box: PixelSize) -> Output fails TooFewPixels | BoxTooSmall {
+  claim if succeeds {
+    output.fits(result, box) and output.meets(result, @framing.minimum)
+  }
+
+  claim if succeeds { output.has_shape_of(result, @framing) }
+  claim if succeeds { output.is_inside(result, @framing.picture.extent()) }
+  claim if @output() returns full {
+    if output.fits(full, box) {
+      succeeds and identical(result, full)
+    } else if succeeds {
+      output.is_scaled_to_fit(result, @framing.crop_size(), box)
+    } else {
+      fails BoxTooSmall and not output.leaves_minimum(box, @framing.crop_size(), @framing.minimum)
+    }
+  } else {
+    fails TooFewPixels
+  }
+
   output.in_box(@framing, box)
 }
 

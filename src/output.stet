@@ -6,7 +6,7 @@ import ./framing { Framing }
 import ./geometry { Extent, PixelSize, Pixels, Point }
 import ./lemmas/maps
 import ./lemmas/rounding
-import ./sizes { is_in_room, is_rounded_down, is_within_a_pixel }
+import ./sizes { is_in_room, is_rounded_down, is_within_a_pixel, nearly_covers }
 import ./transform { Transform }
 
 // In both images, pixel (i, j) is the square from (i, j) to (i + 1, j + 1). Either draw the source
@@ -79,6 +79,11 @@ pub fn at_minimum(framing: Framing) -> Output {
 }
 
 pub fn in_box(framing: Framing, box: PixelSize) -> Output fails TooFewPixels | BoxTooSmall {
+  claim if succeeds { fits(result, box) and meets(result, framing.minimum) }
+  claim if succeeds {
+    has_shape_of(result, framing) and is_inside(result, framing.picture.extent())
+  }
+
   full = at_full_size(framing)
   if full.width <= box.width and full.height <= box.height { return full }
   scaled_to_fit(framing, box)
@@ -86,13 +91,28 @@ pub fn in_box(framing: Framing, box: PixelSize) -> Output fails TooFewPixels | B
 
 // This scales the crop, and not its full-size output, so that a side is only rounded once.
 fn scaled_to_fit(framing: Framing, box: PixelSize) -> Output fails BoxTooSmall {
+  claim if succeeds { fits(result, box) and meets(result, framing.minimum) }
+  claim if succeeds {
+    has_shape_of(result, framing) and is_inside(result, framing.picture.extent())
+  }
+
+  claim if succeeds { is_scaled_to_fit(result, framing.crop_size(), box) }
+  claim if leaves_minimum(box, framing.crop_size(), framing.minimum) { succeeds }
+
   size = framing.crop_size()
   scale = min(F64(box.width) / size.x, F64(box.height) / size.y)
+  proof rounding.scale_stays_within(size.x, F64(box.width), scale)
+  proof rounding.scale_stays_within(size.y, F64(box.height), scale)
+  prove identical(just_fitting(size, box), size * scale)
   width = whole_pixels(size.x * scale)
   height = whole_pixels(size.y * scale)
   minimum = framing.minimum
   if width < minimum.width or height < minimum.height {
     fail BoxTooSmall { width, height, minimum }
+  }
+
+  proof if framing.chosen_shape() is some(shape) {
+    rounding.pixels_keep_ratio(width, height, size, scale, shape)
   }
 
   centered_output(framing, width, height, scale)
@@ -196,6 +216,24 @@ pub spec fn meets(output: Output, minimum: PixelSize) -> Bool {
 
 pub spec fn rounds_down(output: Output, size: Extent) -> Bool {
   is_rounded_down(output.width, size.x) and is_rounded_down(output.height, size.y)
+}
+
+pub spec fn fits(output: Output, box: PixelSize) -> Bool {
+  output.width <= box.width and output.height <= box.height
+}
+
+pub spec fn is_scaled_to_fit(output: Output, size: Extent, box: PixelSize) -> Bool {
+  (output.width == box.width or output.height == box.height)
+    and rounds_down(output, just_fitting(size, box))
+}
+
+// Says that a size still meets the minimum when it just fits the box, or only misses by rounding.
+pub spec fn leaves_minimum(box: PixelSize, size: Extent, minimum: PixelSize) -> Bool {
+  nearly_covers(just_fitting(size, box), minimum.extent(), 2e-13)
+}
+
+spec fn just_fitting(size: Extent, box: PixelSize) -> Extent {
+  size * min(F64(box.width) / size.x, F64(box.height) / size.y)
 }
 
 pub spec fn has_shape_of(output: Output, framing: Framing) -> Bool {

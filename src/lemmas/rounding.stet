@@ -11,6 +11,13 @@ pub proof fn scale_reaches(length: F64, target: F64, scale: F64) {
   claim if scale == target / length { length * scale <= target + 2e-13 * target }
 }
 
+pub proof fn scale_stays_within(length: F64, limit: F64, scale: F64) {
+  require 1e-26 <= length <= 1e26, 1.0 <= limit <= 1e10, 1e-27 <= scale <= limit / length
+
+  claim 0.0 <= length * scale <= limit + 2e-13 * limit
+  claim if scale == limit / length { length * scale >= limit - 2e-13 * limit }
+}
+
 // A length that's a hair short of a whole number is near it, and any longer one rounds to at least
 // it.
 pub proof fn keeps_whole_pixels(length: F64, pixels: Pixels) {
