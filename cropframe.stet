@@ -15,6 +15,7 @@ import ./src/output
 import ./src/overlay
 import ./src/pinch { Fingers, Gesture, Pinch }
 import ./src/region { Region, has_room, widest_tilt }
+import ./src/sizes { nearly_covers }
 import ./src/transform
 import ./src/zoom
 
@@ -187,6 +188,15 @@ pub fn Cropper.output_in_box(self, box: PixelSize) -> Output fails TooFewPixels 
     }
   } else {
     fails TooFewPixels
+  }
+
+  // A box of the chosen ratio loses no row or column to rounding, even at the minimum.
+  claim if @framing.is_chosen_ratio(box) and succeeds {
+    if nearly_covers(@framing.crop_size(), box.extent(), 9e-13) { output.fills(result, box) }
+  }
+
+  claim if @framing.is_chosen_ratio(box) and fails BoxTooSmall(_) {
+    output.is_under(box, @framing.minimum)
   }
 
   output.in_box(@framing, box)

@@ -12,7 +12,7 @@ import ./lemmas/shapes
 import ./orientation { Orientation, Turn }
 import ./region { Region, has_room, keeps_minimum, only_needs_scaling, zooms_as_needed }
 import ./sizes {
-  has_shape, is_ordinary, is_scaled_down, keeps_shape, nearly_covers, nearly_has_room,
+  has_ratio, has_shape, is_ordinary, is_scaled_down, keeps_shape, nearly_covers, nearly_has_room,
 }
 
 // Any angle that's held can be set again. Without -0, each has just one form, so that restores the
@@ -66,12 +66,12 @@ pub fn Framing.region(self) -> Region {
     is_scaled_down(result.size, @wanted_size())
   }
 
-  claim if @proportions() is some(proportions) { has_shape(result.size, proportions, 1e-12) }
+  claim if @proportions() is some(proportions) { has_shape(result.size, proportions, 6e-13) }
 
   wanted = Region { center: @intended_center, size: @wanted_size(), tilt: Tilt(@tilt_degrees) }
 
   region = wanted.fitted(@least(), @picture.extent())
-  prove if @proportions() is some(proportions) { has_shape(region.size, proportions, 1e-12) } by {
+  prove if @proportions() is some(proportions) { has_shape(region.size, proportions, 6e-13) } by {
     if @proportions() is some(proportions) {
       shapes.fitting_keeps_ratio(region.size, wanted.size, @least(), proportions)
     }
@@ -84,7 +84,7 @@ pub fn Framing.region(self) -> Region {
 pub fn Framing.crop_size(self) -> Extent {
   claim is_ordinary(result)
   claim if @has_room_for_minimum() { nearly_covers(result, @minimum.extent(), 2e-13) }
-  claim if @chosen_shape() is some(shape) { is_ordinary(shape) and has_shape(result, shape, 2e-12) }
+  claim if @chosen_shape() is some(shape) { is_ordinary(shape) and has_shape(result, shape, 7e-13) }
 
   size = @region().size
   spec least = @least()
@@ -103,6 +103,17 @@ pub spec fn Framing.chosen_shape(self) -> Extent? {
     :free => none
     :original => @orientation.convert_size(@picture.extent())
     :ratio(width, height) | :fixed(width, height) => vec2(F64(width), F64(height))
+  }
+}
+
+// Says that the person chose a ratio, and that a size has exactly that one.
+pub spec fn Framing.is_chosen_ratio(self, size: PixelSize) -> Bool {
+  match @aspect {
+    :free => false
+    :original if @orientation.quarter_turns % 2 == 0 =>
+      has_ratio(size, @picture.width, @picture.height)
+    :original => has_ratio(size, @picture.height, @picture.width)
+    :ratio(width, height) | :fixed(width, height) => has_ratio(size, width, height)
   }
 }
 

@@ -4,6 +4,7 @@ import vectors { vec2 }
 import ./camera { Camera }
 import ./framing { Framing }
 import ./geometry { Extent, PixelSize, Pixels, Point }
+import ./lemmas/boxes
 import ./lemmas/maps
 import ./lemmas/rounding
 import ./sizes { is_in_room, is_rounded_down, is_within_a_pixel, nearly_covers }
@@ -43,6 +44,7 @@ pub fn at_full_size(framing: Framing) -> Output fails TooFewPixels {
   }
 
   size = framing.crop_size()
+  proof rounding.covers_with_more_slack(size, framing.minimum.extent())
   width = whole_pixels(size.x)
   height = whole_pixels(size.y)
   minimum = framing.minimum
@@ -68,6 +70,7 @@ pub fn at_minimum(framing: Framing) -> Output {
   scale = max(F64(minimum.width) / size.x, F64(minimum.height) / size.y)
   proof rounding.scale_reaches(size.x, F64(minimum.width), scale)
   proof rounding.scale_reaches(size.y, F64(minimum.height), scale)
+  proof rounding.covers_with_more_slack(size * scale, minimum.extent())
   width = whole_pixels(size.x * scale)
   height = whole_pixels(size.y * scale)
   prove width >= minimum.width and height >= minimum.height
@@ -98,6 +101,9 @@ fn scaled_to_fit(framing: Framing, box: PixelSize) -> Output fails BoxTooSmall {
 
   claim if succeeds { is_scaled_to_fit(result, framing.crop_size(), box) }
   claim if leaves_minimum(box, framing.crop_size(), framing.minimum) { succeeds }
+  claim if framing.is_chosen_ratio(box) {
+    if succeeds { fills(result, box) } else { is_under(box, framing.minimum) }
+  }
 
   size = framing.crop_size()
   scale = min(F64(box.width) / size.x, F64(box.height) / size.y)
@@ -106,6 +112,11 @@ fn scaled_to_fit(framing: Framing, box: PixelSize) -> Output fails BoxTooSmall {
   prove identical(just_fitting(size, box), size * scale)
   width = whole_pixels(size.x * scale)
   height = whole_pixels(size.y * scale)
+  prove if framing.is_chosen_ratio(box) { width >= box.width and height >= box.height } by {
+    boxes.has_chosen_shape(framing, box)
+    if framing.chosen_shape() is some(shape) { boxes.same_shape_fills(size, box.extent(), shape) }
+  }
+
   minimum = framing.minimum
   if width < minimum.width or height < minimum.height {
     fail BoxTooSmall { width, height, minimum }
@@ -123,7 +134,7 @@ fn scaled_to_fit(framing: Framing, box: PixelSize) -> Output fails BoxTooSmall {
 fn whole_pixels(length: F64) -> Int {
   claim if length >= 0.0 { is_rounded_down(result, length) }
   claim every pixels: Pixels {
-    if F64(pixels) - 2e-13 * F64(pixels) <= length { result >= pixels }
+    if F64(pixels) - 9e-13 * F64(pixels) <= length { result >= pixels }
   }
 
   claim every pixels: Pixels {
@@ -134,9 +145,9 @@ fn whole_pixels(length: F64) -> Int {
   whole = if nearest.is_near(length, length * 1e-12) { nearest } else { length.floor() }
   count = whole.to_int() else panic("a side is at most the picture's diagonal times the minimum")
   prove every pixels: Pixels {
-    if F64(pixels) - 2e-13 * F64(pixels) <= length { count >= pixels }
+    if F64(pixels) - 9e-13 * F64(pixels) <= length { count >= pixels }
   } by {
-    if F64(pixels) - 2e-13 * F64(pixels) <= length { rounding.keeps_whole_pixels(length, pixels) }
+    if F64(pixels) - 9e-13 * F64(pixels) <= length { rounding.keeps_whole_pixels(length, pixels) }
   }
 
   count
@@ -222,6 +233,14 @@ pub spec fn fits(output: Output, box: PixelSize) -> Bool {
   output.width <= box.width and output.height <= box.height
 }
 
+pub spec fn fills(output: Output, box: PixelSize) -> Bool {
+  output.width == box.width and output.height == box.height
+}
+
+pub spec fn is_under(box: PixelSize, minimum: PixelSize) -> Bool {
+  box.width < minimum.width or box.height < minimum.height
+}
+
 pub spec fn is_scaled_to_fit(output: Output, size: Extent, box: PixelSize) -> Bool {
   (output.width == box.width or output.height == box.height)
     and rounds_down(output, just_fitting(size, box))
@@ -229,7 +248,7 @@ pub spec fn is_scaled_to_fit(output: Output, size: Extent, box: PixelSize) -> Bo
 
 // Says that a size still meets the minimum when it just fits the box, or only misses by rounding.
 pub spec fn leaves_minimum(box: PixelSize, size: Extent, minimum: PixelSize) -> Bool {
-  nearly_covers(just_fitting(size, box), minimum.extent(), 2e-13)
+  nearly_covers(just_fitting(size, box), minimum.extent(), 9e-13)
 }
 
 spec fn just_fitting(size: Extent, box: PixelSize) -> Extent {

@@ -1,7 +1,7 @@
 // Terms for claims about sizes. Each `slack` is the share of a value that's put down to rounding.
 
 import vectors { vec2 }
-import ./geometry { Extent, Tilt }
+import ./geometry { Extent, PixelSize, Pixels, Tilt }
 
 pub spec fn nearly_has_room(size: Extent, tilt: Tilt, bounds: Extent) -> Bool {
   span = tilt.span(size)
@@ -27,6 +27,10 @@ pub spec fn is_no_wider(shape: Extent, other: Extent, slack: F64) -> Bool {
 
 pub spec fn has_shape(size: Extent, other: Extent, slack: F64) -> Bool {
   is_no_wider(size, other, slack) and is_no_wider(other, size, slack)
+}
+
+pub spec fn has_ratio(size: PixelSize, width: Pixels, height: Pixels) -> Bool {
+  size.width * height == size.height * width
 }
 
 // Says that a side is only too long for the wanted shape if the minimum holds it there.

@@ -2,7 +2,10 @@
 
 import vectors { vec2 }
 import ../geometry { Extent, Pixels }
-import ../sizes { has_shape, is_no_wider, is_ordinary, is_rounded_down, is_within_a_pixel }
+import ../sizes {
+  has_shape, is_in_pixels, is_no_wider, is_ordinary, is_rounded_down, is_within_a_pixel,
+  nearly_covers,
+}
 
 pub proof fn scale_reaches(length: F64, target: F64, scale: F64) {
   require 1e-26 <= length <= 1e26, 1.0 <= target <= 1e10, target / length <= scale <= 1e37
@@ -15,13 +18,19 @@ pub proof fn scale_stays_within(length: F64, limit: F64, scale: F64) {
   require 1e-26 <= length <= 1e26, 1.0 <= limit <= 1e10, 1e-27 <= scale <= limit / length
 
   claim 0.0 <= length * scale <= limit + 2e-13 * limit
-  claim if scale == limit / length { length * scale >= limit - 2e-13 * limit }
+  claim if scale == limit / length { length * scale >= limit - 9e-13 * limit }
+}
+
+pub proof fn covers_with_more_slack(size: Extent, other: Extent) {
+  require is_in_pixels(other)
+
+  claim if nearly_covers(size, other, 2e-13) { nearly_covers(size, other, 9e-13) }
 }
 
 // A length that's a hair short of a whole number is near it, and any longer one rounds to at least
 // it.
 pub proof fn keeps_whole_pixels(length: F64, pixels: Pixels) {
-  require F64(pixels) - 2e-13 * F64(pixels) <= length
+  require F64(pixels) - 9e-13 * F64(pixels) <= length
 
   claim if length.round().to_int() is some(count) { count >= pixels }
   claim if not length.round().is_near(length, length * 1e-12)
@@ -48,7 +57,7 @@ pub proof fn round_is_whole(length: F64) {
 pub proof fn pixels_keep_ratio(width: Int, height: Int, size: Extent, scale: F64, ratio: Extent) {
   require is_ordinary(size),
     is_ordinary(ratio),
-    has_shape(size, ratio, 2e-12),
+    has_shape(size, ratio, 7e-13),
     1e-27 <= scale <= 1e37
   require width >= 1, is_rounded_down(width, size.x * scale)
   require height >= 1, is_rounded_down(height, size.y * scale)

@@ -97,24 +97,24 @@ pub proof fn fitting_keeps_ratio(size: Extent, wanted: Extent, least: Extent, ra
   require keeps_shape(size, wanted, least, 1e-13)
   require nearly_covers(size, least, 1e-13) or is_scaled_down(size, least)
 
-  claim has_shape(size, ratio, 1e-12)
+  claim has_shape(size, ratio, 6e-13)
 
   if is_scaled_down(size, least) {
-    prove is_no_wider(size, ratio, 1e-12)
-    prove is_no_wider(ratio, size, 1e-12)
+    prove is_no_wider(size, ratio, 6e-13)
+    prove is_no_wider(ratio, size, 6e-13)
   } else {
     if is_no_wider(size, wanted, 1e-13) {
-      prove is_no_wider(size, ratio, 1e-12)
+      prove is_no_wider(size, ratio, 6e-13)
     } else {
       nearly_narrower_is_no_wider(size, least)
-      prove is_no_wider(size, ratio, 1e-12)
+      prove is_no_wider(size, ratio, 6e-13)
     }
 
     if is_no_wider(wanted, size, 1e-13) {
-      prove is_no_wider(ratio, size, 1e-12)
+      prove is_no_wider(ratio, size, 6e-13)
     } else {
       nearly_narrower_is_no_wider(least, size)
-      prove is_no_wider(ratio, size, 1e-12)
+      prove is_no_wider(ratio, size, 6e-13)
     }
   }
 }
@@ -139,10 +139,10 @@ pub proof fn larger_keeps_ratio(one: Extent, other: Extent, ratio: Extent) {
 }
 
 pub proof fn turning_keeps_ratio(size: Extent, ratio: Extent) {
-  require is_ordinary(size), is_ordinary(ratio), has_shape(size, ratio, 1e-12)
+  require is_ordinary(size), is_ordinary(ratio), has_shape(size, ratio, 6e-13)
 
-  claim has_shape(size, ratio, 2e-12)
-  claim has_shape(vec2(size.y, size.x), vec2(ratio.y, ratio.x), 2e-12)
+  claim has_shape(size, ratio, 7e-13)
+  claim has_shape(vec2(size.y, size.x), vec2(ratio.y, ratio.x), 7e-13)
 
   // The same shape is neither wider nor higher.
   turned_is_no_wider(size, ratio)
@@ -150,11 +150,11 @@ pub proof fn turning_keeps_ratio(size: Extent, ratio: Extent) {
 }
 
 proof fn turned_is_no_wider(size: Extent, other: Extent) {
-  require is_ordinary(size), is_ordinary(other), is_no_wider(size, other, 1e-12)
+  require is_ordinary(size), is_ordinary(other), is_no_wider(size, other, 6e-13)
 
-  claim is_no_wider(vec2(other.y, other.x), vec2(size.y, size.x), 2e-12)
+  claim is_no_wider(vec2(other.y, other.x), vec2(size.y, size.x), 7e-13)
 
-  prove size.x <= other.x / other.y * size.y + 1.1e-12 * (other.x / other.y * size.y)
-  prove size.x * other.y <= other.x * size.y + 1.2e-12 * (other.x * size.y)
-  prove other.y <= other.x * size.y / size.x + 1.3e-12 * (other.x * size.y / size.x)
+  prove size.x <= other.x / other.y * size.y + 6.2e-13 * (other.x / other.y * size.y)
+  prove size.x * other.y <= other.x * size.y + 6.4e-13 * (other.x * size.y)
+  prove other.y <= other.x * size.y / size.x + 6.6e-13 * (other.x * size.y / size.x)
 }

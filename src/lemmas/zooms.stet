@@ -49,7 +49,7 @@ proof fn zooming_keeps_free_shape(before: Framing, factor: F64, after: Framing) 
   require after.is_same_but_for_intent(before)
 
   claim if before.region() returns from and after.region() returns to {
-    has_shape(to.size, from.size, 1e-12)
+    has_shape(to.size, from.size, 6e-13)
   }
 
   prove zoom_range(before) returns _
@@ -65,12 +65,12 @@ proof fn zooming_keeps_free_shape(before: Framing, factor: F64, after: Framing) 
       zooming_in_has_room(from.size, least, from.tilt, bounds, allowed)
       prove to.size == (from.size / allowed).max(least)
       prove identical(to.size, (from.size / allowed).max(least))
-      prove has_shape(to.size, from.size, 1e-12)
+      prove has_shape(to.size, from.size, 6e-13)
     } else {
       zooming_out_clears_least(from.size, least, from.tilt, bounds, allowed)
       prove is_scaled_down(to.size, from.size / allowed)
       shape_chain(to.size, from.size / allowed, from.size)
-      prove has_shape(to.size, from.size, 1e-12)
+      prove has_shape(to.size, from.size, 6e-13)
     }
   }
 }
@@ -82,7 +82,7 @@ proof fn zooming_in_has_room(size: Extent, least: Extent, tilt: Tilt, bounds: Ex
 
   spec wanted = (size / factor).max(least)
 
-  claim has_room(wanted, tilt, bounds) and has_shape(wanted, size, 1e-12)
+  claim has_room(wanted, tilt, bounds) and has_shape(wanted, size, 6e-13)
 
   side_stays_at_least(size.x, least.x, factor)
   side_stays_at_least(size.y, least.y, factor)
@@ -91,8 +91,8 @@ proof fn zooming_in_has_room(size: Extent, least: Extent, tilt: Tilt, bounds: Ex
   divided_has_shape(size, factor)
   shapes.nearly_narrower_is_no_wider(wanted, size / factor)
   shapes.nearly_narrower_is_no_wider(size / factor, wanted)
-  prove is_no_wider(wanted, size, 1e-12)
-  prove is_no_wider(size, wanted, 1e-12)
+  prove is_no_wider(wanted, size, 6e-13)
+  prove is_no_wider(size, wanted, 6e-13)
 }
 
 proof fn zooming_out_clears_least(
@@ -126,12 +126,12 @@ proof fn zooming_out_clears_least(
 proof fn shape_chain(first: Extent, middle: Extent, last: Extent) {
   require is_ordinary(first), is_ordinary(middle), is_ordinary(last)
 
-  claim if has_shape(first, last, 2e-12) { has_shape(first, last, 1e-11) }
+  claim if has_shape(first, last, 7e-13) { has_shape(first, last, 1e-11) }
   claim if has_shape(first, middle, 1e-15) and has_shape(middle, last, 1e-14) {
-    has_shape(first, last, 1e-12)
+    has_shape(first, last, 6e-13)
   }
 
-  claim if has_shape(first, middle, 2e-12) and has_shape(middle, last, 2e-12) {
+  claim if has_shape(first, middle, 7e-13) and has_shape(middle, last, 7e-13) {
     has_shape(first, last, 1e-11)
   }
 }
