@@ -95,6 +95,7 @@ pub fn pinched_back_restores(
 
   cropper.begin_pinch(start.first, start.second, twist)
   for fingers in path {
+    // Each move is measured from the start, which no move changes.
     invariant cropper.is_pinching_since(old cropper, Pinch { start, twist })
 
     cropper.pinch_to(fingers.first, fingers.second)

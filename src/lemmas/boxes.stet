@@ -34,6 +34,7 @@ proof fn equal_is_no_wider(size: PixelSize, other: PixelSize) {
 
   claim is_no_wider(size.extent(), other.extent(), 1e-14)
 
+  // As floats, both cross products are near the same integer.
   product_is_near(size.width, other.height)
   product_is_near(size.height, other.width)
   crossed_is_no_wider(size.extent(), other.extent(), size.width * other.height)
@@ -49,8 +50,6 @@ proof fn crossed_is_no_wider(size: Extent, other: Extent, product: Int) {
   require (size.y * other.x).is_near(F64(product), 1e-15 * F64(product))
 
   claim is_no_wider(size, other, 1e-14)
-
-  prove size.x * other.y <= other.x * size.y + 3e-15 * (other.x * size.y)
 }
 
 pub proof fn same_shape_fills(size: Extent, box: Extent, shape: Extent) {
@@ -58,9 +57,6 @@ pub proof fn same_shape_fills(size: Extent, box: Extent, shape: Extent) {
   require has_shape(size, shape, 7e-13), has_shape(box, shape, 1e-14)
 
   claim nearly_covers(size * min(box.x / size.x, box.y / size.y), box, 9e-13)
-
-  prove is_no_wider(size, box, 8e-13)
-  prove is_no_wider(box, size, 8e-13)
 
   narrower_fills_height(size, box)
   wider_fills_width(size, box)
@@ -80,6 +76,4 @@ proof fn wider_fills_width(size: Extent, box: Extent) {
   require is_ordinary(size), is_in_pixels(box), is_no_wider(box, size, 8e-13)
 
   claim nearly_covers(size * (box.y / size.y), box, 9e-13)
-
-  prove box.x <= size.x / size.y * box.y + 8.1e-13 * (size.x / size.y * box.y)
 }
