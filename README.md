@@ -25,6 +25,10 @@ fn main() {
 
   output = cropper.output()  // This fails if the picture has too few pixels.
   Console.print("Save {output.width} by {output.height} pixels, from {output.to_source}")
+
+  // So does this, and also if the box would take the crop under the minimum.
+  slide = cropper.output_in_box(PixelSize { width: 1920, height: 1080 })
+  Console.print("Or save {slide.width} by {slide.height} pixels, from {slide.to_source}")
 }
 ```
 
@@ -48,6 +52,7 @@ demo/main.stet is a longer example, which prints an editing session as an SVG. B
 | `overlay()` | The frame, its handles and grid, the picture's corners, and the maps between screen and source. |
 | `output()` | The size in pixels at the source's resolution, and the maps between output and source. |
 | `output_at_minimum()` | The same, scaled down or up to just meet the minimum, as for an avatar. |
+| `output_in_box(box)` | Exactly `output()` if that fits the box. Otherwise the crop is scaled down until one side is the box's, and the other is rounded down. The box's width limits the output's width, however the picture is turned. |
 | `widest_angle()` | How far the dial can go before the minimum no longer fits. |
 
 x runs right and y runs down, and the center of pixel (i, j) is (i + 0.5, j + 0.5). A `Cropper` is a plain value, so keep copies for undo.
@@ -57,6 +62,8 @@ x runs right and y runs down, and the center of pixel (i, j) is (i + 0.5, j + 0.
 **Too few pixels.** A small picture may have no room for the minimum size at some angle, turn or ratio. The frame still stays inside it, and `output()` fails with `TooFewPixels`. You can tell the person, upscale with `output_at_minimum()`, or stop the dial early with `Dial { limit: min(45.0, cropper.widest_angle()) }`.
 
 Beware that a free frame then takes the minimum's shape, and can't be resized or zoomed. With a minimum of 1080 by 1080, a picture of 1920 by 1080 is cropped to a square at 0.1 degrees. So if your editor upscales, give as its minimum the fewest source pixels that you would really accept, and not the size that you upscale to. Then scale `output()` up yourself.
+
+**Too small a box.** `output_in_box` keeps to the minimum too. It fails with `TooFewPixels` wherever `output()` does, and then no box would help. It fails with `BoxTooSmall` if scaling down would take a side under the minimum, even though the box itself may be larger than that. With a minimum of 400 by 400, a 4:3 crop fails in a box of 500 by 500, where it would be 500 by 375. Each error has the size that fell short, and the minimum.
 
 **Bad numbers.** A call that would change the cropper fails with `BadNumber`, and changes nothing, for a NaN, a position, size or angle beyond ±1e15, a width or height under 1e-15, a zoom factor that isn't from 1e-15 to 1e15, or a negative limit or slack. Those two may be infinite, and with no limit, the angle stops at ±1e15.
 
@@ -146,7 +153,7 @@ Store it with `json.encode(saved)`, and read it with `json.decode<SavedEdit>(tex
 ## What's proved
 The proofs include float rounding. "Within rounding" below means a ten-billionth or less: of a size or a ratio itself, or for a position, of the picture's side. No call changes the picture's size or the minimum, and only `set_aspect` and `turn` change the aspect.
 
-**Nothing outside the picture.** No point of `crop()` is outside the picture by more than a trillionth of the picture's side. Neither output's `to_source` takes a point of the output further out than ten times that, even after the move onto the source's grid.
+**Nothing outside the picture.** No point of `crop()` is outside the picture by more than a trillionth of the picture's side. No output's `to_source` takes a point of the output further out than ten times that, even after the move onto the source's grid.
 
 **No needless zoom or slide.**
 - A free crop that meets the minimum, and has room anywhere in the picture, has exactly the size that was asked for.
@@ -168,9 +175,15 @@ Under a ratio, these start from the size that the ratio asks for. That this keep
 **Saving.** If `save` is given the cropper's own picture size and minimum, `rebuild` succeeds, and the result is the same cropper bit for bit, but for its view and with any drag ended. Setting the intended crop that was read succeeds, and leaves the framing as it was. Both rest on the intended crop and the angle staying in the range that's accepted, which is checked on every call that changes them.
 
 **Size and shape.**
-- Both outputs meet the minimum, and `output_at_minimum()` has a side that's exactly at it. For `output()`, that's checked on every call, and it's proved to succeed whenever the minimum, in the chosen shape, has room.
+- All three outputs meet the minimum, and `output_at_minimum()` has a side that's exactly at it. The other two check that on every call, and `output()` is proved to succeed whenever the minimum, in the chosen shape, has room.
 - `output()` is the crop's size rounded down to whole pixels, within rounding.
-- `crop()` has the chosen ratio within rounding, and both outputs have it to within a pixel.
+- `crop()` has the chosen ratio within rounding, and every output has it to within a pixel.
+
+**Exporting to a box.**
+- The export is never wider or higher than the box.
+- If `output()` fits the box, the export is that, bit for bit. Otherwise one side is exactly the box's, and the other is the scaled crop's, rounded down to whole pixels, within rounding.
+- If the box has the chosen ratio and is no larger than the crop, any export is exactly the box's size.
+- It fails with `TooFewPixels` just when `output()` does. It only fails with `BoxTooSmall` if the scaled crop misses the minimum, and never for a box of the chosen ratio that meets the minimum.
 
 **During a drag,** the camera behind the overlay has the crop's angle, turns and flips. A drag of the frame or the picture changes only the intended center, and a drag of the dial only the angle.
 
@@ -185,10 +198,11 @@ They hold for whatever sine and cosine an angle is given, so it's only tested th
 - that a push against a limit leaves the intended crop alone
 - that a saved edit comes through JSON unchanged
 - the overlay's positions and maps, and each output's `from_source`
+- the sizes that `TooFewPixels` and `BoxTooSmall` report
 - that an output shows the same part of the picture as the frame did
 - whether the middle takes the frame or the picture, what a press takes anywhere else, and that `grip_at` goes by the overlay that's drawn
 - where a drag or a pinch ends up, how far a zoom can go, and `widest_angle()`
 - that what's between the fingers stays between them, that the frame stays put, and that nothing jumps when a pinch takes over or is taken over
 - what a pinch or a zoom leaves as the intended crop
 
-tests/sessions.tests plays random sessions, on pictures with sides from 1 to 2,147,483,647 pixels. It checks the rules while the pointer is down too, cancels and interrupts drags and pinches, and saves and rebuilds the edit after each call. The tests and proofs of saving call demo/saving.stet, and tests check that this page shows the same code as that and demo/gestures.stet. tests/model.tests compares where pinches, zooms and drags of the frame, the picture and the handles end up with a slow model, on pictures of a usual size. tests/grip.tests compares presses on each boundary with a plain reading of the rule.
+tests/sessions.tests plays random sessions, on pictures with sides from 1 to 2,147,483,647 pixels. It checks the rules while the pointer is down too, cancels and interrupts drags and pinches, and after each call exports to boxes, and saves and rebuilds the edit. The tests and proofs of saving call demo/saving.stet, and tests check that this page shows the same code as that and demo/gestures.stet. tests/model.tests compares where pinches, zooms and drags of the frame, the picture and the handles end up with a slow model, on pictures of a usual size, and an export's size with a count of its pixels, on a small one. tests/grip.tests compares presses on each boundary with a plain reading of the rule.
