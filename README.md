@@ -151,7 +151,9 @@ pub fn rebuild(saved: SavedEdit) -> Cropper {
 Store it with `json.encode(saved)`, and read it with `json.decode<SavedEdit>(text)`. Any other format will do, if it doesn't round the floats. Don't save `crop()` in place of `intended_crop()`, or the dial's zoom becomes permanent.
 
 ## What's proved
-The proofs include float rounding. "Within rounding" below means a ten-billionth or less: of a size or a ratio itself, or for a position, of the picture's side. No call changes the picture's size or the minimum, and only `set_aspect` and `turn` change the aspect.
+The proofs include float rounding. "Within rounding" below means that a size or a ratio is off by at most a ten-billionth of itself, and a position by at most a ten-billionth of the picture's side.
+
+No call changes the picture's size or the minimum, and only `set_aspect` and `turn` change the aspect.
 
 **Nothing outside the picture.** No point of `crop()` is outside the picture by more than a trillionth of the picture's side. No output's `to_source` takes a point of the output further out than ten times that, even after the move onto the source's grid.
 
@@ -168,14 +170,15 @@ Under a ratio, these start from the size that the ratio asks for. That this keep
 - Dragging the dial anywhere, and back to where it was pressed, restores the crop.
 - After any mix of dial drags and `set_angle`, the earlier angle gives the earlier crop.
 - Moving two fingers anywhere, and back to where they began, restores the crop, the intended crop and the angle.
-- Canceling any drag or pinch restores the crop.
+- Canceling a drag or pinch restores the crop from when it began. If it took over from another, as when a finger lifts, what the earlier one did stays.
 
-**Zooming,** by `zoom_by` or a pinch with no twist, keeps the angle exactly, and the crop's shape within rounding. If `output()` succeeded before, it still does. `zoom_range()` always includes 1, and nothing else where the minimum has no room. That `zoom_by` accepts both its ends is checked on every call. A pinch or a zoom is refused for just the bad numbers above, and that changes nothing.
+**Zooming,** by `zoom_by` or a pinch with no twist, keeps the angle exactly, and the crop's shape within rounding. If `output()` succeeded before, it still does. `zoom_range()` always includes 1, and is just 1 where the minimum has no room. That `zoom_by` accepts both ends of the range is checked on every call. A pinch or a zoom is only refused for the bad numbers above, and a refusal changes nothing.
 
-**Saving.** If `save` is given the cropper's own picture size and minimum, `rebuild` succeeds, and the result is the same cropper bit for bit, but for its view and with any drag ended. Setting the intended crop that was read succeeds, and leaves the framing as it was. Both rest on the intended crop and the angle staying in the range that's accepted, which is checked on every call that changes them.
+**Saving.** If `save` is given the cropper's own picture size and minimum, `rebuild` succeeds, and gives the same cropper bit for bit, apart from the view and any drag in progress. Passing `intended_crop()` to `set_crop` succeeds, and leaves the edit as it was. Both rest on the intended crop and the angle staying in the range that's accepted, which is checked on every call that changes them.
 
 **Size and shape.**
-- All three outputs meet the minimum, and `output_at_minimum()` has a side that's exactly at it. The other two check that on every call, and `output()` is proved to succeed whenever the minimum, in the chosen shape, has room.
+- `output_at_minimum()` meets the minimum, and has a side that's exactly at it.
+- `output()` and `output_in_box` check the minimum on every call, and fail if they miss it. `output()` succeeds whenever the minimum, in the chosen shape, has room.
 - `output()` is the crop's size rounded down to whole pixels, within rounding.
 - `crop()` has the chosen ratio within rounding, and every output has it to within a pixel.
 
@@ -185,15 +188,17 @@ Under a ratio, these start from the size that the ratio asks for. That this keep
 - If the box has the chosen ratio and is no larger than the crop, any export is exactly the box's size.
 - It fails with `TooFewPixels` just when `output()` does. It only fails with `BoxTooSmall` if the scaled crop misses the minimum, and never for a box of the chosen ratio that meets the minimum.
 
-**During a drag,** the camera behind the overlay has the crop's angle, turns and flips. A drag of the frame or the picture changes only the intended center, and a drag of the dial only the angle.
+**During a drag,** the overlay is worked out from the crop's present angle, turns and flips. Of what's saved, a drag of the frame or the picture changes only the intended center, and a drag of the dial only the angle.
 
 **Small frames.** A press in the very middle of the overlay's frame never takes a handle. A press where a handle is drawn takes that handle, unless a side or the reach is so short that it's lost in rounding, which is under 1e-14 of the frame's coordinates. Both are proved for sides from 1e-26 to 1e26 on screen, and positions up to 1e26.
 
 ### Where the proofs stop
-They cover calls that return. The ranges that they need are checked on every call, and that nothing panics is only tested.
+They cover calls that return. Every call checks that its numbers stay in the ranges that the proofs need, and would panic if they didn't. That nothing panics is only tested.
 
 They hold for whatever sine and cosine an angle is given, so it's only tested that those are right. These are only tested too:
 - what a single turn or flip does to the picture, and which way the dial turns it
+- that `:ratio` turns with the picture, and `:fixed` doesn't
+- that every bad number is refused, which is proved for `set_angle` and `zoom_by`
 - that a dial which comes back to level in steps, and so misses 0 by rounding, restores the crop
 - that a push against a limit leaves the intended crop alone
 - that a saved edit comes through JSON unchanged
@@ -201,8 +206,8 @@ They hold for whatever sine and cosine an angle is given, so it's only tested th
 - the sizes that `TooFewPixels` and `BoxTooSmall` report
 - that an output shows the same part of the picture as the frame did
 - whether the middle takes the frame or the picture, what a press takes anywhere else, and that `grip_at` goes by the overlay that's drawn
-- where a drag or a pinch ends up, how far a zoom can go, and `widest_angle()`
-- that what's between the fingers stays between them, that the frame stays put, and that nothing jumps when a pinch takes over or is taken over
+- where a drag or a pinch ends up, that a zoom goes by its factor, how far it can go, and `widest_angle()`
+- that what's between the fingers or under the wheel's pointer stays there, that the frame stays put during a pinch, and that nothing jumps when a pinch takes over or is taken over
 - what a pinch or a zoom leaves as the intended crop
 
 tests/sessions.tests plays random sessions, on pictures with sides from 1 to 2,147,483,647 pixels. It checks the rules while the pointer is down too, cancels and interrupts drags and pinches, and after each call exports to boxes, and saves and rebuilds the edit. The tests and proofs of saving call demo/saving.stet, and tests check that this page shows the same code as that and demo/gestures.stet. tests/model.tests compares where pinches, zooms and drags of the frame, the picture and the handles end up with a slow model, on pictures of a usual size, and an export's size with a count of its pixels, on a small one. tests/grip.tests compares presses on each boundary with a plain reading of the rule.
