@@ -58,3 +58,9 @@ pub fn is_near(a: Point, b: Point) -> Bool { (a - b).length() <= 1e-3 }
 pub fn is_about(a: Crop, b: Crop) -> Bool {
   is_near(a.center, b.center) and is_near(vec2(a.width, a.height), vec2(b.width, b.height))
 }
+
+// Compares a crop with one whose numbers are rounded to two places.
+pub fn rounds_to(crop: Crop, rounded: Crop) -> Bool {
+  size_error = vec2(crop.width - rounded.width, crop.height - rounded.height)
+  [crop.center - rounded.center, size_error].all(error => error.max_abs_component() <= 0.005)
+}

@@ -1,0 +1,74 @@
+// A handle slides the frame clear of the picture's edges that aren't ahead of it.
+
+import cropframe { Aspect, Crop, Cropper, Handle }
+import vectors { vec2 }
+import ./helpers { crop_at, output_size, photo_in_view, rounds_to, whole_picture }
+
+const against_top = crop_at(2000.0, 450.0, 1200.0, 900.0)
+
+fn tilted(degrees: F64, crop: Crop = against_top, aspect: Aspect = :free) -> Cropper {
+  var cropper = photo_in_view(:picture)
+  cropper.set_aspect(aspect)
+  cropper.set_crop(crop)
+  cropper.set_angle(degrees)
+  cropper
+}
+
+// Drags a handle right and down by so many of the screen's units, and keeps hold of it.
+fn pulled(take cropper: Cropper, handle: Handle, x: F64, y: F64 = 0.0) -> Cropper {
+  press = cropper.overlay().handle(handle)
+  cropper.begin_drag(:handle(handle), press)
+  cropper.drag_to(press + vec2(x, y))
+  cropper
+}
+
+test "a slight tilt doesn't freeze a handle" {
+  rightward = pulled(tilted(0.1), each(Handle.right, Handle.bottom_right), 200.0)
+  expect rounds_to(rightward.crop(), crop_at(2400.93, 451.75, 2001.86, 900.0))
+  leftward = pulled(tilted(-0.1), :left, -200.0)
+  expect rounds_to(leftward.crop(), crop_at(1599.07, 451.75, 2001.86, 900.0))
+}
+
+test "a frame doesn't run along the edge ahead" {
+  cropper = pulled(tilted(0.1), :right, each(500.0, 5000.0))
+  expect rounds_to(cropper.crop(), crop_at(2699.61, 452.27, 2599.21, 900.0))
+}
+
+test "a frame slides under a ratio too" {
+  cropper = tilted(0.1, aspect: :ratio(4, 3))
+  by_edge = pulled(cropper, :right, 200.0)
+  expect rounds_to(by_edge.crop(), crop_at(2401.46, 752.44, 2001.86, 1501.40))
+  by_corner = pulled(cropper, :bottom_right, 200.0)
+  expect rounds_to(by_corner.crop(), crop_at(2256.93, 643.94, 1713.19, 1284.89))
+}
+
+test "a frame slides along the side that's opposite the handle" {
+  cropper = tilted(10.0)
+  by_edge = pulled(cropper, :right, 200.0)
+  expect rounds_to(by_edge.crop(), crop_at(2508.94, 631.84, 2173.07, 900.0))
+  expect by_edge.overlay().frame.x.is_near(cropper.overlay().frame.x, 1e-9)
+  by_corner = pulled(cropper, :bottom_right, 500.0, 100.0)
+  expect rounds_to(by_corner.crop(), crop_at(2684.80, 797.88, 2461.79, 1186.30))
+}
+
+test "a frame never slides to clear an edge that's ahead" {
+  by_corner = pulled(tilted(10.0), :top_right, 200.0)
+  expect rounds_to(by_corner.crop(), crop_at(2479.14, 547.35, 2143.73, 733.60))
+  expect pulled(tilted(45.0), :right, 200.0).intended_crop() == against_top
+}
+
+test "a side has two edges ahead only within a ten-billionth of 45 degrees" {
+  blocked = pulled(tilted(45.0 + each(-9e-11, 9e-11)), :right, 200.0)
+  expect blocked.intended_crop() == against_top
+  expect pulled(tilted(45.0 - 11e-11), :right, 200.0).crop().width > 2000.0
+}
+
+test "a frame slides until it meets the far edge too" {
+  tall = pulled(tilted(10.0, crop_at(2000.0, 0.0, 1200.0, 2750.0)), :right, 200.0)
+  expect rounds_to(tall.crop(), crop_at(2251.20, 1500.0, 1680.29, 2750.0))
+
+  var whole = pulled(tilted(10.0, whole_picture), :right, 200.0)
+  expect whole.intended_crop() == whole_picture
+  whole.set_angle(0.0)
+  expect output_size(whole) == (4000, 3000)
+}
