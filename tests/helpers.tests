@@ -64,3 +64,16 @@ pub fn rounds_to(crop: Crop, rounded: Crop) -> Bool {
   size_error = vec2(crop.width - rounded.width, crop.height - rounded.height)
   [crop.center - rounded.center, size_error].all(error => error.max_abs_component() <= 0.005)
 }
+
+// These three take a handle's `side`, and directions on screen.
+pub fn is_corner(side: Point) -> Bool { side.x != 0.0 and side.y != 0.0 }
+
+// Of the picture's four edges, the one that a side faces most squarely is within 45 degrees of it.
+pub fn is_ahead(outward: Point, side: Point) -> Bool {
+  max(outward.x * side.x, outward.y * side.y) >= (45.0 + 1e-10).to_radians().cos()
+}
+
+pub fn ways_to_slide(side: Point) -> [Point; 2] {
+  if is_corner(side) { return [vec2(side.x, 0.0), vec2(0.0, side.y)] }
+  [side.perpendicular(), -side.perpendicular()]
+}

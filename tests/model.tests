@@ -7,12 +7,15 @@ import cropframe {
 }
 import random { Rng }
 import vectors { vec2 }
-import ./helpers { crop_at, is_about, pick, pixels }
+import ./helpers { crop_at, is_about, is_ahead, is_corner, pick, pixels, ways_to_slide }
 
 data Frame { center: Point, size: Point }
 
-// What's on screen when the pointer goes down. The picture's corners are in order around it.
-data Scene { frame: Frame, picture: List<Point>, minimum: Point, slack: F64 = 1e-9 }
+// One of the picture's edges.
+data Edge { middle: Point, outward: Point }
+
+// What's on screen when the pointer goes down. The edges are in order around the picture.
+data Scene { frame: Frame, edges: List<Edge>, minimum: Point, slack: F64 = 1e-9 }
 
 // How two fingers have spread and turned, and where their midpoint went.
 data Hand { factor: F64, turn: F64, from: Point, to: Point }
@@ -30,7 +33,7 @@ test "a moved frame goes to the allowed place that's nearest the pointer" (seed:
   }
 }
 
-test "a free corner goes to the nearest allowed place, and an edge to the first limit" (seed: u32) {
+test "a free corner goes to the nearest allowed place, and an edge as far as allowed" (seed: u32) {
   var rng = random.new(seed)
   (cropper, scene) = any_editor(edit rng, :free)
   for handle in Handle.all {
@@ -38,14 +41,14 @@ test "a free corner goes to the nearest allowed place, and an edge to the first 
     expected = if is_corner(handle.side) {
       scene.with_free_corner(handle.side, offset)
     } else {
-      scene.grown_to_limit(scene.frame, handle.side, offset * handle.side)
+      scene.with_growth(handle.side, offset * handle.side)
     }
 
     expect_same(dragged(cropper, :handle(handle), offset), expected)
   }
 }
 
-test "a locked corner stops at the first limit, and an edge spreads to the open side" (seed: u32) {
+test "a locked handle goes toward the size asked for, as far as is allowed" (seed: u32) {
   var rng = random.new(seed)
   for aspect in [Aspect.original, Aspect.ratio(1, 1), Aspect.ratio(16, 9), Aspect.fixed(1, 3)] {
     (cropper, scene) = any_editor(edit rng, aspect)
@@ -53,6 +56,21 @@ test "a locked corner stops at the first limit, and an edge spreads to the open 
       offset = any_offset(edit rng)
       expected = scene.with_locked_handle(handle.side, offset)
       expect_same(dragged(cropper, :handle(handle), offset), expected)
+    }
+  }
+}
+
+test "the frame never jumps as a handle is dragged" (seed: u32) {
+  var rng = random.new(seed)
+  (cropper, scene) = any_editor(edit rng, pick(edit rng, [Aspect.free, Aspect.ratio(1, 1)]))
+  for handle in Handle.all {
+    step = any_offset(edit rng) / 100
+    var last = scene.frame
+    for count in 1..=100 {
+      frame = dragged(cropper, :handle(handle), step * F64(count))
+      expect (frame.size - last.size).max_abs_component() <= step.length() + tolerance
+      expect (frame.center - last.center).max_abs_component() <= 1.5 * step.length() + tolerance
+      last = frame
     }
   }
 }
@@ -144,7 +162,7 @@ fn any_editor(edit rng: Rng, aspect: Aspect) -> (Cropper, Scene) {
   for _ in 0..rng.below(3) { cropper.flip(pick(edit rng, Flip.all)) }
   cropper.set_aspect(aspect)
   angles = [0, 45, -90, rng.between(-10, 10), rng.between(-180, 180), rng.between(-180, 180)]
-  cropper.set_angle(F64(pick(edit rng, angles)))
+  cropper.set_angle(F64(pick(edit rng, angles)) + pick(edit rng, [0.0, 0.0, 0.1, -0.1]))
 
   at = vec2(F64(picture.width) * rng.float(), F64(picture.height) * rng.float())
   size = vec2(rng.float(), rng.float()) * pick(edit rng, [100.0, 300.0, 900.0]) + 1
@@ -155,9 +173,15 @@ fn any_editor(edit rng: Rng, aspect: Aspect) -> (Cropper, Scene) {
 
 fn scene_of(cropper: Cropper, minimum: Point) -> Scene {
   overlay = cropper.overlay()
+  corners = overlay.picture_corners
+  edges = List.filled_by(4, index => {
+    middle = (corners[index] + corners[(index + 1) % 4]) / 2
+    Edge { middle, outward: (middle - (corners[0] + corners[2]) / 2).normalize_or_zero() }
+  })
+
   Scene {
     frame: Frame { center: overlay.frame.center(), size: overlay.frame.size() },
-    picture: overlay.picture_corners,
+    edges,
     minimum: minimum * overlay.scale,
   }
 }
@@ -201,21 +225,33 @@ fn expect_same_edit(real: Cropper, expected: Cropper) {
   expect is_about(real.intended_crop(), expected.intended_crop())
 }
 
-fn is_corner(side: Point) -> Bool { side.x != 0.0 and side.y != 0.0 }
-
-// Each corner of the frame has to be on the same side of each edge as the picture's middle is.
-fn Scene.allows(self, frame: Frame) -> Bool {
-  if frame.size.x < @minimum.x - @slack or frame.size.y < @minimum.y - @slack { return false }
-  middle = (@picture[0] + @picture[2]) / 2
-  for index, from in @picture {
-    on_edge = (from + @picture[(index + 1) % 4]) / 2
-    outward = (on_edge - middle).normalize_or_zero()
-    for side in [vec2(-1.0, -1.0), vec2(1.0, -1.0), vec2(1.0, 1.0), vec2(-1.0, 1.0)] {
-      if (frame.center + frame.size * side / 2 - on_edge).dot(outward) > @slack { return false }
-    }
+// Returns how far past the edge the frame's furthest corner is.
+fn Edge.overhang(self, frame: Frame) -> F64 {
+  var furthest = -F64.infinity()
+  for side in [vec2(-1.0, -1.0), vec2(1.0, -1.0), vec2(1.0, 1.0), vec2(-1.0, 1.0)] {
+    furthest = max(furthest, (frame.center + frame.size * side / 2 - @middle).dot(@outward))
   }
 
-  true
+  furthest
+}
+
+fn Scene.allows(self, frame: Frame) -> Bool {
+  if frame.size.x < @minimum.x - @slack or frame.size.y < @minimum.y - @slack { return false }
+  @edges.all(edge => edge.overhang(frame) <= @slack)
+}
+
+// Makes the shortest slide, if there is one, that clears the edges that aren't ahead of a handle.
+fn Scene.slid(self, frame: Frame, side: Point) -> Frame {
+  crossed =
+    @edges.filter(edge => not is_ahead(edge.outward, side) and edge.overhang(frame) > @slack)
+  slides = ways_to_slide(side)
+    .filter(way => crossed.all(edge => edge.outward.dot(way) < 0.0))
+    .map(
+      way => way
+        * (crossed.map(edge => edge.overhang(frame) / -edge.outward.dot(way)).max() else 0.0)
+    )
+  shortest = slides.min_by(slide => slide.length()) else return frame
+  Frame { ..frame, center: frame.center + shortest }
 }
 
 // A search uses up the slack. The next one needs more, or rounding would decide whether it can go
@@ -248,7 +284,7 @@ fn cheapest_share(cost: fn(F64) -> F64) -> F64 {
 // The allowed centers make a rectangle along the picture's edges. So going as far as possible along
 // one edge, and then along the other, ends nearest the pointer.
 fn Scene.moved(self, offset: Point) -> Frame {
-  across = (@picture[1] - @picture[0]).normalize_or_zero()
+  across = @edges[1].outward
   first = across * offset.dot(across)
   @looser().moved_to_limit(@moved_to_limit(@frame, first), offset - first)
 }
@@ -263,8 +299,14 @@ fn Frame.grown(self, side: Point, growth: Point) -> Frame {
   Frame { center: @center + growth * side / 2, size: @size + growth }
 }
 
+// Returns the frame as it is before its slide.
 fn Scene.grown_to_limit(self, frame: Frame, side: Point, growth: Point) -> Frame {
-  frame.grown(side, growth * largest_share(part => @allows(frame.grown(side, growth * part))))
+  share = largest_share(part => @allows(@slid(frame.grown(side, growth * part), side)))
+  frame.grown(side, growth * share)
+}
+
+fn Scene.with_growth(self, side: Point, growth: Point) -> Frame {
+  @slid(@grown_to_limit(@frame, side, growth), side)
 }
 
 // Tries the widths that are allowed, each with the height that comes nearest the pointer.
@@ -274,7 +316,7 @@ fn Scene.with_free_corner(self, side: Point, offset: Point) -> Frame {
   widest = @grown_to_limit(smallest, side, vec2(max(wanted.x - @minimum.x, 0.0), 0.0))
   extra = vec2(widest.size.x - @minimum.x, max(wanted.y - @minimum.y, 0.0))
   best = cheapest_share(part => (@widened(smallest, side, extra, part).size - wanted).length())
-  @widened(smallest, side, extra, best)
+  @slid(@widened(smallest, side, extra, best), side)
 }
 
 // Adds a share of the extra width, and then as much of the extra height as is allowed.
@@ -286,18 +328,14 @@ fn Scene.with_locked_handle(self, side: Point, offset: Point) -> Frame {
   // The handle aims for the point nearest the pointer, on the line from the opposite handle.
   line = @frame.size * side
   wanted = @frame.size * (1.0 + offset.dot(line.normalize_or_zero()) / line.length())
-  even = @grown_to_limit(@frame, side, wanted - @frame.size)
-  if is_corner(side) or wanted.x <= even.size.x { return even }
-
-  one = @looser().grown_to_limit(even, side + side.perpendicular(), wanted - even.size)
-  other = @looser().grown_to_limit(even, side - side.perpendicular(), wanted - even.size)
-  if one.size.x > other.size.x { one } else { other }
+  @with_growth(side, wanted - @frame.size)
 }
 
 // Returns the frame's size after a zoom. If it fits anywhere, it fits in the picture's middle.
 fn Scene.zoomed(self, factor: F64) -> Point {
-  in_middle = Frame { center: (@picture[0] + @picture[2]) / 2, size: @frame.size }
-  @grown_to_limit(in_middle, vec2(0.0, 0.0), @frame.size / factor - @frame.size).size
+  center = (@edges[0].middle + @edges[2].middle) / 2
+  (size, growth) = (@frame.size, @frame.size / factor - @frame.size)
+  size + growth * largest_share(part => @allows(Frame { center, size: size + growth * part }))
 }
 
 // Makes a pinch's edit with nothing but `set_crop` and `set_angle`.

@@ -7,11 +7,14 @@ import cropframe {
 }
 import random { Rng }
 import vectors { vec2 }
-import ./helpers { crop_at, pick, pixels, reopened }
+import ./helpers { crop_at, is_ahead, is_corner, pick, pixels, reopened, ways_to_slide }
 
 const longest_side = 2_147_483_647
 
 data Session { cropper: Cropper, picture: PixelSize, minimum: PixelSize, rng: Rng }
+
+// One of the picture's edges: which way it faces on screen, and how many pixels it's from the crop.
+data Edge { outward: Point, room: F64 }
 
 // The largest side of the picture, of the minimum and of a ratio.
 table Sizes | picture: Int  | minimum: Int  | ratio: Int {
@@ -380,13 +383,28 @@ fn Session.least(self) -> Point {
   vec2(ratio, 1.0) * max(minimum.x / ratio, minimum.y)
 }
 
-// The edges across from a handle stay where they were.
+fn Session.edges(self) -> List<Edge> {
+  overlay = @cropper.overlay()
+  right = vec2(overlay.from_source.a, overlay.from_source.b) / overlay.scale
+  down = vec2(overlay.from_source.c, overlay.from_source.d) / overlay.scale
+  (near, far) = (@cropper.crop().center, @bounds() - @cropper.crop().center)
+  size = size_of(@cropper)
+  [(-right, near.x), (right, far.x), (-down, near.y), (down, far.y)].map(
+    ((outward, distance)) => Edge { outward, room: distance - outward.abs().dot(size) / 2.0 }
+  )
+}
+
+// The sides across from a handle stay where they were. But one of a corner's may have slid toward
+// it, if that left the frame against an edge that isn't ahead.
 fn Session.check_resize(self, pressed: Cropper, handle: Handle) {
   before = pressed.overlay()
   after = @cropper.overlay().frame
   growth = after.size() - before.frame.size()
   slip = (after.center() - before.frame.center() - growth * handle.side / 2) * handle.side
-  expect slip.length() / before.scale <= @screen_rounding()
+  if slip.length() / before.scale <= @screen_rounding() { return }
+
+  expect is_corner(handle.side) and min(slip.x, slip.y).abs() / before.scale <= @screen_rounding()
+  expect @edges().any(edge => not is_ahead(edge.outward, handle.side) and edge.room <= @rounding())
 }
 
 // No further growth toward the pointer is allowed. model.tests checks the exact place, but only on
@@ -409,26 +427,31 @@ fn Session.check_handle_goes_all_the_way(self, pressed: Cropper, handle: Handle,
   }
 }
 
-// Says that growing by a handle takes a side to the minimum, or a corner to the picture's edge.
+// Says that growing by a handle takes a side to the minimum, or the frame to the picture's edge
+// whichever way it slides.
 fn Session.meets_limit(self, handle: Handle, growth: Point) -> Bool {
-  size = size_of(@cropper)
-  if uses_up(size - @least(), -growth, @rounding()) { return true }
+  spare = size_of(@cropper) - @least()
+  if @excess(-growth.x, spare.x) > 0.0 or @excess(-growth.y, spare.y) > 0.0 { return true }
 
-  overlay = @cropper.overlay()
-  right = vec2(overlay.to_source.a, overlay.to_source.b) * overlay.scale
-  down = vec2(overlay.to_source.c, overlay.to_source.d) * overlay.scale
-  corners_of(vec2(1.0, 1.0)).any(corner => {
-    from_center = size * (corner - 0.5)
-    movement = growth * (corner - 0.5 + handle.side / 2)
-    at = @cropper.crop().center + right * from_center.x + down * from_center.y
-    step = right * movement.x + down * movement.y
-    uses_up(at, -step, @rounding()) or uses_up(@bounds() - at, step, @rounding())
+  edges = @edges()
+  ways_to_slide(handle.side).all(way => {
+    var slide = 0.0, others = List<(F64, F64)>()
+    for edge in edges {
+      step = (edge.outward.abs() + edge.outward * handle.side).dot(growth) / 2.0
+      (excess, approach) = (@excess(step, edge.room), edge.outward.dot(way))
+      if approach < 0.0 and not is_ahead(edge.outward, handle.side) {
+        slide = max(slide, excess / -approach)
+      } else {
+        others.push((excess, approach))
+      }
+    }
+
+    others.any(((excess, approach)) => excess + slide * approach > 0.0)
   })
 }
 
-fn uses_up(room: Point, step: Point, rounding: F64) -> Bool {
-  (step.x > 0.0 and step.x >= room.x - rounding) or (step.y > 0.0 and step.y >= room.y - rounding)
-}
+// Returns how much longer a step is than the room that it's sure to have.
+fn Session.excess(self, step: F64, room: F64) -> F64 { step - max(room - @rounding(), 0.0) }
 
 fn Session.check_only_zoomed(self, before: Cropper) {
   expect @cropper.angle() == before.angle()
