@@ -22,6 +22,8 @@ by 375.
 12. My export is never wider or higher than the box that I gave.
 13. If I chose a ratio, and my box has that ratio and is no larger than the crop, any export that I
     get is exactly the box's size.
+14. An edge that isn't ahead of my handle never stops it while the frame can slide clear, and nothing
+    jumps.
 
 ## Other rules
 - A rotation slides the crop first, and enlarges the picture only if the crop fits nowhere.
@@ -50,8 +52,16 @@ by 375.
   and during a pinch, the overlay keeps to the old view.
 - A resize makes the frame on screen the new intent. A handle stops at the minimum, and never crosses
   the opposite one.
-- A free corner goes to the allowed place that's nearest the pointer. A free edge, or a corner under
-  a ratio, stops at the first limit. An edge under a ratio spreads evenly, and then to the open side.
+- A handle asks for a size with the opposite side or corner in place. Under a ratio, it keeps to the
+  line from the opposite handle, so an edge spreads evenly.
+- An edge of the picture is *ahead* of a handle if it's the one that a side moved by that handle
+  faces most squarely. Within a ten-billionth of a degree of 45, that side has two edges ahead.
+- If a handle's size would cross an edge that isn't ahead, the frame slides clear by the least that
+  will do: along the opposite side for an edge handle, and for a corner along one of the two opposite
+  sides, toward the handle. It never slides to clear an edge that's ahead.
+- A size is allowed if it meets the minimum and, so slid, is inside the picture. A free corner takes
+  the allowed size that's nearest the one asked for. Any other handle goes toward that one as far as
+  is allowed.
 - Where the minimum fits nowhere, the dial keeps turning, the full-size output fails, and a free
   frame takes the minimum's shape. The frame is then as large as fits, and can be moved but not
   resized or zoomed.

@@ -59,6 +59,8 @@ x runs right and y runs down, and the center of pixel (i, j) is (i + 0.5, j + 0.
 
 **Presses.** Each side of the frame reaches `reach` outward. Inward it reaches as far, or a quarter of the way across the frame if that's less, so a small frame keeps a middle to drag. A press exactly at that distance takes the handle, and one that two neighboring sides both reach takes their corner. Any other press takes the picture, or the frame if it's inside and the view has `fit: :picture`.
 
+**Handles.** A handle stops at the edge of the picture that's ahead of it, which is the one that a side it moves faces most squarely. If any other edge is in the way, the frame slides clear along an opposite side, by the least that will do, for as long as there's room. A free corner takes the allowed size that's nearest the one asked for, so it may give up some height for width, or the reverse.
+
 **Too few pixels.** A small picture may have no room for the minimum size at some angle, turn or ratio. The frame still stays inside it, and `output()` fails with `TooFewPixels`. You can tell the person, upscale with `output_at_minimum()`, or stop the dial early with `Dial { limit: min(45.0, cropper.widest_angle()) }`.
 
 Beware that a free frame then takes the minimum's shape, and can't be resized or zoomed. With a minimum of 1080 by 1080, a picture of 1920 by 1080 is cropped to a square at 0.1 degrees. So if your editor upscales, give as its minimum the fewest source pixels that you would really accept, and not the size that you upscale to. Then scale `output()` up yourself.

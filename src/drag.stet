@@ -188,7 +188,7 @@ fn resized(framing: Framing, handle: Handle, offset: Point) -> Framing {
 
   side = framing.orientation.undo(handle.side)
   pull = framing.orientation.undo(offset)
-  resize = Resize { region: before, side, least, bounds }
+  resize = Resize(before, side, least, bounds)
   after = if framing.aspect is :free { resize.freely(pull) } else { resize.in_proportion(pull) }
   if is_only_rounding(after.size - before.size, framing) { return framing }
   Framing { ..framing, intended_center: after.center, intended_size: after.size }

@@ -40,6 +40,12 @@ pub fn Tilt.is_level(self) -> Bool {
   (@sin == 0.0 and @cos.abs() == 1.0) or (@cos == 0.0 and @sin.abs() == 1.0)
 }
 
+// Says that it's midway between two right angles, to within the slack that they have. There the
+// sine and the cosine part by √2 for each radian.
+pub fn Tilt.is_diagonal(self) -> Bool {
+  @cos.abs().is_near(@sin.abs(), 2.0.sqrt() * right_angle_slack.to_radians())
+}
+
 pub fn Tilt.apply(self, offset: Point) -> Point {
   vec2(offset.x * @cos - offset.y * @sin, offset.y * @cos + offset.x * @sin)
 }

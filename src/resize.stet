@@ -1,18 +1,47 @@
 // Resizes a region by one of its handles.
 //
 // The unknown is the growth, which is the change in width and height. Each corner moves in
-// proportion to it, so each limit is a straight line among the growths. Together they enclose a
-// convex polygon, which always holds the growth of zero.
+// proportion to it, and so does a slide once it has begun, so each limit is a straight line among
+// the growths. Together they enclose a convex polygon, which always holds the growth of zero.
 
 import vectors { vec2 }
-import ./geometry { Extent, Point }
+import ./geometry { Extent, Point, Tilt }
 import ./region { Region, corners, share_met }
 
-// A region that's held at `region.point(side)`. The opposite edge or corner stays where it is.
-pub data Resize { region: Region, side: Point, least: Extent, bounds: Extent }
+// A region that's held at `region.point(side)`. The opposite edge or corner stays where it is, but
+// for the slide.
+pub type Resize { region: Region, side: Point, least: Extent, bounds: Extent, slide: Slide? }
+
+// The picture's edges, each as the way that it faces in the picture's axes.
+const edges: [Point; 4] = [vec2(0.0, -1.0), vec2(1.0, 0.0), vec2(0.0, 1.0), vec2(-1.0, 0.0)]
+
+// For each pixel by which the region would cross `edge`, it moves by `step` in its own axes.
+data Slide { edge: Point, step: Point }
 
 // Allows the growths for which `rate.dot(growth) <= spare`.
 data Limit { rate: Point, spare: F64 }
+
+pub fn Resize.new(region: Region, side: Point, least: Extent, bounds: Extent) -> Resize {
+  Resize { region, side, least, bounds, slide: slide_for(side, region.tilt) }
+}
+
+// Finds the edge that slants into a handle's way without being ahead of it. There's at most one.
+fn slide_for(side: Point, tilt: Tilt) -> Slide? {
+  // Here a side has both of the edges in its way ahead of it.
+  if tilt.is_diagonal() { return none }
+
+  for edge in edges {
+    outward = tilt.apply(edge)
+    is_beside = outward.x.abs() > outward.y.abs()
+    facing = if is_beside { vec2(outward.x, 0.0) } else { vec2(0.0, outward.y) }
+    (is_ahead, is_in_the_way) = (facing.dot(side) > 0.0, (outward - facing).dot(side) > 0.0)
+    if is_in_the_way and not is_ahead {
+      return Slide { edge, step: -facing / facing.length_squared() }
+    }
+  }
+
+  none
+}
 
 // These two take the pointer's offset in the region's own axes.
 pub fn Resize.freely(self, offset: Point) -> Region {
@@ -39,7 +68,12 @@ fn Resize.is_corner(self) -> Bool { @side.x != 0.0 and @side.y != 0.0 }
 
 fn Resize.grown(self, growth: Extent) -> Region {
   Region { center, size, tilt } = @region
-  Region { center: center + tilt.undo(growth * @side / 2), size: size + growth, tilt }
+  var shift = growth * @side / 2
+  if @slide is some(slide) {
+    shift += slide.step * max(@edge_limit(slide.edge).excess(growth), 0.0)
+  }
+
+  Region { center: center + tilt.undo(shift), size: size + growth, tilt }
 }
 
 fn Resize.grown_toward(self, wanted: Extent) -> Region { @grown(@as_far_as_allowed(wanted)) }
@@ -50,23 +84,37 @@ fn Resize.limits(self) -> List<Limit> {
     @limit(vec2(-1.0, 0.0), above_least.x),
     @limit(vec2(0.0, -1.0), above_least.y),
   ]
-  for corner in corners {
-    at = @region.point(corner)
-    movement = (@side + corner) / 2
-    rightward = @region.tilt.apply(vec2(1.0, 0.0)) * movement
-    downward = @region.tilt.apply(vec2(0.0, 1.0)) * movement
-    limits.extend([@limit(-rightward, at.x), @limit(rightward, @bounds.x - at.x)])
-    limits.extend([@limit(-downward, at.y), @limit(downward, @bounds.y - at.y)])
+  for edge in edges {
+    if @slide?.edge != edge { limits.push(@edge_limit(edge)) }
+  }
+
+  // An edge that the region slides toward needs room for both the growth and the slide.
+  slide = @slide else return limits
+  for edge in edges {
+    approach = @region.tilt.apply(edge).dot(slide.step)
+    if approach > 0.0 {
+      limits.push(@edge_limit(edge).plus(@edge_limit(slide.edge), approach))
+    }
   }
 
   limits
 }
 
+// Returns the limit that one of `edges` sets if the region doesn't slide.
+fn Resize.edge_limit(self, edge: Point) -> Limit {
+  outward = @region.tilt.apply(edge)
+  on_edge = @bounds * (edge + 1) / 2
+  spare = (on_edge - @region.center).dot(edge) - outward.abs().dot(@region.size) / 2.0
+  @limit((outward.abs() + outward * @side) / 2, spare)
+}
+
 // Rounding can leave a region a hair past a limit, or a hair short of it. Neither counts as room,
 // since at a slight angle a hair would let a corner run a long way beside the edge.
 fn Resize.limit(self, rate: Point, spare: F64) -> Limit {
-  Limit { rate, spare: if spare > @bounds.length() * 1e-14 { spare } else { 0.0 } }
+  Limit { rate, spare: if spare > @hair() { spare } else { 0.0 } }
 }
+
+fn Resize.hair(self) -> F64 { @bounds.length() * 1e-14 }
 
 // Goes straight toward a growth, and stops at the first limit.
 fn Resize.as_far_as_allowed(self, wanted: Extent) -> Extent {
@@ -86,7 +134,11 @@ fn Resize.nearest_allowed(self, wanted: Extent) -> Extent {
   var polygon = corners.map(corner => corner * (@bounds.x + @bounds.y))
   for limit in limits { polygon = limit.clip(polygon) }
 
+  // An edge's limits with and without the slide are nearly parallel. If they meet at zero, rounding
+  // can move that corner well along them, and a push that grows nothing mustn't end up there.
   var nearest = vec2(0.0, 0.0)
+  if polygon.all(corner => corner.dot(wanted) <= @hair() * wanted.length()) { return nearest }
+
   for index, from in polygon {
     candidate = nearest_on_segment(from, polygon[(index + 1) % polygon.size], wanted)
     if (candidate - wanted).length() < (nearest - wanted).length() { nearest = candidate }
@@ -96,6 +148,11 @@ fn Resize.nearest_allowed(self, wanted: Extent) -> Extent {
 }
 
 fn Limit.excess(self, growth: Extent) -> F64 { @rate.dot(growth) - @spare }
+
+// Returns the limit whose excess is this one's, plus a share of the other's.
+fn Limit.plus(self, other: Limit, share: F64) -> Limit {
+  Limit { rate: @rate + other.rate * share, spare: @spare + other.spare * share }
+}
 
 // Returns the part of a convex polygon that the limit allows.
 fn Limit.clip(self, polygon: [Point]) -> List<Point> {

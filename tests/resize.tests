@@ -1,7 +1,7 @@
-import cropframe { Aspect, Cropper, Handle, Pixels, Rect, View }
+import cropframe { Aspect, Cropper, Handle, Pixels, Rect, Transform, View }
 import random
 import vectors { vec2 }
-import ./helpers { crop_at, drag_by, is_about, is_near, photo, photo_with, pick, pixels }
+import ./helpers { crop_at, drag_by, is_about, is_corner, is_near, photo, photo_with, pick, pixels }
 
 const small = crop_at(200.0, 150.0, 100.0, 100.0)
 
@@ -95,28 +95,32 @@ test "a push against a limit leaves the intent alone at a very slight angle" {
   expect cropper.crop() == whole
 }
 
-// A tilted frame that's zoomed has two opposite corners on the picture's edges. Those may slide
-// along them, but no other handle can go outward.
+// A tilted frame that's zoomed is wedged between two of the picture's edges. A free corner may
+// trade the length between them for the other one, unless it's pushed straight at the limit. No
+// other handle can go outward.
 test "no blocked handle changes the intent, however slight the angle" (seed: u32) {
   var rng = random.new(seed)
   for _ in 0..50 {
     (width, height) = (rng.between(300, 8000), rng.between(300, 8000))
-    bounds = vec2(F64(width), F64(height))
-    var cropper = Cropper(pixels(width, height), pixels(200, pick(edit rng, [200, height - 1])))
+    minimum = pixels(200, pick(edit rng, [200, height - 1]))
+    var cropper = Cropper(pixels(width, height), minimum)
     cropper.set_aspect(pick(edit rng, [Aspect.free, Aspect.free, Aspect.ratio(16, 9)]))
     cropper.set_crop(crop_at(0.0, 0.0, 2e4, 2e4 * (rng.float() + 0.5)))
     tilt = pick(edit rng, [4.0, -4.0]) * (rng.float() + 1.0) * 0.1.powi(rng.below(9))
     cropper.set_angle(pick(edit rng, [0.0, 90.0]) + tilt)
 
     overlay = cropper.overlay()
+    xs = Handle.all.map(handle => overlay.to_source.apply(overlay.handle(handle)).x)
+    spans_width = xs.any(x => x < 1e-9) and xs.any(x => x > F64(width) - 1e-9)
+    Transform { a, b, c, d, .. } = overlay.from_source
+    wedged = (if spans_width { vec2(a, b) } else { vec2(c, d) }).abs() / overlay.scale
+    spare = overlay.frame.size() / overlay.scale - vec2(F64(minimum.width), F64(minimum.height))
+    can_trade = cropper.aspect() is :free and spare.component(wedged.dominant_axis()) > 1e-9
     for handle in Handle.all {
-      at = overlay.to_source.apply(overlay.handle(handle))
-      clearance = at.min(bounds - at)
-      is_corner = handle.side.x != 0.0 and handle.side.y != 0.0
-      if is_corner and min(clearance.x, clearance.y) < 1e-9 { continue }
-
+      push = handle.side * 50
+        * if can_trade and is_corner(handle.side) { wedged } else { vec2(1.0, 1.0) }
       var pushed = copy cropper
-      drag_by(edit pushed, :handle(handle), 50.0 * handle.side.x, 50.0 * handle.side.y)
+      drag_by(edit pushed, :handle(handle), push.x, push.y)
       pushed.set_angle(0.0)
       var left_alone = copy cropper
       left_alone.set_angle(0.0)

@@ -2,7 +2,7 @@
 
 import cropframe { Aspect, Crop, Cropper, Handle }
 import vectors { vec2 }
-import ./helpers { crop_at, output_size, photo_in_view, rounds_to, whole_picture }
+import ./helpers { crop_at, drag_by, output_size, photo_in_view, pixels, rounds_to, whole_picture }
 
 const against_top = crop_at(2000.0, 450.0, 1200.0, 900.0)
 
@@ -61,6 +61,20 @@ test "a side has two edges ahead only within a ten-billionth of 45 degrees" {
   blocked = pulled(tilted(45.0 + each(-9e-11, 9e-11)), :right, 200.0)
   expect blocked.intended_crop() == against_top
   expect pulled(tilted(45.0 - 11e-11), :right, 200.0).crop().width > 2000.0
+}
+
+test "a push at the edge ahead leaves the intent alone, just where a slide would begin" {
+  var cropper = Cropper(pixels(5309, 4565), pixels(200, 200))
+  cropper.set_crop(crop_at(0.0, 0.0, 5309.0, 2936.1014041546823))
+  cropper.set_angle(-0.5656141481109975)
+  intended = cropper.intended_crop()
+  drag_by(
+    edit cropper,
+    :handle(:bottom_left),
+    -49.99756369450136,
+    each(0.49358344206337473, 0.49356),
+  )
+  expect cropper.intended_crop() == intended
 }
 
 test "a frame slides until it meets the far edge too" {
