@@ -357,6 +357,13 @@ internal spec fn Cropper.is_pinching_since(self, earlier: Cropper, pinch: Pinch)
     and identical(held.before, earlier.framing)
 }
 
+// Says that the picture is being dragged, and that the drag began on the earlier one's framing.
+internal spec fn Cropper.is_moving_picture_since(self, earlier: Cropper) -> Bool {
+  @drag is some(held)
+    and held.hold is :pointer(:picture, _)
+    and identical(held.before, earlier.framing)
+}
+
 // Returns the part of the picture that a crop stands for, at this angle and orientation.
 spec fn Cropper.region_of(self, crop: Crop) -> Region {
   Region {

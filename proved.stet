@@ -2,6 +2,7 @@
 
 import vectors { vec2 }
 import ./cropframe { Crop, Cropper, Dial, Flip, Grip, Output, PixelSize, Point, Turn, Twist }
+import ./demo/gestures { on_fingers_changed, on_fingers_moved }
 import ./demo/saving { rebuild, save }
 import ./src/pinch { Fingers, Pinch }
 import ./src/sizes { has_shape }
@@ -148,6 +149,20 @@ pub fn output_after_pinch(
 
   cropper.pinch_to(end.first, end.second)
   cropper.output()
+}
+
+// With README.md's gesture code, the finger that's left after a pinch never resizes the crop.
+pub fn finger_left_keeps_size(edit cropper: Cropper, left: Point, path: [Point]) {
+  claim if (old cropper).crop() returns before {
+    cropper.crop().width == before.width and cropper.crop().height == before.height
+  }
+
+  on_fingers_changed(edit cropper, [left])
+  for finger in path {
+    invariant cropper.is_moving_picture_since(old cropper)
+
+    on_fingers_moved(edit cropper, [finger])
+  }
 }
 
 // A crop that fits keeps its size exactly. Any crop goes as near as it can to where it's wanted.

@@ -1,9 +1,12 @@
 // The wiring that README.md suggests.
 
-import cropframe { Cropper, Point }
+import cropframe { Aspect, Cropper, Fit, Flip, Handle, Point, View }
+import random { Rng }
 import vectors { vec2 }
 import ../demo/gestures { on_fingers_changed, on_fingers_moved, on_slider, on_wheel }
-import ./helpers { crop_at, is_near, middle_half, output_size, photo_in_view, rounds_to }
+import ./helpers {
+  crop_at, is_near, middle_half, output_size, photo_in_view, pick, pixels, rounds_to, screen,
+}
 
 const readme: [u8] = embed "../README.md"
 const recipe: [u8] = embed "../demo/gestures.stet"
@@ -16,6 +19,29 @@ fn pinch(edit cropper: Cropper, from: [Point; 2], to: [Point; 2]) {
 }
 
 const near_middle = [vec2(400.0, 375.0), vec2(600.0, 375.0)]
+
+// Its angle is within the widest, and its minimum takes anything up to all of the picture.
+fn any_edit(edit rng: Rng, largest: Int = 8000) -> Cropper {
+  (width, height) = (rng.between(largest / 4, largest), rng.between(largest / 4, largest))
+  parts = pick(edit rng, [1, 10])
+  minimum = pixels(rng.between(1, width).ceil_div(parts), rng.between(1, height).ceil_div(parts))
+  var cropper = Cropper(pixels(width, height), minimum)
+  cropper.set_view(View { area: screen, fit: pick(edit rng, Fit.all) })
+  for _ in 0..rng.below(4) { cropper.turn(:clockwise) }
+  for _ in 0..rng.below(2) { cropper.flip(pick(edit rng, Flip.all)) }
+  cropper.set_aspect(pick(edit rng, [Aspect.free, Aspect.original, Aspect.fixed(16, 9)]))
+  cropper.set_angle(cropper.widest_angle() * pick(edit rng, [0.0, 1.0, rng.float(), -rng.float()]))
+  bounds = vec2(F64(width), F64(height))
+  (at, size) = (any_point(edit rng, bounds), any_point(edit rng, bounds * 1.5) + 1)
+  cropper.set_crop(crop_at(at.x, at.y, size.x, size.y))
+  cropper
+}
+
+fn any_point(edit rng: Rng, within: Point = screen.size()) -> Point {
+  within * vec2(rng.float(), rng.float())
+}
+
+fn any_two_points(edit rng: Rng) -> [Point; 2] { [any_point(edit rng), any_point(edit rng)] }
 
 test "README.md shows the gestures that are tested" {
   after_imports = recipe.find_bytes("// Call this") else panic("the recipe has no first comment")
@@ -61,6 +87,29 @@ test "the finger left inside the frame moves the picture, where the view fits th
   expect rounds_to(cropper.crop(), crop_at(1800.0, 1500.0, 1000.0, 750.0))
   expect is_near(cropper.overlay().handle(:top_left), vec2(250.0, 187.5))
   expect is_near(cropper.overlay().handle(:bottom_right), vec2(750.0, 562.5))
+}
+
+test "the finger left after any pinch drags the picture, with no jump" (seed: u32) {
+  var rng = random.new(seed)
+  for handle in Handle.all {
+    var cropper = any_edit(edit rng)
+    left = pick(edit rng, [cropper.overlay().handle(handle), any_point(edit rng)])
+    pinch(edit cropper, any_two_points(edit rng), [left, any_point(edit rng)])
+
+    // These end the cropper's pinch while both fingers are still down.
+    if rng.below(4) == 0 { on_wheel(edit cropper, 1.0, left) }
+    if rng.below(4) == 0 { cropper.cancel_drag() }
+
+    var expected = copy cropper
+    on_fingers_changed(edit cropper, [left])
+    expect cropper.overlay() == expected.overlay()
+
+    to = any_point(edit rng)
+    on_fingers_moved(edit cropper, [to])
+    expected.begin_drag(:picture, left)
+    expected.drag_to(to)
+    expect cropper.overlay() == expected.overlay() and cropper.crop() == expected.crop()
+  }
 }
 
 test "a slider's position gives the same size, wherever it was before" {
