@@ -24,6 +24,7 @@ by 375.
     get is exactly the box's size.
 14. An edge that isn't ahead of my handle never stops it while the frame can slide clear, and nothing
     jumps.
+15. With README.md's gesture code, the finger left after a pinch never resizes my crop.
 
 ## Other rules
 - A rotation slides the crop first, and enlarges the picture only if the crop fits nowhere.

@@ -75,10 +75,13 @@ What's between the fingers, or under the wheel's pointer, stays there unless the
 ```stet
 import local/cropframe { Cropper, Point, Twist }
 
+pub type FingerChange = landed | lifted
+
 // Call this with the fingers that are down, oldest first, whenever one lands or lifts.
-pub fn on_fingers_changed(edit cropper: Cropper, fingers: [Point]) {
+pub fn on_fingers_changed(edit cropper: Cropper, change: FingerChange, fingers: [Point]) {
   match fingers {
     [] => cropper.end_drag()
+    [left] if change is :lifted => cropper.begin_drag(:picture, left)
     [only] => cropper.begin_drag(cropper.grip_at(only), only)
     [first, second, ..] => cropper.begin_pinch(first, second, Twist { limit: 45.0, slack: 5.0 })
   }
@@ -104,7 +107,7 @@ pub fn on_slider(edit cropper: Cropper, position: F64) {
 }
 ```
 
-During a pinch the frame stays put in either view, and the picture moves behind it. Ending the pinch fits the view again, so don't end it while a finger is still down: a drag and a pinch take over from each other with no jump. `drag_to` does nothing during a pinch, and `pinch_to` does nothing outside one.
+During a pinch the frame stays put in either view, and the picture moves behind it. Ending the pinch fits the view again, so don't end it while a finger is still down: a drag and a pinch take over from each other with no jump. The finger that's left always moves the picture, wherever it is, and only a fresh press asks `grip_at`. `drag_to` does nothing during a pinch, and `pinch_to` does nothing outside one.
 
 Leave out the `Twist`, and a pinch never changes the angle. With it, the fingers' turn beyond `slack` degrees is added to the angle, as far as `limit` either way. Pass the fingers in the same order each time, since swapping them is a half turn.
 

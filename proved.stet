@@ -157,7 +157,7 @@ pub fn finger_left_keeps_size(edit cropper: Cropper, left: Point, path: [Point])
     cropper.crop().width == before.width and cropper.crop().height == before.height
   }
 
-  on_fingers_changed(edit cropper, [left])
+  on_fingers_changed(edit cropper, :lifted, [left])
   for finger in path {
     invariant cropper.is_moving_picture_since(old cropper)
 

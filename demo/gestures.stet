@@ -2,10 +2,13 @@
 
 import cropframe { Cropper, Point, Twist }
 
+pub type FingerChange = landed | lifted
+
 // Call this with the fingers that are down, oldest first, whenever one lands or lifts.
-pub fn on_fingers_changed(edit cropper: Cropper, fingers: [Point]) {
+pub fn on_fingers_changed(edit cropper: Cropper, change: FingerChange, fingers: [Point]) {
   match fingers {
     [] => cropper.end_drag()
+    [left] if change is :lifted => cropper.begin_drag(:picture, left)
     [only] => cropper.begin_drag(cropper.grip_at(only), only)
     [first, second, ..] => cropper.begin_pinch(first, second, Twist { limit: 45.0, slack: 5.0 })
   }

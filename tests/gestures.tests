@@ -13,8 +13,8 @@ const recipe: [u8] = embed "../demo/gestures.stet"
 
 // Puts two fingers down, one after the other, and moves them.
 fn pinch(edit cropper: Cropper, from: [Point; 2], to: [Point; 2]) {
-  on_fingers_changed(edit cropper, from[..1])
-  on_fingers_changed(edit cropper, from)
+  on_fingers_changed(edit cropper, :landed, from[..1])
+  on_fingers_changed(edit cropper, :landed, from)
   on_fingers_moved(edit cropper, to)
 }
 
@@ -44,21 +44,21 @@ fn any_point(edit rng: Rng, within: Point = screen.size()) -> Point {
 fn any_two_points(edit rng: Rng) -> [Point; 2] { [any_point(edit rng), any_point(edit rng)] }
 
 test "README.md shows the gestures that are tested" {
-  after_imports = recipe.find_bytes("// Call this") else panic("the recipe has no first comment")
+  after_imports = recipe.find_bytes("pub ") else panic("the recipe declares nothing")
   expect readme.contains(recipe[after_imports..])
 }
 
 test "a face stays under two fingers, then the one that's left, and then the wheel" {
   var cropper = photo_in_view()
   face = vec2(3200.0, 800.0)
-  on_fingers_changed(edit cropper, [vec2(750.0, 200.0)])
-  on_fingers_changed(edit cropper, [vec2(750.0, 200.0), vec2(850.0, 200.0)])
+  on_fingers_changed(edit cropper, :landed, [vec2(750.0, 200.0)])
+  on_fingers_changed(edit cropper, :landed, [vec2(750.0, 200.0), vec2(850.0, 200.0)])
   on_fingers_moved(edit cropper, [vec2(700.0, 180.0), vec2(900.0, 220.0)])
   expect is_near(cropper.overlay().from_source.apply(face), vec2(800.0, 200.0))
 
-  on_fingers_changed(edit cropper, [vec2(700.0, 180.0)])
+  on_fingers_changed(edit cropper, :lifted, [vec2(700.0, 180.0)])
   on_fingers_moved(edit cropper, [vec2(650.0, 200.0)])
-  on_fingers_changed(edit cropper, [])
+  on_fingers_changed(edit cropper, :lifted, [])
   on_wheel(edit cropper, 3.0, vec2(750.0, 220.0))
   expect cropper.crop().width < 1500.0
   expect is_near(cropper.overlay().from_source.apply(face), vec2(750.0, 220.0))
@@ -67,12 +67,12 @@ test "a face stays under two fingers, then the one that's left, and then the whe
 test "the finger left on a handle moves the picture, and a fresh press takes the handle" {
   var cropper = photo_in_view()
   pinch(edit cropper, near_middle, [vec2(8.0, 375.0), vec2(992.0, 375.0)])
-  on_fingers_changed(edit cropper, [vec2(8.0, 375.0)])
+  on_fingers_changed(edit cropper, :lifted, [vec2(8.0, 375.0)])
   on_fingers_moved(edit cropper, [vec2(300.0, 375.0)])
   expect rounds_to(cropper.crop(), crop_at(1762.60, 1500.0, 813.01, 609.76))
 
-  on_fingers_changed(edit cropper, [])
-  on_fingers_changed(edit cropper, [vec2(8.0, 375.0)])
+  on_fingers_changed(edit cropper, :lifted, [])
+  on_fingers_changed(edit cropper, :landed, [vec2(8.0, 375.0)])
   on_fingers_moved(edit cropper, [vec2(108.0, 375.0)])
   expect is_near(cropper.overlay().handle(:left), vec2(100.0, 375.0))
   expect is_near(cropper.overlay().handle(:right), vec2(1000.0, 375.0))
@@ -82,7 +82,7 @@ test "the finger left inside the frame moves the picture, where the view fits th
   var cropper = photo_in_view(:picture)
   cropper.set_crop(middle_half)
   pinch(edit cropper, near_middle, [vec2(300.0, 375.0), vec2(700.0, 375.0)])
-  on_fingers_changed(edit cropper, [vec2(300.0, 375.0)])
+  on_fingers_changed(edit cropper, :lifted, [vec2(300.0, 375.0)])
   on_fingers_moved(edit cropper, [vec2(400.0, 375.0)])
   expect rounds_to(cropper.crop(), crop_at(1800.0, 1500.0, 1000.0, 750.0))
   expect is_near(cropper.overlay().handle(:top_left), vec2(250.0, 187.5))
@@ -101,7 +101,7 @@ test "the finger left after any pinch drags the picture, with no jump" (seed: u3
     if rng.below(4) == 0 { cropper.cancel_drag() }
 
     var expected = copy cropper
-    on_fingers_changed(edit cropper, [left])
+    on_fingers_changed(edit cropper, :lifted, [left])
     expect cropper.overlay() == expected.overlay()
 
     to = any_point(edit rng)
