@@ -112,6 +112,21 @@ test "the finger left after any pinch drags the picture, with no jump" (seed: u3
   }
 }
 
+test "a crooked pinch doesn't tilt a picture that has no room to turn" {
+  var cropper = Cropper(pixels(1920, 1080), pixels(1080, 1080))
+  cropper.set_view(View { area: screen })
+  pinch(edit cropper, near_middle, [vec2(400.0, 375.0), vec2(600.0, 395.0)])
+  expect cropper.angle() == 0.0 and output_size(cropper) == (1920, 1080)
+}
+
+test "a twist stops at the widest angle" {
+  var cropper = Cropper(pixels(1920, 1080), pixels(1000, 1000))
+  cropper.set_view(View { area: screen })
+  from = [vec2(375.0, 375.0), vec2(625.0, 375.0)]
+  pinch(edit cropper, from, [vec2(380.0, 340.0), vec2(620.0, 410.0)])
+  expect cropper.angle().to_fixed(2) == "4.79" and output_size(cropper) == (1000, 1000)
+}
+
 test "a slider's position gives the same size, wherever it was before" {
   var cropper = photo_in_view()
   on_slider(edit cropper, each(0.0, 0.3, 1.0))
