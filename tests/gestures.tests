@@ -5,7 +5,8 @@ import random { Rng }
 import vectors { vec2 }
 import ../demo/gestures { on_fingers_changed, on_fingers_moved, on_slider, on_wheel }
 import ./helpers {
-  crop_at, is_near, middle_half, output_size, photo_in_view, pick, pixels, rounds_to, screen,
+  crop_at, has_enough_pixels, is_near, middle_half, output_size, photo_in_view, pick, pixels,
+  rounds_to, screen,
 }
 
 const readme: [u8] = embed "../README.md"
@@ -125,6 +126,23 @@ test "a twist stops at the widest angle" {
   from = [vec2(375.0, 375.0), vec2(625.0, 375.0)]
   pinch(edit cropper, from, [vec2(380.0, 340.0), vec2(620.0, 410.0)])
   expect cropper.angle().to_fixed(2) == "4.79" and output_size(cropper) == (1000, 1000)
+}
+
+test "twists go as far as 45 degrees or the widest angle, and keep a working output" (seed: u32) {
+  var rng = random.new(seed)
+  for _ in 0..30 {
+    var cropper = any_edit(edit rng, pick(edit rng, [8, 8000, 2_147_483_647]))
+    had_enough = has_enough_pixels(cropper)
+    for _ in 0..3 {
+      pinch(edit cropper, any_two_points(edit rng), any_two_points(edit rng))
+      expect has_enough_pixels(cropper) or not had_enough
+    }
+
+    cropper.set_angle(0.0)
+    way = pick(edit rng, [-1.0, 1.0])
+    pinch(edit cropper, near_middle, [vec2(500.0, 375.0), vec2(500.0, 375.0 + 200.0 * way)])
+    expect cropper.angle() == way * min(45.0, cropper.widest_angle())
+  }
 }
 
 test "a slider's position gives the same size, wherever it was before" {

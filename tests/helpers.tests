@@ -53,6 +53,11 @@ pub fn output_size(cropper: Cropper) -> (Int, Int) {
   (cropper.output().width, cropper.output().height)
 }
 
+pub fn has_enough_pixels(cropper: Cropper) -> Bool {
+  _ = cropper.output() catch _ { return false }
+  true
+}
+
 pub fn is_near(a: Point, b: Point) -> Bool { (a - b).length() <= 1e-3 }
 
 pub fn is_about(a: Crop, b: Crop) -> Bool {

@@ -1,7 +1,7 @@
 import cropframe { Aspect, Cropper, Dial, Pixels, TooFewPixels, Transform }
 import random { Rng }
 import vectors { vec2 }
-import ./helpers { crop_at, is_near, photo, photo_with, pick, pixels }
+import ./helpers { crop_at, has_enough_pixels, is_near, photo, photo_with, pick, pixels }
 
 // Resamples a picture of letters, as an editor would. A slash ends each row.
 fn rendered(cropper: Cropper) -> Text {
@@ -126,11 +126,6 @@ test "a dial that stops at the widest angle works, and keeps enough pixels" (see
 
 fn any_minimum(edit rng: Rng, side: Pixels) -> Pixels {
   pick(edit rng, [1, rng.between(1, side), max(1, side - 1), side])
-}
-
-fn has_enough_pixels(cropper: Cropper) -> Bool {
-  _ = cropper.output() catch _ { return false }
-  true
 }
 
 expect photo().widest_angle() == 180.0
