@@ -24,7 +24,8 @@ by 375.
     get is exactly the box's size.
 14. An edge that isn't ahead of my handle never stops it while the frame can slide clear, and nothing
     jumps.
-15. With README.md's gesture code, the finger left after a pinch never resizes my crop.
+15. With README.md's gesture code, the finger left after a pinch never resizes my crop, and a twist
+    begun within the widest angle never makes a working full-size output fail.
 
 ## Other rules
 - A rotation slides the crop first, and enlarges the picture only if the crop fits nowhere.

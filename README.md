@@ -61,7 +61,7 @@ x runs right and y runs down, and the center of pixel (i, j) is (i + 0.5, j + 0.
 
 **Handles.** A handle stops at the edge of the picture that's ahead of it, which is the one that a side it moves faces most squarely. If any other edge is in the way, the frame slides clear along an opposite side, by the least that will do, for as long as there's room. A free corner takes the allowed size that's nearest the one asked for, so it may give up some height for width, or the reverse.
 
-**Too few pixels.** A small picture may have no room for the minimum size at some angle, turn or ratio. The frame still stays inside it, and `output()` fails with `TooFewPixels`. You can tell the person, upscale with `output_at_minimum()`, or stop the dial early with `Dial { limit: min(45.0, cropper.widest_angle()) }`.
+**Too few pixels.** A small picture may have no room for the minimum size at some angle, turn or ratio. The frame still stays inside it, and `output()` fails with `TooFewPixels`. You can tell the person, upscale with `output_at_minimum()`, or stop the angle early. The dial and a pinch's twist each have a limit of their own, so give `min(45.0, cropper.widest_angle())` to both `Dial { limit }` and `Twist { limit, slack }`.
 
 Beware that a free frame then takes the minimum's shape, and can't be resized or zoomed. With a minimum of 1080 by 1080, a picture of 1920 by 1080 is cropped to a square at 0.1 degrees. So if your editor upscales, give as its minimum the fewest source pixels that you would really accept, and not the size that you upscale to. Then scale `output()` up yourself.
 
@@ -83,7 +83,10 @@ pub fn on_fingers_changed(edit cropper: Cropper, change: FingerChange, fingers: 
     [] => cropper.end_drag()
     [left] if change is :lifted => cropper.begin_drag(:picture, left)
     [only] => cropper.begin_drag(cropper.grip_at(only), only)
-    [first, second, ..] => cropper.begin_pinch(first, second, Twist { limit: 45.0, slack: 5.0 })
+    [first, second, ..] => {
+      limit = min(45.0, cropper.widest_angle())
+      cropper.begin_pinch(first, second, Twist { limit, slack: 5.0 })
+    }
   }
 }
 

@@ -10,7 +10,10 @@ pub fn on_fingers_changed(edit cropper: Cropper, change: FingerChange, fingers: 
     [] => cropper.end_drag()
     [left] if change is :lifted => cropper.begin_drag(:picture, left)
     [only] => cropper.begin_drag(cropper.grip_at(only), only)
-    [first, second, ..] => cropper.begin_pinch(first, second, Twist { limit: 45.0, slack: 5.0 })
+    [first, second, ..] => {
+      limit = min(45.0, cropper.widest_angle())
+      cropper.begin_pinch(first, second, Twist { limit, slack: 5.0 })
+    }
   }
 }
 
