@@ -6,7 +6,7 @@ import vectors { vec2 }
 import ../demo/gestures { on_fingers_changed, on_fingers_moved, on_slider, on_wheel }
 import ./helpers {
   crop_at, has_enough_pixels, is_near, middle_half, output_size, photo_in_view, pick, pixels,
-  rounds_to, screen,
+  rounds_to, screen, whole_picture,
 }
 
 const readme: [u8] = embed "../README.md"
@@ -19,6 +19,12 @@ fn pinch(edit cropper: Cropper, from: [Point; 2], to: [Point; 2]) {
   on_fingers_moved(edit cropper, to)
 }
 
+// Takes hold of the slider, moves it to each position, and lets go.
+fn slide(edit cropper: Cropper, positions: [F64]) {
+  for position in positions { on_slider(edit cropper, position) }
+}
+
+const face_in_corner = crop_at(3400.0, 500.0, 800.0, 600.0)
 const near_middle = [vec2(400.0, 375.0), vec2(600.0, 375.0)]
 
 // Its angle is within the widest, and its minimum takes anything up to all of the picture.
@@ -147,8 +153,29 @@ test "twists go as far as 45 degrees or the widest angle, and keep a working out
 
 test "a slider's position gives the same size, wherever it was before" {
   var cropper = photo_in_view()
-  on_slider(edit cropper, each(0.0, 0.3, 1.0))
+  slide(edit cropper, [each(0.0, 0.3, 1.0)])
   (position, size) = each((0.0, (4000, 3000)), (0.5, (1460, 1095)), (1.0, (533, 400)))
-  on_slider(edit cropper, position)
+  slide(edit cropper, [position])
   expect output_size(cropper) == size
+}
+
+test "a slider that's held comes back to the face" {
+  positions = [0.0, 1.0, 5.0.ln() / 7.5.ln()]
+  crops = [whole_picture, crop_at(3400.0, 500.0, 533.33, 400.0), face_in_corner]
+  for index, crop in crops {
+    var cropper = photo_in_view()
+    cropper.set_crop(face_in_corner)
+    slide(edit cropper, positions[..index + 1])
+    expect rounds_to(cropper.crop(), crop)
+  }
+}
+
+test "letting go of the slider keeps its zoom, and so does each notch of the wheel" {
+  var cropper = photo_in_view()
+  cropper.set_crop(face_in_corner)
+  var wheeled = copy cropper
+  for position in [0.0, 1.0] { slide(edit cropper, [position]) }
+  expect rounds_to(cropper.crop(), crop_at(2000.0, 1500.0, 533.33, 400.0))
+  for notches in [-30.0, 30.0] { on_wheel(edit wheeled, notches, screen.center()) }
+  expect rounds_to(wheeled.crop(), crop_at(2000.0, 1500.0, 533.33, 400.0))
 }
