@@ -179,3 +179,21 @@ test "letting go of the slider keeps its zoom, and so does each notch of the whe
   for notches in [-30.0, 30.0] { on_wheel(edit wheeled, notches, screen.center()) }
   expect rounds_to(wheeled.crop(), crop_at(2000.0, 1500.0, 533.33, 400.0))
 }
+
+test "a held slider's moves leave no trace, and going back restores the crop" (seed: u32) {
+  var rng = random.new(seed)
+  for _ in 0..30 {
+    before = any_edit(edit rng, pick(edit rng, [8, 8000, 2_147_483_647]))
+    path = List.filled_by(3, _ => pick(edit rng, [0.0, 1.0, rng.float()]))
+    var wandered = copy before, direct = copy before, returned = copy before
+    slide(edit wandered, path)
+    slide(edit direct, path[2..])
+    expect wandered.intended_crop() == direct.intended_crop()
+
+    range = before.zoom_range()
+    if range.smallest == range.largest { continue }
+    start = range.smallest.ln() / (range.smallest / range.largest).ln()
+    slide(edit returned, path + [start])
+    expect returned.crop() == before.crop() and returned.intended_crop() == before.intended_crop()
+  }
+}
