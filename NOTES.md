@@ -26,6 +26,8 @@ by 375.
     jumps.
 15. With README.md's gesture code, the finger left after a pinch never resizes my crop, and a twist
     begun within the widest angle never makes a working full-size output fail.
+16. If I move README.md's slider away and back without letting go, I have the crop that I had, within
+    rounding.
 
 ## Other rules
 - A rotation slides the crop first, and enlarges the picture only if the crop fits nowhere.

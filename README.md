@@ -37,7 +37,7 @@ demo/main.stet is a longer example, which prints an editing session as an SVG. B
 ## Calls
 | Call | What it does |
 |-|-|
-| `set_view(view)` | Sets the area on screen. With `fit: :frame`, the default, the frame fills it and the picture grows behind it, so leave a margin for dragging outward. With `fit: :picture`, the whole picture shows. |
+| `set_view(view)`, `view()` | Sets the area on screen. With `fit: :frame`, the default, the frame fills it and the picture grows behind it, so leave a margin for dragging outward. With `fit: :picture`, the whole picture shows. |
 | `grip_at(pointer, reach)` | Says whether a press is on a handle, the frame or the picture. |
 | `begin_drag(grip, pointer)` | Takes hold of the `:frame`, the `:picture`, a `:handle(…)` or a `:dial(Dial {})`. |
 | `drag_to(pointer)`, `end_drag()`, `cancel_drag()` | Continue and end a drag. The frame slides along the picture's slanted edges. |
@@ -102,11 +102,21 @@ pub fn on_wheel(edit cropper: Cropper, notches: F64, pointer: Point) {
   cropper.zoom_by((0.1 * notches).exp(), pointer)
 }
 
-// The slider runs from 0, which is all the way out, to 1.
-pub fn on_slider(edit cropper: Cropper, position: F64) {
+// The slider runs from 0, which is all the way out, to 1. Put it here while it isn't held.
+pub fn slider_position(cropper: Cropper) -> F64 {
   range = cropper.zoom_range()
+  if range.smallest == 1.0 { return 0.0 }
+  range.smallest.ln() / (range.smallest / range.largest).ln()
+}
+
+// `start` is a copy of the cropper, made when the person took hold of the slider.
+pub fn on_slider(edit cropper: Cropper, start: Cropper, position: F64) {
+  range = start.zoom_range()
   factor = range.smallest * (range.largest / range.smallest).pow(position)
-  cropper.zoom_by(factor, cropper.overlay().frame.center())
+  var zoomed = start
+  zoomed.set_view(cropper.view())  // The view may have changed since then.
+  zoomed.zoom_by(factor, zoomed.overlay().frame.center())
+  cropper = zoomed
 }
 ```
 
@@ -115,6 +125,8 @@ During a pinch the frame stays put in either view, and the picture moves behind 
 Leave out the `Twist`, and a pinch never changes the angle. With it, the fingers' turn beyond `slack` degrees is added to the angle, as far as `limit` either way. Pass the fingers in the same order each time, since swapping them is a half turn.
 
 A zoom that changes the size becomes the intended crop. One that pushes against a limit forgets nothing, and dialing back undoes any zoom that a twist forced.
+
+While the slider is held, each position acts on the edit as it was at the start, so sliding out and back keeps the subject. That also undoes any other change to the edit in between, but not a change of view. Letting go needs no call, and keeps the result. Each notch of the wheel is a zoom of its own.
 
 ## Saving an edit
 Save the picture's size, the minimum, the orientation, the angle, the aspect and the intended crop. Rebuilt from those, an edit has exactly the same crop and outputs, and answers every later change just as the original would. The view and a drag in progress aren't saved, so call `set_view` again.

@@ -208,6 +208,8 @@ pub fn Cropper.widest_angle(self) -> F64 {
   widest_tilt(@framing.least(), @framing.picture.extent())
 }
 
+pub fn Cropper.view(self) -> View { @view }
+
 // Says where on screen to lay things out. Until it's called, the area is the size of the picture.
 pub fn Cropper.set_view(edit self, view: View) fails BadNumber {
   check_point("the view's position", vec2(view.area.x, view.area.y))

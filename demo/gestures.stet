@@ -29,9 +29,19 @@ pub fn on_wheel(edit cropper: Cropper, notches: F64, pointer: Point) {
   cropper.zoom_by((0.1 * notches).exp(), pointer)
 }
 
-// The slider runs from 0, which is all the way out, to 1.
-pub fn on_slider(edit cropper: Cropper, position: F64) {
+// The slider runs from 0, which is all the way out, to 1. Put it here while it isn't held.
+pub fn slider_position(cropper: Cropper) -> F64 {
   range = cropper.zoom_range()
+  if range.smallest == 1.0 { return 0.0 }
+  range.smallest.ln() / (range.smallest / range.largest).ln()
+}
+
+// `start` is a copy of the cropper, made when the person took hold of the slider.
+pub fn on_slider(edit cropper: Cropper, start: Cropper, position: F64) {
+  range = start.zoom_range()
   factor = range.smallest * (range.largest / range.smallest).pow(position)
-  cropper.zoom_by(factor, cropper.overlay().frame.center())
+  var zoomed = start
+  zoomed.set_view(cropper.view())  // The view may have changed since then.
+  zoomed.zoom_by(factor, zoomed.overlay().frame.center())
+  cropper = zoomed
 }

@@ -1,9 +1,11 @@
 // The wiring that README.md suggests.
 
-import cropframe { Aspect, Cropper, Fit, Flip, Handle, Point, View }
+import cropframe { Aspect, BadNumber, Cropper, Fit, Flip, Handle, Point, Rect, View }
 import random { Rng }
 import vectors { vec2 }
-import ../demo/gestures { on_fingers_changed, on_fingers_moved, on_slider, on_wheel }
+import ../demo/gestures {
+  on_fingers_changed, on_fingers_moved, on_slider, on_wheel, slider_position,
+}
 import ./helpers {
   crop_at, has_enough_pixels, is_near, middle_half, output_size, photo_in_view, pick, pixels,
   rounds_to, screen, whole_picture,
@@ -21,7 +23,8 @@ fn pinch(edit cropper: Cropper, from: [Point; 2], to: [Point; 2]) {
 
 // Takes hold of the slider, moves it to each position, and lets go.
 fn slide(edit cropper: Cropper, positions: [F64]) {
-  for position in positions { on_slider(edit cropper, position) }
+  start = copy cropper
+  for position in positions { on_slider(edit cropper, start, position) }
 }
 
 const face_in_corner = crop_at(3400.0, 500.0, 800.0, 600.0)
@@ -170,6 +173,25 @@ test "a slider that's held comes back to the face" {
   }
 }
 
+test "a held slider starts from the edit as it was, but keeps a new view" {
+  var cropper = photo_in_view()
+  cropper.set_crop(face_in_corner)
+  start = copy cropper
+  view = View { area: Rect { ..screen, width: 400.0 }, fit: :picture }
+  cropper.set_view(view)
+  cropper.turn(:clockwise)
+  on_slider(edit cropper, start, slider_position(start))
+  expect cropper.crop() == face_in_corner and cropper.view() == view
+}
+
+test "a slider's bad position changes nothing" {
+  start = photo_in_view()
+  var cropper = copy start
+  on_slider(edit cropper, start, 1.0)
+  expect on_slider(edit cropper, start, 0.0 / 0.0) fails BadNumber { .. }
+  expect output_size(cropper) == (533, 400)
+}
+
 test "letting go of the slider keeps its zoom, and so does each notch of the wheel" {
   var cropper = photo_in_view()
   cropper.set_crop(face_in_corner)
@@ -190,10 +212,7 @@ test "a held slider's moves leave no trace, and going back restores the crop" (s
     slide(edit direct, path[2..])
     expect wandered.intended_crop() == direct.intended_crop()
 
-    range = before.zoom_range()
-    if range.smallest == range.largest { continue }
-    start = range.smallest.ln() / (range.smallest / range.largest).ln()
-    slide(edit returned, path + [start])
+    slide(edit returned, path + [slider_position(before)])
     expect returned.crop() == before.crop() and returned.intended_crop() == before.intended_crop()
   }
 }
