@@ -1,16 +1,11 @@
 # Notes
 
-## Open question
-May an export to a box go under the minimum, as a thumbnail would? Its ticket doesn't say, so rule 5
-stands. With a minimum of 400 by 400, a 4:3 crop fails in a box of 500 by 500, where it would be 500
-by 375.
-
 ## Rules that must always hold
 1. My crop never includes anything outside the picture, within rounding.
 2. Straightening zooms in only as much as it has to.
 3. If I turn the dial away and back, I get the crop that I had.
 4. Four quarter turns, or the same flip twice, give me exactly the crop that I had.
-5. I never get an output that's smaller than the minimum, or of another shape than I chose.
+5. I never get an output or export that's smaller than the minimum, or of another shape than I chose.
 6. What I see in the frame is what I get in the output.
 7. However small the frame is, a press in its middle never resizes it, and each of its eight handles
    can be taken where it's drawn.

@@ -63,7 +63,7 @@ x runs right and y runs down, and the center of pixel (i, j) is (i + 0.5, j + 0.
 
 **Too few pixels.** A small picture may have no room for the minimum size at some angle, turn or ratio. The frame still stays inside it, and `output()` fails with `TooFewPixels`. You can tell the person, upscale with `output_at_minimum()`, or stop the angle early. The dial and a pinch's twist each have a limit of their own, so give `min(45.0, cropper.widest_angle())` to both `Dial { limit }` and `Twist { limit, slack }`.
 
-Beware that a free frame then takes the minimum's shape, and can't be resized or zoomed. With a minimum of 1080 by 1080, a picture of 1920 by 1080 is cropped to a square at 0.1 degrees. So if your editor upscales, give as its minimum the fewest source pixels that you would really accept, and not the size that you upscale to. Then scale `output()` up yourself.
+Beware that a free frame then takes the minimum's shape, and can't be resized or zoomed. With a minimum of 1080 by 1080, a picture of 1920 by 1080 is cropped to a square at 0.1 degrees. A quarter turn can cause this too, since the minimum doesn't turn: with a minimum of 1280 by 720, that picture is cropped to 1080 by 607.5. So if your editor upscales, give as its minimum the fewest source pixels that you would really accept, and not the size that you upscale to. Then scale `output()` up yourself.
 
 **Too small a box.** `output_in_box` keeps to the minimum too. It fails with `TooFewPixels` wherever `output()` does, and then no box would help. It fails with `BoxTooSmall` if scaling down would take a side under the minimum, even though the box itself may be larger than that. With a minimum of 400 by 400, a 4:3 crop fails in a box of 500 by 500, where it would be 500 by 375. Each error has the size that fell short, and the minimum.
 
