@@ -208,7 +208,7 @@ Under a ratio, these start from the size that the ratio asks for. That this keep
 - If the box has the chosen ratio and is no larger than the crop, any export is exactly the box's size.
 - It fails with `TooFewPixels` just when `output()` does. It only fails with `BoxTooSmall` if the scaled crop misses the minimum, and never for a box of the chosen ratio that meets the minimum.
 
-**During a drag,** the overlay is worked out from the crop's present angle, turns and flips. Of what's saved, a drag of the frame or the picture changes only the intended center, and a drag of the dial only the angle.
+**During a drag,** the overlay is worked out from the crop's present angle, turns and flips. Of what's saved, a drag of the frame or the picture changes only the intended center, and a drag of the dial only the angle. With the gesture code above, the finger that's left after a pinch never changes the crop's size.
 
 **Small frames.** A press in the very middle of the overlay's frame never takes a handle. A press where a handle is drawn takes that handle, unless a side or the reach is so short that it's lost in rounding, which is under 1e-14 of the frame's coordinates. Both are proved for sides from 1e-26 to 1e26 on screen, and positions up to 1e26.
 
@@ -226,8 +226,10 @@ They hold for whatever sine and cosine an angle is given, so it's only tested th
 - the sizes that `TooFewPixels` and `BoxTooSmall` report
 - that an output shows the same part of the picture as the frame did
 - whether the middle takes the frame or the picture, what a press takes anywhere else, and that `grip_at` goes by the overlay that's drawn
+- that a handle slides the frame clear of an edge that isn't ahead, with no jump
 - where a drag or a pinch ends up, that a zoom goes by its factor, how far it can go, and `widest_angle()`
 - that what's between the fingers or under the wheel's pointer stays there, that the frame stays put during a pinch, and that nothing jumps when a pinch takes over or is taken over
 - what a pinch or a zoom leaves as the intended crop
+- with the gesture code above, that the picture follows the finger that's left, that a twist begun within the widest angle keeps `output()` working, and that a held slider comes back to the same crop
 
-tests/sessions.tests plays random sessions, on pictures with sides from 1 to 2,147,483,647 pixels. It checks the rules while the pointer is down too, cancels and interrupts drags and pinches, and after each call exports to boxes, and saves and rebuilds the edit. The tests and proofs of saving call demo/saving.stet, and tests check that this page shows the same code as that and demo/gestures.stet. tests/model.tests compares where pinches, zooms and drags of the frame, the picture and the handles end up with a slow model, on pictures of a usual size, and an export's size with a count of its pixels, on a small one. tests/grip.tests compares presses on each boundary with a plain reading of the rule.
+tests/sessions.tests plays random sessions, on pictures with sides from 1 to 2,147,483,647 pixels. It checks the rules while the pointer is down too, cancels and interrupts drags and pinches, and after each call exports to boxes, and saves and rebuilds the edit. The tests and proofs of saving call demo/saving.stet, and tests check that this page shows the same code as that and demo/gestures.stet. tests/model.tests compares where pinches, zooms and drags of the frame, the picture and the handles end up with a slow model, on pictures of a usual size, and an export's size with a count of its pixels, on a small one. tests/grip.tests compares presses on each boundary with a plain reading of the rule. tests/gestures.tests tries the gesture code on random edits.
