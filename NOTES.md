@@ -1,5 +1,11 @@
 # Notes
 
+## Open question
+May an edge handle under a ratio also slide the frame toward itself? It only slides along the
+opposite side, as its ticket says, so a tilt can still freeze it in a corner of the picture. A 4:3
+crop of 1200 by 900 in the top left corner can't be widened by its right edge at -0.1 degrees: the
+picture's left edge needs it to slide up, and the top is in the way. Its bottom right corner works.
+
 ## Rules that must always hold
 1. My crop never includes anything outside the picture, within rounding.
 2. Straightening zooms in only as much as it has to.
