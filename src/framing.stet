@@ -89,6 +89,8 @@ pub fn Framing.crop_size(self) -> Extent {
   size = @region().size
   spec least = @least()
   spec minimum = @orientation.convert_size(@minimum.extent())
+
+  // The region covers the least size that's allowed, and that covers the minimum.
   prove least.x >= minimum.x and least.y >= minimum.y
   prove is_ordinary(least) and is_ordinary(minimum)
   proof shapes.covering_chain(size, least, minimum)
