@@ -46,7 +46,7 @@ demo/main.stet is a longer example, which prints an editing session as an SVG. B
 | `zoom_range()` | The `smallest` and `largest` factors by which the present crop can zoom. One that's at its limit is exactly 1. |
 | `set_angle(degrees)`, `angle()` | The dial, clockwise. Any angle works. |
 | `turn(:clockwise)`, `flip(:horizontal)`, `orientation()` | Quarter turns and flips of what's on screen. |
-| `set_aspect(aspect)`, `aspect()` | `:free`, `:original`, `:ratio(16, 9)`, which turns with the picture, or `:fixed(3, 1)`, which doesn't. |
+| `set_aspect(aspect)`, `aspect()` | The aspect is `:free`, `:original` for the picture's own shape, `:ratio(16, 9)` or `:fixed(3, 1)`. `:original` and `:ratio` turn with the picture, and `:fixed` doesn't. |
 | `set_crop(crop)`, `crop()` | The crop's center and size in source pixels. |
 | `intended_crop()` | The framing that's remembered, in the same form, before any ratio, minimum or edge of the picture is applied. So it needn't fit, but it can always be set again. During a drag, it's what ending the drag would keep. |
 | `overlay()` | The frame, its handles and grid, the picture's corners, and the maps between screen and source. |
@@ -61,7 +61,9 @@ x runs right and y runs down, and the center of pixel (i, j) is (i + 0.5, j + 0.
 
 **Handles.** A handle stops at the edge of the picture that's ahead of it, which is the one that a side it moves faces most squarely. If any other edge is in the way, the frame slides clear along an opposite side, by the least that will do, for as long as there's room. A free corner takes the allowed size that's nearest the one asked for, so it may give up some height for width, or the reverse.
 
-**Too few pixels.** A small picture may have no room for the minimum size at some angle, turn or ratio. The frame still stays inside it, and `output()` fails with `TooFewPixels`. You can tell the person, upscale with `output_at_minimum()`, or stop the angle early. The dial and a pinch's twist each have a limit of their own, so give `min(45.0, cropper.widest_angle())` to both `Dial { limit }` and `Twist { limit, slack }`.
+An edge handle slides the frame only along the opposite side. So under a ratio, in a corner of a tilted picture, an edge handle can be stuck, though the corner handle still works. At -0.1 degrees, a 4:3 crop in the top left corner can't be widened by its right edge, but can by its bottom right corner.
+
+**Too few pixels.** A small picture may have no room for the minimum size at some angle, turn or ratio. The dial keeps turning, and the frame stays inside the picture, as large as fits, and can still be moved. But `output()` fails with `TooFewPixels`. You can tell the person, upscale with `output_at_minimum()`, or stop the angle early. The dial and a pinch's twist each have a limit of their own, so give `min(45.0, cropper.widest_angle())` to both `Dial { limit }` and `Twist { limit, slack }`.
 
 Beware that a free frame then takes the minimum's shape, and can't be resized or zoomed. With a minimum of 1080 by 1080, a picture of 1920 by 1080 is cropped to a square at 0.1 degrees. A quarter turn can cause this too, since the minimum doesn't turn: with a minimum of 1280 by 720, that picture is cropped to 1080 by 607.5. So if your editor upscales, give as its minimum the fewest source pixels that you would really accept, and not the size that you upscale to. Then scale `output()` up yourself.
 
