@@ -1,5 +1,5 @@
 import cropframe { Aspect, Cropper }
-import ./helpers { crop_at, is_about, photo, photo_with, pixels }
+import ./helpers { crop_at, is_about, photo, photo_in_view, photo_with, pixels, rounds_to }
 
 test "a ratio on a whole picture gives the largest frame of that shape" {
   var cropper = photo()
@@ -33,6 +33,18 @@ test "a locked frame grows to the minimum in its own shape" {
   var cropper = photo_with(crop_at(150.0, 120.0, 40.0, 30.0))
   cropper.set_aspect(:ratio(5, 1))
   expect cropper.crop() == crop_at(150.0, 120.0, 150.0, 30.0)
+}
+
+test "what the minimum adds under a ratio is only kept by going back to free" {
+  var cropper = photo_in_view()
+  cropper.set_crop(crop_at(2000.0, 1500.0, 400.0, 400.0))
+  cropper.set_aspect(:ratio(3, 1))
+  expect rounds_to(cropper.crop(), crop_at(2000.0, 1500.0, 1200.0, 400.0))
+  cropper.set_aspect(:ratio(1, 1))
+  expect rounds_to(cropper.crop(), crop_at(2000.0, 1500.0, 400.0, 400.0))
+
+  for aspect in [Aspect.ratio(3, 1), Aspect.free, Aspect.ratio(1, 1)] { cropper.set_aspect(aspect) }
+  expect rounds_to(cropper.crop(), crop_at(2000.0, 1500.0, 692.82, 692.82))
 }
 
 test "a ratio turns with the picture, unless it's fixed" {

@@ -1,6 +1,6 @@
 import cropframe { BadNumber, Dial, Grip }
 import vectors { vec2 }
-import ./helpers { crop_at, drag_by, is_about, is_near, photo, photo_with }
+import ./helpers { crop_at, drag_by, is_about, is_near, photo, photo_in_view, photo_with }
 
 const small = crop_at(200.0, 150.0, 100.0, 100.0)
 
@@ -65,6 +65,17 @@ test "an upright dial that starts past its limit can only come back" {
   expect cropper.angle() == 30.0
   cropper.drag_to(vec2(70.0, -5.0))
   expect cropper.angle() == 25.0
+}
+
+test "a dial that's let go past its limit can't go back out" {
+  var cropper = photo_in_view()
+  cropper.set_angle(60.0)
+  for right in [-40.0, 100.0] {
+    cropper.begin_drag(:dial(Dial {}), vec2(0.0, 0.0))
+    cropper.drag_to(vec2(right, 0.0))
+    cropper.end_drag()
+    expect cropper.angle() == 50.0
+  }
 }
 
 test "a dial with no limit stops at an angle that can be set again" {

@@ -122,6 +122,24 @@ test "the finger left after any pinch drags the picture, with no jump" (seed: u3
   }
 }
 
+test "a third finger changes nothing until it's one of the oldest two" {
+  var cropper = photo_in_view()
+  (first, second) = (vec2(300.0, 375.0), vec2(700.0, 375.0))
+  pinch(edit cropper, near_middle, [first, second])
+  expect cropper.crop() == middle_half
+
+  before = cropper.overlay()
+  on_fingers_changed(edit cropper, :landed, [first, second, vec2(800.0, 600.0)])
+  on_fingers_moved(edit cropper, [first, second, vec2(800.0, 375.0)])
+  expect cropper.crop() == middle_half and cropper.overlay() == before
+
+  on_fingers_changed(edit cropper, :lifted, [second, vec2(800.0, 375.0)])
+  on_fingers_moved(edit cropper, [vec2(650.0, 375.0), vec2(850.0, 375.0)])
+  expect cropper.crop() == crop_at(2250.0, 1500.0, 1000.0, 750.0)
+  cropper.cancel_drag()
+  expect cropper.crop() == middle_half
+}
+
 test "a crooked pinch doesn't tilt a picture that has no room to turn" {
   var cropper = Cropper(pixels(1920, 1080), pixels(1080, 1080))
   cropper.set_view(View { area: screen })
@@ -152,6 +170,14 @@ test "twists go as far as 45 degrees or the widest angle, and keep a working out
     pinch(edit cropper, near_middle, [vec2(500.0, 375.0), vec2(500.0, 375.0 + 200.0 * way)])
     expect cropper.angle() == way * min(45.0, cropper.widest_angle())
   }
+}
+
+test "a notch of the wheel zooms in, and moves the slider" {
+  var cropper = photo_in_view()
+  expect slider_position(cropper) == 0.0
+  on_wheel(edit cropper, 1.0, vec2(500.0, 375.0))
+  expect rounds_to(cropper.crop(), crop_at(2000.0, 1500.0, 3619.35, 2714.51))
+  expect slider_position(cropper).to_fixed(2) == "0.05"
 }
 
 test "a slider's position gives the same size, wherever it was before" {

@@ -1,7 +1,9 @@
-import cropframe { Aspect, Cropper, Dial, Pixels, TooFewPixels, Transform }
+import cropframe { Aspect, Cropper, Dial, Pixels, TooFewPixels, Transform, ZoomRange }
 import random { Rng }
 import vectors { vec2 }
-import ./helpers { crop_at, has_enough_pixels, is_near, photo, photo_with, pick, pixels }
+import ./helpers {
+  crop_at, has_enough_pixels, is_near, output_size, photo, photo_with, pick, pixels, rounds_to,
+}
 
 // Resamples a picture of letters, as an editor would. A slash ends each row.
 fn rendered(cropper: Cropper) -> Text {
@@ -82,6 +84,19 @@ test "a free frame takes the minimum's shape where that fits nowhere, as README.
   cropper.set_angle(0.1)
   expect cropper.angle() == 0.1 and cropper.crop().width == cropper.crop().height
   expect cropper.output() fails TooFewPixels { width: 1078, height: 1078, .. }
+}
+
+test "a quarter turn can leave too few pixels, until it's turned back" {
+  var cropper = Cropper(pixels(1920, 1080), pixels(1280, 720))
+  cropper.turn(:clockwise)
+  expect rounds_to(cropper.crop(), crop_at(960.0, 540.0, 1080.0, 607.5))
+  expect cropper.zoom_range() == ZoomRange { smallest: 1.0, largest: 1.0 }
+  expect cropper.output() fails TooFewPixels { width: 1080, height: 607, .. }
+  upscaled = cropper.output_at_minimum()
+  expect (upscaled.width, upscaled.height) == (1280, 720)
+
+  cropper.turn(:counterclockwise)
+  expect output_size(cropper) == (1920, 1080)
 }
 
 test "a ratio that misses the minimum by under a pixel still misses it" {

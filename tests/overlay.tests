@@ -1,6 +1,6 @@
 import cropframe { BadNumber, Rect, View }
 import vectors { vec2 }
-import ./helpers { crop_at, is_near, photo, photo_with }
+import ./helpers { crop_at, is_near, photo, photo_in_view, photo_with }
 
 const area = Rect { x: 10.0, y: 20.0, width: 800.0, height: 800.0 }
 
@@ -31,6 +31,20 @@ test "the dial enlarges the picture behind a frame that stays put" {
   expect is_near(overlay.handle(:top_left), vec2(0.0, 0.0))
   expect is_near(overlay.handle(:bottom_right), vec2(400.0, 300.0))
   expect overlay.scale.is_near(1.2163387, 1e-6)
+}
+
+test "a held handle keeps to the old view, and the new one is fitted when it's let go" {
+  var cropper = photo_in_view()
+  press = vec2(1000.0, 375.0)
+  cropper.begin_drag(cropper.grip_at(press), press)
+  cropper.drag_to(vec2(900.0, 375.0))
+  cropper.set_view(View { area: Rect { x: 0.0, y: 0.0, width: 500.0, height: 375.0 } })
+  cropper.drag_to(vec2(750.0, 375.0))
+  expect cropper.crop() == crop_at(1500.0, 1500.0, 3000.0, 3000.0)
+  expect cropper.overlay().frame == Rect { x: 0.0, y: 0.0, width: 750.0, height: 750.0 }
+
+  cropper.end_drag()
+  expect cropper.overlay().frame == Rect { x: 62.5, y: 0.0, width: 375.0, height: 375.0 }
 }
 
 test "the grid splits the frame evenly" {

@@ -2,7 +2,9 @@
 
 import cropframe { Aspect, Crop, Cropper, Handle }
 import vectors { vec2 }
-import ./helpers { crop_at, drag_by, output_size, photo_in_view, pixels, rounds_to, whole_picture }
+import ./helpers {
+  crop_at, drag_by, is_about, output_size, photo_in_view, pixels, rounds_to, whole_picture,
+}
 
 const against_top = crop_at(2000.0, 450.0, 1200.0, 900.0)
 
@@ -85,4 +87,24 @@ test "a frame slides until it meets the far edge too" {
   expect whole.intended_crop() == whole_picture
   whole.set_angle(0.0)
   expect output_size(whole) == (4000, 3000)
+}
+
+test "under a ratio, a picture's corner can block an edge handle, as README.md warns" {
+  cropper = tilted(-0.1, crop_at(600.0, 450.0, 1200.0, 900.0), :ratio(4, 3))
+  blocked = pulled(cropper, :right, 200.0)
+  expect blocked.crop() == cropper.crop() and blocked.intended_crop() == cropper.intended_crop()
+
+  grown = crop_at(1002.24, 752.45, 2001.86, 1501.40)
+  expect rounds_to(pulled(cropper, :bottom, 0.0, 150.0).crop(), grown)
+  expect rounds_to(pulled(cropper, :bottom_right, 200.0, 150.0).crop(), grown)
+}
+
+test "either corner of a side trades height for width, where the dial has wedged the frame" {
+  cropper = tilted(3.0, whole_picture)
+  expect rounds_to(cropper.crop(), crop_at(2000.0, 1500.0, 3743.88, 2807.91))
+
+  (corner, down) = each((Handle.bottom_right, 20.0), (Handle.top_right, -20.0))
+  traded = pulled(cropper, corner, 20.0, down)
+  expect rounds_to(traded.crop(), crop_at(2028.65, 1500.0, 3801.11, 2804.91))
+  expect is_about(traded.intended_crop(), traded.crop())
 }
