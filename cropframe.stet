@@ -9,11 +9,13 @@ import ./src/camera { Camera }
 import ./src/drag { Drag, Hold }
 import ./src/framing { Framing }
 import ./src/geometry { Tilt }
+import ./src/grip
 import ./src/input { check_not_negative, check_number, check_point, check_positive }
 import ./src/orientation
 import ./src/output
 import ./src/overlay
-import ./src/pinch { Fingers, Gesture, Pinch }
+import ./src/pinch { Fingers, Pinch }
+import ./src/reframe { Motion, after_motion }
 import ./src/region { Region, has_room, widest_tilt }
 import ./src/sizes { nearly_covers }
 import ./src/transform
@@ -22,10 +24,10 @@ import ./src/zoom
 pub type Aspect = aspect.Aspect
 pub type BadNumber = input.BadNumber
 pub type BoxTooSmall = output.BoxTooSmall
-pub type Dial = drag.Dial
+pub type Dial = grip.Dial
 pub type Fit = overlay.Fit
 pub type Flip = orientation.Flip
-pub type Grip = drag.Grip
+pub type Grip = grip.Grip
 pub type Handle = overlay.Handle
 pub type Orientation = orientation.Orientation
 pub type Output = output.Output
@@ -232,7 +234,7 @@ fn Cropper.camera(self) -> Camera {
 // the view fits the whole picture, a press inside the frame takes the frame. Inward, a side reaches
 // no further than a quarter of the way across the frame.
 pub fn Cropper.grip_at(self, pointer: Point, reach: F64 = 12.0) -> Grip {
-  drag.grip_at(@overlay(), @view.fit, pointer, reach)
+  grip.grip_at(@overlay(), @view.fit, pointer, reach)
 }
 
 // Call this when the pointer goes down. Any other change to the framing ends the drag where it is.
@@ -247,14 +249,13 @@ pub fn Cropper.begin_drag(edit self, grip: Grip, pointer: Point) fails BadNumber
 }
 
 fn Cropper.take_hold(edit self, hold: Hold) {
-  has_pinched = hold is :pinch(_) or (@drag is some(held) and held.has_pinched)
-  @drag = Drag { hold, before: @framing, camera: @camera(), has_pinched }
+  @drag = Drag(hold, @framing, @camera(), previous: @drag)
 }
 
 // Call this whenever the pointer moves. It changes nothing unless one pointer is dragging.
 pub fn Cropper.drag_to(edit self, pointer: Point) fails BadNumber {
   check_point("the pointer's position", pointer)
-  if @drag is some(held) and held.framing_at(pointer) is some(now) { @framing = now }
+  if @drag is some(held) and held.framing_for_pointer(pointer) is some(now) { @framing = now }
 }
 
 // Call this when a second finger goes down. A pinch is a drag, so it takes over from any other, and
@@ -284,7 +285,7 @@ pub fn Cropper.pinch_to(edit self, first: Point, second: Point) fails BadNumber 
   }
 
   fingers = checked_fingers(first, second)
-  if @drag is some(held) and held.framing_under(fingers) is some(now) { @framing = now }
+  if @drag is some(held) and held.framing_for_two_fingers(fingers) is some(now) { @framing = now }
 }
 
 fn checked_fingers(first: Point, second: Point) -> Fingers fails BadNumber {
@@ -317,7 +318,7 @@ pub fn Cropper.zoom_by(edit self, factor: F64, about: Point) fails BadNumber {
   check_point("the pointer's position", about)
   camera = @camera()
   @end_drag()
-  @framing = drag.pinched(@framing, camera, Gesture { factor, from: about, to: about })
+  @framing = after_motion(@framing, camera, Motion { factor, from: about, to: about })
 }
 
 // Returns the smallest and largest factors by which the present crop can zoom, as for a slider.

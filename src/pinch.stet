@@ -2,30 +2,28 @@
 
 import ./framing { limited_angle }
 import ./geometry { Point, right_angle_slack }
+import ./reframe { Motion }
 
 // Lets a pinch turn the dial, as far as `limit` degrees either way. The first `slack` degrees of
 // the fingers' turn don't count, so an unsteady hand doesn't spoil a level horizon.
 pub data Twist { limit: F64, slack: F64 }
-
-// Zooms by `factor`, sets any new `angle`, and takes what was at `from` to `to`.
-pub data Gesture { factor: F64, angle: F64? = none, from: Point, to: Point }
 
 pub data Fingers { first: Point, second: Point }
 
 pub data Pinch { start: Fingers, twist: Twist? }
 
 // `angle` is the dial's, from when the pinch began.
-pub fn Pinch.gesture(self, now: Fingers, angle: F64) -> Gesture {
-  move = Gesture { factor: 1.0, from: @start.middle(), to: now.middle() }
+pub fn Pinch.motion(self, now: Fingers, angle: F64) -> Motion {
+  move = Motion { factor: 1.0, from: @start.middle(), to: now.middle() }
   if @start.are_together() { return move }
 
-  zoom = Gesture { ..move, factor: now.distance() / @start.distance() }
+  zoom = Motion { ..move, factor: now.distance() / @start.distance() }
   twist = @twist else return zoom
   if now.are_together() { return zoom }
 
   turn = shorter_way(now.direction() - @start.direction())
   beyond_slack = turn - turn.clamp(-twist.slack, twist.slack)
-  Gesture { ..zoom, angle: limited_angle(angle, angle + beyond_slack, twist.limit) }
+  Motion { ..zoom, angle: limited_angle(angle, angle + beyond_slack, twist.limit) }
 }
 
 // Takes a turn of up to 360 degrees either way. A half turn, within rounding, is clockwise.
