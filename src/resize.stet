@@ -6,6 +6,7 @@
 
 import vectors { vec2 }
 import ./geometry { Extent, Point, Tilt }
+import ./polygon { Limit, nearest_point }
 import ./region { Region, corners, share_met }
 
 // A region that's held at `region.point(side)`. The opposite edge or corner stays where it is, but
@@ -17,9 +18,6 @@ const edges: [Point; 4] = [vec2(0.0, -1.0), vec2(1.0, 0.0), vec2(0.0, 1.0), vec2
 
 // For each pixel by which the region would cross `edge`, it moves by `step` in its own axes.
 data Slide { edge: Point, step: Point }
-
-// Allows the growths for which `rate.dot(growth) <= spare`.
-data Limit { rate: Point, spare: F64 }
 
 pub fn Resize.new(region: Region, side: Point, least: Extent, bounds: Extent) -> Resize {
   Resize { region, side, least, bounds, slide: slide_for(side, region.tilt) }
@@ -136,39 +134,6 @@ fn Resize.nearest_allowed(self, wanted: Extent) -> Extent {
 
   // An edge's limits with and without the slide are nearly parallel. If they meet at zero, rounding
   // can move that corner well along them, and a push that grows nothing mustn't end up there.
-  var nearest = vec2(0.0, 0.0)
-  if polygon.all(corner => corner.dot(wanted) <= @hair() * wanted.length()) { return nearest }
-
-  for index, from in polygon {
-    candidate = nearest_on_segment(from, polygon[(index + 1) % polygon.size], wanted)
-    if (candidate - wanted).length() < (nearest - wanted).length() { nearest = candidate }
-  }
-
-  nearest
-}
-
-fn Limit.excess(self, growth: Extent) -> F64 { @rate.dot(growth) - @spare }
-
-// Returns the limit whose excess is this one's, plus a share of the other's.
-fn Limit.plus(self, other: Limit, share: F64) -> Limit {
-  Limit { rate: @rate + other.rate * share, spare: @spare + other.spare * share }
-}
-
-// Returns the part of a convex polygon that the limit allows.
-fn Limit.clip(self, polygon: [Point]) -> List<Point> {
-  var kept = List<Point>()
-  for index, from in polygon {
-    to = polygon[(index + 1) % polygon.size]
-    (here, there) = (@excess(from), @excess(to))
-    if here <= 0.0 { kept.push(from) }
-    if (here <= 0.0) != (there <= 0.0) { kept.push(from + (to - from) * (here / (here - there))) }
-  }
-
-  kept
-}
-
-fn nearest_on_segment(from: Point, to: Point, target: Point) -> Point {
-  line = to - from
-  if line.length_squared() == 0.0 { return from }
-  from + line * ((target - from).dot(line) / line.length_squared()).clamp(0.0, 1.0)
+  is_blocked = polygon.all(corner => corner.dot(wanted) <= @hair() * wanted.length())
+  if is_blocked { vec2(0.0, 0.0) } else { nearest_point(polygon, wanted) }
 }
