@@ -1,5 +1,6 @@
 // What each gesture does to a framing.
 
+import ./allowances { is_only_rounding }
 import ./camera { Camera }
 import ./framing { Framing, limited_angle }
 import ./geometry { PixelSize, Point }
@@ -19,7 +20,7 @@ pub data Motion { factor: F64, angle: F64? = none, from: Point, to: Point }
 pub fn moved(framing: Framing, offset: Point) -> Framing {
   before = framing.region()
   center = center_after_move(before, offset, framing.picture)
-  if is_only_rounding(center - before.center, framing) { return framing }
+  if is_only_rounding(center - before.center, framing.picture.extent()) { return framing }
   Framing { ..framing, intended_center: center }
 }
 
@@ -59,7 +60,7 @@ pub fn resized(framing: Framing, handle: Handle, offset: Point) -> Framing {
   pull = framing.orientation.undo(offset)
   resize = Resize(before, side, least, bounds)
   after = if framing.aspect is :free { resize.freely(pull) } else { resize.in_proportion(pull) }
-  if is_only_rounding(after.size - before.size, framing) { return framing }
+  if is_only_rounding(after.size - before.size, bounds) { return framing }
   Framing { ..framing, intended_center: after.center, intended_size: after.size }
 }
 
@@ -69,9 +70,4 @@ pub fn dialed(take framing: Framing, dial: Dial, offset: Point) -> Framing {
   wanted = before + offset.x * dial.degrees_per_x + offset.y * dial.degrees_per_y
   framing.set_angle(limited_angle(before, wanted, dial.limit))
   framing
-}
-
-// A push against a limit changes nothing that shows, so it mustn't replace the intent.
-fn is_only_rounding(change: Point, framing: Framing) -> Bool {
-  change.length() <= framing.picture.extent().length() * 1e-12
 }

@@ -5,6 +5,7 @@
 // the growths. Together they enclose a convex polygon, which always holds the growth of zero.
 
 import vectors { vec2 }
+import ./allowances { hair }
 import ./geometry { Extent, Point, Tilt }
 import ./polygon { Limit, nearest_point }
 import ./region { Region, corners, share_met }
@@ -109,10 +110,8 @@ fn Resize.edge_limit(self, edge: Point) -> Limit {
 // Rounding can leave a region a hair past a limit, or a hair short of it. Neither counts as room,
 // since at a slight angle a hair would let a corner run a long way beside the edge.
 fn Resize.limit(self, rate: Point, spare: F64) -> Limit {
-  Limit { rate, spare: if spare > @hair() { spare } else { 0.0 } }
+  Limit { rate, spare: if spare > hair(@bounds) { spare } else { 0.0 } }
 }
-
-fn Resize.hair(self) -> F64 { @bounds.length() * 1e-14 }
 
 // Goes straight toward a growth, and stops at the first limit.
 fn Resize.as_far_as_allowed(self, wanted: Extent) -> Extent {
@@ -134,6 +133,6 @@ fn Resize.nearest_allowed(self, wanted: Extent) -> Extent {
 
   // An edge's limits with and without the slide are nearly parallel. If they meet at zero, rounding
   // can move that corner well along them, and a push that grows nothing mustn't end up there.
-  is_blocked = polygon.all(corner => corner.dot(wanted) <= @hair() * wanted.length())
+  is_blocked = polygon.all(corner => corner.dot(wanted) <= hair(@bounds) * wanted.length())
   if is_blocked { vec2(0.0, 0.0) } else { nearest_point(polygon, wanted) }
 }

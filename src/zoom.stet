@@ -1,5 +1,6 @@
 // Scales the crop, keeping its shape. A factor of 2 shows things twice as large.
 
+import ./allowances { hair }
 import ./framing { Framing }
 import ./geometry { Extent }
 import ./input
@@ -22,7 +23,7 @@ pub fn zoom_range(framing: Framing) -> ZoomRange {
   // A handle stops at the minimum to within the picture's rounding, which is more than a small
   // crop's own.
   spare = region.size - least
-  is_at_minimum = min(spare.x, spare.y) <= bounds.length() * 1e-14
+  is_at_minimum = min(spare.x, spare.y) <= hair(bounds)
   ZoomRange {
     smallest: if zooms_out(smallest) { smallest } else { 1.0 },
     largest: if zooms_in(largest) and not is_at_minimum { largest } else { 1.0 },
