@@ -3,6 +3,15 @@
 // The unknown is the growth, which is the change in width and height. Each corner moves in
 // proportion to it, and so does a slide once it has begun, so each limit is a straight line among
 // the growths. Together they enclose a convex polygon, which always holds the growth of zero.
+//
+// A handle stops at an edge of the picture that's *ahead* of it, which is the one that a side it
+// moves faces most squarely. The region can meet the other edges for two reasons, and each has its
+// own way of getting clear.
+// - An edge slants across the path of a side that moves. A `Slide` shifts the whole region away
+//   from it. The handle and the tilt decide which edge that is, so it's known from the start.
+// - Under a ratio, an edge handle also lengthens the opposite side, and either end of that can meet
+//   an edge, even in a level picture. Which end is first depends on where the region is, so no
+//   `Slide` can be chosen for it. `spread_one_way` holds that end still, and grows from there.
 
 import vectors { vec2 }
 import ./allowances { hair }
@@ -30,16 +39,28 @@ fn slide_for(side: Point, tilt: Tilt) -> Slide? {
   if tilt.is_diagonal() { return none }
 
   for edge in edges {
+    // In the region's axes, `square` points out through the side that faces this edge most
+    // squarely. `slant` runs along that side, in the direction in which the edge closes in on it.
     outward = tilt.apply(edge)
-    is_beside = outward.x.abs() > outward.y.abs()
-    facing = if is_beside { vec2(outward.x, 0.0) } else { vec2(0.0, outward.y) }
-    (is_ahead, is_in_the_way) = (facing.dot(side) > 0.0, (outward - facing).dot(side) > 0.0)
+    square = along_nearer_axis(outward)
+    slant = outward - square
+
+    is_ahead = square.dot(side) > 0.0
+    is_in_the_way = slant.dot(side) > 0.0
     if is_in_the_way and not is_ahead {
-      return Slide { edge, step: -facing / facing.length_squared() }
+      return Slide { edge, step: -square / square.length_squared() }
     }
   }
 
   none
+}
+
+fn along_nearer_axis(direction: Point) -> Point {
+  if direction.x.abs() > direction.y.abs() {
+    vec2(direction.x, 0.0)
+  } else {
+    vec2(0.0, direction.y)
+  }
 }
 
 // These two take the pointer's offset in the region's own axes.
@@ -55,11 +76,19 @@ pub fn Resize.in_proportion(self, offset: Point) -> Region {
   allowed = @as_far_as_allowed(wanted)
   region = @grown(allowed)
   if @is_corner() or wanted.x <= allowed.x { return region }
+  @spread_one_way(region, wanted - allowed)
+}
 
-  // An edge spreads evenly to both sides. When one of them is blocked, it goes on toward the other.
+// An edge spreads evenly both ways until it's blocked. From there it grows as the corner at one of
+// its ends would, whichever gets further.
+//
+// That corner only says which point stays still. The person still holds the edge, which decides
+// what's ahead, so the edge's slide is kept. The corner's own could move the opposite side toward
+// the handle, and an edge may only slide along that side.
+fn Resize.spread_one_way(self, blocked: Region, growth: Extent) -> Region {
   along_edge = vec2(@side.y, @side.x)
-  one = Resize { ..self, region, side: @side + along_edge }.grown_toward(wanted - allowed)
-  other = Resize { ..self, region, side: @side - along_edge }.grown_toward(wanted - allowed)
+  one = Resize { ..self, region: blocked, side: @side + along_edge }.grown_toward(growth)
+  other = Resize { ..self, region: blocked, side: @side - along_edge }.grown_toward(growth)
   if one.size.x >= other.size.x { one } else { other }
 }
 
