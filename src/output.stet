@@ -45,18 +45,13 @@ pub fn at_full_size(framing: Framing) -> Output fails TooFewPixels {
 
   size = framing.crop_size()
   proof rounding.covers_with_more_slack(size, framing.minimum.extent())
-  width = whole_pixels(size.x)
-  height = whole_pixels(size.y)
-  minimum = framing.minimum
-  if width < minimum.width or height < minimum.height {
-    fail TooFewPixels { width, height, minimum }
+  prove identical(size * 1.0, size)
+  whole = WholeSize(size, 1.0)
+  if whole.misses(framing.minimum) {
+    fail TooFewPixels { width: whole.width, height: whole.height, minimum: framing.minimum }
   }
 
-  proof if framing.chosen_shape() is some(shape) {
-    rounding.pixels_keep_ratio(width, height, size, 1.0, shape)
-  }
-
-  centered_output(framing, width, height, 1.0)
+  output_of(framing, whole)
 }
 
 pub fn at_minimum(framing: Framing) -> Output {
@@ -71,14 +66,9 @@ pub fn at_minimum(framing: Framing) -> Output {
   proof rounding.scale_reaches(size.x, F64(minimum.width), scale)
   proof rounding.scale_reaches(size.y, F64(minimum.height), scale)
   proof rounding.covers_with_more_slack(size * scale, minimum.extent())
-  width = whole_pixels(size.x * scale)
-  height = whole_pixels(size.y * scale)
-  prove width >= minimum.width and height >= minimum.height
-  proof if framing.chosen_shape() is some(shape) {
-    rounding.pixels_keep_ratio(width, height, size, scale, shape)
-  }
-
-  centered_output(framing, width, height, scale)
+  whole = WholeSize(size, scale)
+  prove whole.width >= minimum.width and whole.height >= minimum.height
+  output_of(framing, whole)
 }
 
 pub fn in_box(framing: Framing, box: PixelSize) -> Output fails TooFewPixels | BoxTooSmall {
@@ -110,23 +100,30 @@ fn scaled_to_fit(framing: Framing, box: PixelSize) -> Output fails BoxTooSmall {
   proof rounding.scale_stays_within(size.x, F64(box.width), scale)
   proof rounding.scale_stays_within(size.y, F64(box.height), scale)
   prove identical(just_fitting(size, box), size * scale)
-  width = whole_pixels(size.x * scale)
-  height = whole_pixels(size.y * scale)
-  prove if framing.is_chosen_ratio(box) { width >= box.width and height >= box.height } by {
+  whole = WholeSize(size, scale)
+  prove if framing.is_chosen_ratio(box) {
+    whole.width >= box.width and whole.height >= box.height
+  } by {
     boxes.has_chosen_shape(framing, box)
     if framing.chosen_shape() is some(shape) { boxes.same_shape_fills(size, box.extent(), shape) }
   }
 
-  minimum = framing.minimum
-  if width < minimum.width or height < minimum.height {
-    fail BoxTooSmall { width, height, minimum }
+  if whole.misses(framing.minimum) {
+    fail BoxTooSmall { width: whole.width, height: whole.height, minimum: framing.minimum }
   }
 
-  proof if framing.chosen_shape() is some(shape) {
-    rounding.pixels_keep_ratio(width, height, size, scale, shape)
-  }
+  output_of(framing, whole)
+}
 
-  centered_output(framing, width, height, scale)
+// The crop's size in whole pixels, once it's been multiplied by `scale`.
+data WholeSize { width: Int, height: Int, scale: F64 }
+
+fn WholeSize.new(size: Extent, scale: F64) -> WholeSize {
+  WholeSize { width: whole_pixels(size.x * scale), height: whole_pixels(size.y * scale), scale }
+}
+
+fn WholeSize.misses(self, minimum: PixelSize) -> Bool {
+  @width < minimum.width or @height < minimum.height
 }
 
 // Rounds down, since rounding up would reach past the frame, but doesn't lose a pixel to a float
@@ -153,29 +150,29 @@ fn whole_pixels(length: F64) -> Int {
   count
 }
 
-fn centered_output(framing: Framing, width: Int, height: Int, scale: F64) -> Output {
+// Centers an output on the crop. One that's level and at full size then moves onto the source's
+// grid, so that its pixels aren't blurred.
+fn output_of(framing: Framing, whole: WholeSize) -> Output {
   spec size = framing.crop_size()
   spec bounds = framing.picture.extent()
 
-  proved require 1e-27 <= scale <= 1e37, width >= 1, height >= 1
-  proved require is_rounded_down(width, size.x * scale), is_rounded_down(height, size.y * scale)
+  proved require 1e-27 <= whole.scale <= 1e37, whole.width >= 1, whole.height >= 1
+  proved require is_rounded_down(whole.width, size.x * whole.scale)
+  proved require is_rounded_down(whole.height, size.y * whole.scale)
 
-  claim result.width == width and result.height == height
+  claim result.width == whole.width and result.height == whole.height
+  claim has_shape_of(result, framing)
   claim is_inside(result, bounds)
+
+  WholeSize { width, height, scale } = whole
+  proof if framing.chosen_shape() is some(shape) {
+    rounding.pixels_keep_ratio(width, height, size, scale, shape)
+  }
 
   var camera = framing.camera(vec2(F64(width), F64(height)) / 2, scale)
   spec centered = camera
   spec region = framing.region()
-
-  // A level crop at full size is lined up with the source's pixels, so that they aren't blurred.
-  if scale == 1.0 and camera.tilt.is_level() {
-    origin = vec2(0.0, 0.0)
-    camera = Camera {
-      ..camera,
-      focus: camera.to_source().apply(origin).map(x => x.round()),
-      at: origin,
-    }
-  }
+  if scale == 1.0 and camera.tilt.is_level() { camera = on_source_grid(camera) }
 
   output = Output {
     width,
@@ -205,6 +202,12 @@ fn centered_output(framing: Framing, width: Int, height: Int, scale: F64) -> Out
   }
 
   output
+}
+
+// Moves a camera by up to half a pixel each way, so that the output begins on a pixel's corner.
+fn on_source_grid(camera: Camera) -> Camera {
+  origin = vec2(0.0, 0.0)
+  Camera { ..camera, focus: camera.to_source().apply(origin).map(x => x.round()), at: origin }
 }
 
 // Says that no point of the output comes from outside the picture, within rounding.
