@@ -8,6 +8,8 @@ import ./aspect { Aspect, covering, reshaped }
 import ./camera { Camera }
 import ./geometry { Extent, PixelSize, Point, Tilt }
 import ./input { largest, smallest }
+import ./lemmas/coverage
+import ./lemmas/fitting
 import ./lemmas/shapes
 import ./orientation { Orientation, Turn }
 import ./region { Region, has_room, keeps_minimum, only_needs_scaling, zooms_as_needed }
@@ -73,7 +75,7 @@ pub fn Framing.region(self) -> Region {
   region = wanted.fitted(@least(), @picture.extent())
   prove if @proportions() is some(proportions) { has_shape(region.size, proportions, 6e-13) } by {
     if @proportions() is some(proportions) {
-      shapes.fitting_keeps_ratio(region.size, wanted.size, @least(), proportions)
+      fitting.fitting_keeps_ratio(region.size, wanted.size, @least(), proportions)
     }
   }
 
@@ -93,7 +95,7 @@ pub fn Framing.crop_size(self) -> Extent {
   // The region covers the least size that's allowed, and that covers the minimum.
   prove least.x >= minimum.x and least.y >= minimum.y
   prove is_ordinary(least) and is_ordinary(minimum)
-  proof shapes.covering_chain(size, least, minimum)
+  proof coverage.covering_chain(size, least, minimum)
   prove if @has_room_for_minimum() { nearly_covers(size, minimum, 2e-13) }
   proof if @proportions() is some(proportions) { shapes.turning_keeps_ratio(size, proportions) }
   @orientation.convert_size(size)

@@ -5,6 +5,7 @@ import ./camera { Camera }
 import ./framing { Framing }
 import ./geometry { Extent, PixelSize, Pixels, Point }
 import ./lemmas/boxes
+import ./lemmas/coverage
 import ./lemmas/maps
 import ./lemmas/rounding
 import ./sizes { is_in_room, is_rounded_down, is_within_a_pixel, nearly_covers }
@@ -44,7 +45,7 @@ pub fn at_full_size(framing: Framing) -> Output fails TooFewPixels {
   }
 
   size = framing.crop_size()
-  proof rounding.covers_with_more_slack(size, framing.minimum.extent())
+  proof coverage.covers_with_more_slack(size, framing.minimum.extent())
   prove identical(size * 1.0, size)
   whole = WholeSize(size, 1.0)
   if whole.misses(framing.minimum) {
@@ -65,7 +66,7 @@ pub fn at_minimum(framing: Framing) -> Output {
   scale = max(F64(minimum.width) / size.x, F64(minimum.height) / size.y)
   proof rounding.scale_reaches(size.x, F64(minimum.width), scale)
   proof rounding.scale_reaches(size.y, F64(minimum.height), scale)
-  proof rounding.covers_with_more_slack(size * scale, minimum.extent())
+  proof coverage.covers_with_more_slack(size * scale, minimum.extent())
   whole = WholeSize(size, scale)
   prove whole.width >= minimum.width and whole.height >= minimum.height
   output_of(framing, whole)

@@ -6,7 +6,8 @@
 
 import vectors { vec2 }
 import ./geometry { Extent, Point, Tilt }
-import ./lemmas/shapes
+import ./lemmas/coverage
+import ./lemmas/fitting
 import ./lemmas/spans { is_on_the_way, sign_of }
 import ./sizes {
   is_ordinary, is_scaled_down, is_tight, keeps_shape, nearly_covers, nearly_has_room,
@@ -37,9 +38,9 @@ pub fn Region.fitted(self, least: Extent, bounds: Extent) -> Region {
 
   shape = shape_to_fit(@size, least, @tilt, bounds)
   size = shrunk_to_fit(shape, @tilt, bounds)
-  proof shapes.scaling_keeps_shape(size, shape, @size, least)
-  proof shapes.covering_chain(@size, shape, size)
-  proof shapes.covering_chain(size, shape, least)
+  proof fitting.scaling_keeps_shape(size, shape, @size, least)
+  proof coverage.covering_chain(@size, shape, size)
+  proof coverage.covering_chain(size, shape, least)
   proof spans.tight_with_more_slack(size, @tilt, bounds)
   prove if not has_room(@size, @tilt, bounds) { is_tight(size, @tilt, bounds, 1e-12) } by {
     cases has_room(shape, @tilt, bounds)
@@ -160,13 +161,13 @@ fn shape_to_fit(wanted: Extent, least: Extent, tilt: Tilt, bounds: Extent) -> Ex
 
   grown = grown_to_fit(least, shrunk.max(least), tilt, bounds)
   proof spans.larger_is_tight(grown, shrunk, tilt, bounds)
-  proof shapes.covering_chain(wanted, shrunk.max(least), grown)
-  proof shapes.covering_chain(grown, shrunk.max(least), shrunk)
+  proof coverage.covering_chain(wanted, shrunk.max(least), grown)
+  proof coverage.covering_chain(grown, shrunk.max(least), shrunk)
   proof spans.tight_with_more_slack(grown, tilt, bounds)
   prove is_tight(shrunk, tilt, bounds, 1e-14)
   prove nearly_covers(grown, shrunk, 3e-14) or is_tight(grown, tilt, bounds, 1e-14)
   prove is_tight(grown, tilt, bounds, 1e-13)
-  proof shapes.giving_way_keeps_shape(grown, shrunk, wanted, least)
+  proof fitting.giving_way_keeps_shape(grown, shrunk, wanted, least)
   grown
 }
 

@@ -1,33 +1,12 @@
-// Lemmas that compare sizes and shapes, with rounding. Each step needs a little more slack.
+// General facts about shapes, which say nothing of crops. sizes.stet explains the slacks.
 
 import vectors { vec2 }
-import ../geometry { Extent }
-import ../sizes { has_shape, is_no_wider, is_ordinary, is_scaled_down, keeps_shape, nearly_covers }
+import ../geometry { Extent, PixelSize, Pixels }
+import ../sizes { has_ratio, has_shape, is_in_pixels, is_no_wider, is_ordinary }
 
-pub proof fn covering_chain(large: Extent, middle: Extent, small: Extent) {
-  require is_ordinary(large), is_ordinary(middle), is_ordinary(small)
-
-  spec is_first_exact = large.x >= middle.x and large.y >= middle.y
-  spec is_second_exact = middle.x >= small.x and middle.y >= small.y
-
-  claim if is_first_exact and nearly_covers(middle, small, 1e-15) {
-    nearly_covers(large, small, 3e-14)
-  }
-
-  claim if is_second_exact and nearly_covers(large, middle, 1e-15) {
-    nearly_covers(large, small, 3e-14)
-  }
-
-  claim if is_second_exact and nearly_covers(large, middle, 3e-14) {
-    nearly_covers(large, small, 1e-13)
-  }
-
-  claim if is_second_exact and nearly_covers(large, middle, 1e-13) {
-    nearly_covers(large, small, 2e-13)
-  }
-}
-
-proof fn narrower_is_no_wider(size: Extent, other: Extent) {
+// A size that's no wider and no lower has no wider a shape. These two let one side be off by
+// rounding.
+pub proof fn narrower_is_no_wider(size: Extent, other: Extent) {
   require is_ordinary(size), is_ordinary(other)
   require other.x >= size.x - 1e-15 * size.x, size.y >= other.y
 
@@ -36,7 +15,7 @@ proof fn narrower_is_no_wider(size: Extent, other: Extent) {
   prove size.x / other.y <= other.x / other.y + 2e-15 * (other.x / other.y)
 }
 
-proof fn taller_is_no_wider(size: Extent, other: Extent) {
+pub proof fn taller_is_no_wider(size: Extent, other: Extent) {
   require is_ordinary(size), is_ordinary(other)
   require size.y >= other.y - 1e-15 * other.y, size.x <= other.x
 
@@ -46,6 +25,7 @@ proof fn taller_is_no_wider(size: Extent, other: Extent) {
   prove size.x / other.y <= other.x / other.y + 1e-15 * (other.x / other.y)
 }
 
+// These two let both sides be off: by what fitting costs, and by what rounding to pixels does.
 pub proof fn nearly_narrower_is_no_wider(size: Extent, other: Extent) {
   require is_ordinary(size), is_ordinary(other)
   require size.x <= other.x + 2e-13 * other.x, other.y <= size.y + 2e-13 * size.y
@@ -56,67 +36,27 @@ pub proof fn nearly_narrower_is_no_wider(size: Extent, other: Extent) {
   prove size.x / other.y <= other.x / other.y + 2.1e-13 * (other.x / other.y)
 }
 
-// `shrunk` has a side under the minimum. `grown` has that side at the minimum, and the other no
-// longer.
-pub proof fn giving_way_keeps_shape(grown: Extent, shrunk: Extent, wanted: Extent, least: Extent) {
-  require is_ordinary(grown),
-    is_ordinary(wanted),
-    is_ordinary(least),
-    is_scaled_down(shrunk, wanted)
-  require shrunk.x < least.x or shrunk.y < least.y, grown.x >= least.x, grown.y >= least.y
-  require nearly_covers(shrunk.max(least), grown, 1e-15)
+pub proof fn roughly_narrower_is_no_wider(size: Extent, other: Extent) {
+  require is_ordinary(size), is_ordinary(other)
+  require size.x <= other.x + 3e-12 * other.x, other.y <= size.y + 3e-12 * size.y
 
-  claim keeps_shape(grown, wanted, least, 1e-14)
+  claim is_no_wider(size, other, 6.5e-12)
 
-  if shrunk.x >= least.x {
-    narrower_is_no_wider(grown, shrunk)
-    prove is_no_wider(grown, wanted, 1e-14)
-  }
-
-  if shrunk.y >= least.y {
-    taller_is_no_wider(shrunk, grown)
-    prove is_no_wider(wanted, grown, 1e-14)
-  }
+  prove size.x / other.y <= other.x / other.y + 3.1e-12 * (other.x / other.y)
 }
 
-pub proof fn scaling_keeps_shape(size: Extent, shape: Extent, wanted: Extent, least: Extent) {
-  require is_ordinary(shape), is_ordinary(wanted), is_ordinary(least), is_scaled_down(size, shape)
-  require keeps_shape(shape, wanted, least, 1e-14)
+// These two say that scaling keeps a shape.
+pub proof fn multiplied_has_shape(size: Extent, scale: F64) {
+  require is_ordinary(size), 1e-27 <= scale <= 1e37, is_ordinary(size * scale)
 
-  claim keeps_shape(size, wanted, least, 1e-13)
-
-  // Scaling keeps both comparisons with the wanted shape.
-  prove if is_no_wider(shape, wanted, 1e-14) { is_no_wider(size, wanted, 1e-13) }
-  prove if is_no_wider(wanted, shape, 1e-14) { is_no_wider(wanted, size, 1e-13) }
+  claim has_shape(size * scale, size, 1e-14)
 }
 
-// The minimum has the ratio too, so holding a side there can't change the shape.
-pub proof fn fitting_keeps_ratio(size: Extent, wanted: Extent, least: Extent, ratio: Extent) {
-  require is_ordinary(size), is_ordinary(wanted), is_ordinary(least), is_ordinary(ratio)
-  require has_shape(wanted, ratio, 1e-13), has_shape(least, ratio, 1e-14)
-  require keeps_shape(size, wanted, least, 1e-13)
-  require nearly_covers(size, least, 1e-13) or is_scaled_down(size, least)
+pub proof fn divided_has_shape(size: Extent, factor: F64) {
+  require 0.5 <= size.x <= 1e26, 0.5 <= size.y <= 1e26, 1e-15 <= factor <= 1e27
+  require 0.5 <= size.x / factor <= 1e26, 0.5 <= size.y / factor <= 1e26
 
-  claim has_shape(size, ratio, 6e-13)
-
-  if is_scaled_down(size, least) {
-    prove is_no_wider(size, ratio, 6e-13)
-    prove is_no_wider(ratio, size, 6e-13)
-  } else {
-    if is_no_wider(size, wanted, 1e-13) {
-      prove is_no_wider(size, ratio, 6e-13)
-    } else {
-      nearly_narrower_is_no_wider(size, least)
-      prove is_no_wider(size, ratio, 6e-13)
-    }
-
-    if is_no_wider(wanted, size, 1e-13) {
-      prove is_no_wider(ratio, size, 6e-13)
-    } else {
-      nearly_narrower_is_no_wider(least, size)
-      prove is_no_wider(ratio, size, 6e-13)
-    }
-  }
+  claim has_shape(size / factor, size, 1e-14)
 }
 
 pub proof fn larger_keeps_ratio(one: Extent, other: Extent, ratio: Extent) {
@@ -157,4 +97,37 @@ proof fn turned_is_no_wider(size: Extent, other: Extent) {
   prove size.x <= other.x / other.y * size.y + 6.2e-13 * (other.x / other.y * size.y)
   prove size.x * other.y <= other.x * size.y + 6.4e-13 * (other.x * size.y)
   prove other.y <= other.x * size.y / size.x + 6.6e-13 * (other.x * size.y / size.x)
+}
+
+// A ratio that's exact in whole numbers holds of their floats too, within rounding.
+pub proof fn ratio_is_shape(box: PixelSize, width: Pixels, height: Pixels) {
+  require has_ratio(box, width, height)
+
+  claim has_shape(box.extent(), vec2(F64(width), F64(height)), 1e-14)
+
+  equal_is_no_wider(box, PixelSize { width, height })
+  equal_is_no_wider(PixelSize { width, height }, box)
+}
+
+proof fn equal_is_no_wider(size: PixelSize, other: PixelSize) {
+  require has_ratio(size, other.width, other.height)
+
+  claim is_no_wider(size.extent(), other.extent(), 1e-14)
+
+  // As floats, both cross products are near the same integer.
+  product_is_near(size.width, other.height)
+  product_is_near(size.height, other.width)
+  crossed_is_no_wider(size.extent(), other.extent(), size.width * other.height)
+}
+
+proof fn product_is_near(one: Pixels, other: Pixels) {
+  claim (F64(one) * F64(other)).is_near(F64(one * other), 1e-15 * F64(one * other))
+}
+
+proof fn crossed_is_no_wider(size: Extent, other: Extent, product: Int) {
+  require is_in_pixels(size), is_in_pixels(other), 1 <= product <= Int.max_value()
+  require (size.x * other.y).is_near(F64(product), 1e-15 * F64(product))
+  require (size.y * other.x).is_near(F64(product), 1e-15 * F64(product))
+
+  claim is_no_wider(size, other, 1e-14)
 }

@@ -133,6 +133,22 @@ pub proof fn larger_has_no_margin(
   }
 }
 
+pub proof fn smaller_has_room(
+  along: F64,
+  across: F64,
+  shorter: F64,
+  narrower: F64,
+  cos: F64,
+  sin: F64,
+  room: F64,
+) {
+  require 0.0 <= along <= 1e26, 0.0 <= across <= 1e26, -1.0 <= cos <= 1.0, -1.0 <= sin <= 1.0
+  require 0.0 <= shorter <= along - 5e-13 * along, 0.0 <= narrower <= across - 5e-13 * across
+  require 1.0 <= room <= 1e10, span_of(along, across, cos, sin) <= room + 1e-14 * room
+
+  claim span_of(shorter, narrower, cos, sin) <= room
+}
+
 // The span grows in step with the sides. So a share of their growth takes that share of the room
 // that all of it needs.
 pub proof fn share_fills_room(

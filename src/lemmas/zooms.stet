@@ -9,7 +9,7 @@ import ../sizes {
 }
 import ../zoom { is_zoom_of, zoom_range, zoomed_size }
 import ./shapes
-import ./spans { span_of }
+import ./spans
 
 proof fn moving_keeps_size(before: Framing, after: Framing) {
   require identical(after, Framing { ..before, intended_center: after.intended_center })
@@ -86,9 +86,9 @@ proof fn zooming_in_has_room(size: Extent, least: Extent, tilt: Tilt, bounds: Ex
 
   side_stays_at_least(size.x, least.x, factor)
   side_stays_at_least(size.y, least.y, factor)
-  smaller_has_room(size.x, size.y, wanted.x, wanted.y, tilt.cos, tilt.sin, bounds.x)
-  smaller_has_room(size.y, size.x, wanted.y, wanted.x, tilt.cos, tilt.sin, bounds.y)
-  divided_has_shape(size, factor)
+  spans.smaller_has_room(size.x, size.y, wanted.x, wanted.y, tilt.cos, tilt.sin, bounds.x)
+  spans.smaller_has_room(size.y, size.x, wanted.y, wanted.x, tilt.cos, tilt.sin, bounds.y)
+  shapes.divided_has_shape(size, factor)
   shapes.nearly_narrower_is_no_wider(wanted, size / factor)
   shapes.nearly_narrower_is_no_wider(size / factor, wanted)
   prove is_no_wider(wanted, size, 6e-13)
@@ -120,7 +120,7 @@ proof fn zooming_out_clears_least(
   spans.zoom_divides_span(size.y, size.x, tilt.cos, tilt.sin, bounds.y, factor)
 
   // Both sides are divided by the same factor.
-  divided_has_shape(size, factor)
+  shapes.divided_has_shape(size, factor)
 }
 
 proof fn shape_chain(first: Extent, middle: Extent, last: Extent) {
@@ -134,13 +134,6 @@ proof fn shape_chain(first: Extent, middle: Extent, last: Extent) {
   claim if has_shape(first, middle, 7e-13) and has_shape(middle, last, 7e-13) {
     has_shape(first, last, 1e-11)
   }
-}
-
-proof fn divided_has_shape(size: Extent, factor: F64) {
-  require 0.5 <= size.x <= 1e26, 0.5 <= size.y <= 1e26, 1e-15 <= factor <= 1e27
-  require 0.5 <= size.x / factor <= 1e26, 0.5 <= size.y / factor <= 1e26
-
-  claim has_shape(size / factor, size, 1e-14)
 }
 
 proof fn side_stays_at_least(side: F64, least: F64, factor: F64) {
@@ -159,20 +152,4 @@ proof fn side_clears_least(side: F64, least: F64, factor: F64) {
 
   claim side <= 1e25 and side / factor >= least + least * 1e-13
   claim side / factor > least
-}
-
-proof fn smaller_has_room(
-  along: F64,
-  across: F64,
-  shorter: F64,
-  narrower: F64,
-  cos: F64,
-  sin: F64,
-  room: F64,
-) {
-  require 0.0 <= along <= 1e26, 0.0 <= across <= 1e26, -1.0 <= cos <= 1.0, -1.0 <= sin <= 1.0
-  require 0.0 <= shorter <= along - 5e-13 * along, 0.0 <= narrower <= across - 5e-13 * across
-  require 1.0 <= room <= 1e10, span_of(along, across, cos, sin) <= room + 1e-14 * room
-
-  claim span_of(shorter, narrower, cos, sin) <= room
 }
