@@ -95,7 +95,7 @@ pub fn Framing.crop_size(self) -> Extent {
   // The region covers the least size that's allowed, and that covers the minimum.
   prove least.x >= minimum.x and least.y >= minimum.y
   prove is_ordinary(least) and is_ordinary(minimum)
-  proof coverage.covering_chain(size, least, minimum)
+  proof coverage.fitted_covers_smaller(size, least, minimum)
   prove if @has_room_for_minimum() { nearly_covers(size, minimum, 2e-13) }
   proof if @proportions() is some(proportions) { shapes.turning_keeps_ratio(size, proportions) }
   @orientation.convert_size(size)

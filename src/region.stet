@@ -39,8 +39,8 @@ pub fn Region.fitted(self, least: Extent, bounds: Extent) -> Region {
   shape = shape_to_fit(@size, least, @tilt, bounds)
   size = shrunk_to_fit(shape, @tilt, bounds)
   proof fitting.scaling_keeps_shape(size, shape, @size, least)
-  proof coverage.covering_chain(@size, shape, size)
-  proof coverage.covering_chain(size, shape, least)
+  proof coverage.shrunk_covers_smaller(@size, shape, size)
+  proof coverage.shrunk_covers_smaller(size, shape, least)
   proof spans.tight_with_more_slack(size, @tilt, bounds)
   prove if not has_room(@size, @tilt, bounds) { is_tight(size, @tilt, bounds, 1e-12) } by {
     cases has_room(shape, @tilt, bounds)
@@ -161,8 +161,8 @@ fn shape_to_fit(wanted: Extent, least: Extent, tilt: Tilt, bounds: Extent) -> Ex
 
   grown = grown_to_fit(least, shrunk.max(least), tilt, bounds)
   proof spans.larger_is_tight(grown, shrunk, tilt, bounds)
-  proof coverage.covering_chain(wanted, shrunk.max(least), grown)
-  proof coverage.covering_chain(grown, shrunk.max(least), shrunk)
+  proof coverage.larger_covers_too(wanted, shrunk.max(least), grown)
+  proof coverage.grown_covers_smaller(grown, shrunk.max(least), shrunk)
   proof spans.tight_with_more_slack(grown, tilt, bounds)
   prove is_tight(shrunk, tilt, bounds, 1e-14)
   prove nearly_covers(grown, shrunk, 3e-14) or is_tight(grown, tilt, bounds, 1e-14)

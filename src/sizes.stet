@@ -1,4 +1,24 @@
 // Terms for claims about sizes. Each `slack` is the share of a value that's put down to rounding.
+//
+// The slacks come out of one budget. `whole_pixels` forgives a side that's short of a whole number
+// by 1e-12 of itself. All the steps before it have to add up to less, or an output could miss the
+// minimum, or a box of its own ratio, by a pixel. Each figure is the total so far.
+//
+//   After this step                                  Off the ratio   Short of the minimum or box
+//   `reshaped` and `covering` apply the ratio        1e-14
+//   `Framing.wanted_size` takes the larger of them   1e-13
+//   `shrunk_to_fit` scales a size that nearly fits                   3e-14
+//   `Framing.region` fits it in the picture          6e-13           1e-13
+//   `Framing.crop_size` turns it                     7e-13           2e-13
+//   `same_shape_fills` compares it with a box        8e-13
+//   `WholeSize.new` scales it                                        9e-13
+//
+// Fitting costs the ratio most, since both sides can be off at once. A new step before the rounding
+// has under 1e-13 to spend. After it there's plenty: `is_rounded_down` allows 2e-12, and the claims
+// on an output and on a zoom's shape allow 1e-11, where README.md promises 1e-10.
+//
+// Lemmas write their slacks out, since the prover gets stuck on one that's a parameter. So a fact
+// that's needed at two steps has a lemma for each.
 
 import vectors { vec2 }
 import ./geometry { Extent, PixelSize, Pixels, Tilt }

@@ -3,25 +3,41 @@
 import ../geometry { Extent }
 import ../sizes { is_in_pixels, is_ordinary, nearly_covers }
 
-pub proof fn covering_chain(large: Extent, middle: Extent, small: Extent) {
+spec fn exactly_covers(size: Extent, other: Extent) -> Bool {
+  size.x >= other.x and size.y >= other.y
+}
+
+// What a size nearly covers, a larger one does too.
+pub proof fn larger_covers_too(large: Extent, middle: Extent, small: Extent) {
   require is_ordinary(large), is_ordinary(middle), is_ordinary(small)
 
-  spec is_first_exact = large.x >= middle.x and large.y >= middle.y
-  spec is_second_exact = middle.x >= small.x and middle.y >= small.y
-
-  claim if is_first_exact and nearly_covers(middle, small, 1e-15) {
+  claim if exactly_covers(large, middle) and nearly_covers(middle, small, 1e-15) {
     nearly_covers(large, small, 3e-14)
   }
+}
 
-  claim if is_second_exact and nearly_covers(large, middle, 1e-15) {
+// A size that nearly covers another covers a smaller one too. These three start from the slack of a
+// size that's been grown, shrunk or fitted.
+pub proof fn grown_covers_smaller(large: Extent, middle: Extent, small: Extent) {
+  require is_ordinary(large), is_ordinary(middle), is_ordinary(small)
+
+  claim if nearly_covers(large, middle, 1e-15) and exactly_covers(middle, small) {
     nearly_covers(large, small, 3e-14)
   }
+}
 
-  claim if is_second_exact and nearly_covers(large, middle, 3e-14) {
+pub proof fn shrunk_covers_smaller(large: Extent, middle: Extent, small: Extent) {
+  require is_ordinary(large), is_ordinary(middle), is_ordinary(small)
+
+  claim if nearly_covers(large, middle, 3e-14) and exactly_covers(middle, small) {
     nearly_covers(large, small, 1e-13)
   }
+}
 
-  claim if is_second_exact and nearly_covers(large, middle, 1e-13) {
+pub proof fn fitted_covers_smaller(large: Extent, middle: Extent, small: Extent) {
+  require is_ordinary(large), is_ordinary(middle), is_ordinary(small)
+
+  claim if nearly_covers(large, middle, 1e-13) and exactly_covers(middle, small) {
     nearly_covers(large, small, 2e-13)
   }
 }

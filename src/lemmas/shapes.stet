@@ -59,6 +59,28 @@ pub proof fn divided_has_shape(size: Extent, factor: F64) {
   claim has_shape(size / factor, size, 1e-14)
 }
 
+pub proof fn scaled_twice_has_shape(twice: Extent, once: Extent, size: Extent) {
+  require is_ordinary(twice), is_ordinary(once), is_ordinary(size)
+
+  claim if has_shape(twice, once, 1e-15) and has_shape(once, size, 1e-14) {
+    has_shape(twice, size, 6e-13)
+  }
+}
+
+pub proof fn same_ratio_is_same_shape(one: Extent, other: Extent, ratio: Extent) {
+  require is_ordinary(one), is_ordinary(other), is_ordinary(ratio)
+
+  claim if has_shape(one, ratio, 7e-13) and has_shape(ratio, other, 7e-13) {
+    has_shape(one, other, 1e-11)
+  }
+}
+
+pub proof fn has_shape_with_more_slack(size: Extent, other: Extent) {
+  require is_ordinary(size), is_ordinary(other)
+
+  claim if has_shape(size, other, 7e-13) { has_shape(size, other, 1e-11) }
+}
+
 pub proof fn larger_keeps_ratio(one: Extent, other: Extent, ratio: Extent) {
   require is_ordinary(other), is_ordinary(ratio), has_shape(other, ratio, 1e-14)
 

@@ -34,11 +34,11 @@ pub proof fn zooming_keeps_shape(before: Framing, factor: F64, after: Framing) {
     if zoomed_size(before, factor) is none {
       moving_keeps_size(before, after)
     } else if before.chosen_shape() is some(shape) {
-      shape_chain(new_size, shape, old_size)
+      shapes.same_ratio_is_same_shape(new_size, old_size, shape)
     } else if before.region() returns from and after.region() returns to {
       zooming_keeps_free_shape(before, factor, after)
       shapes.turning_keeps_ratio(to.size, from.size)
-      shape_chain(new_size, old_size, old_size)
+      shapes.has_shape_with_more_slack(new_size, old_size)
     }
   }
 }
@@ -69,7 +69,7 @@ proof fn zooming_keeps_free_shape(before: Framing, factor: F64, after: Framing) 
     } else {
       zooming_out_clears_least(from.size, least, from.tilt, bounds, allowed)
       prove is_scaled_down(to.size, from.size / allowed)
-      shape_chain(to.size, from.size / allowed, from.size)
+      shapes.scaled_twice_has_shape(to.size, from.size / allowed, from.size)
       prove has_shape(to.size, from.size, 6e-13)
     }
   }
@@ -121,19 +121,6 @@ proof fn zooming_out_clears_least(
 
   // Both sides are divided by the same factor.
   shapes.divided_has_shape(size, factor)
-}
-
-proof fn shape_chain(first: Extent, middle: Extent, last: Extent) {
-  require is_ordinary(first), is_ordinary(middle), is_ordinary(last)
-
-  claim if has_shape(first, last, 7e-13) { has_shape(first, last, 1e-11) }
-  claim if has_shape(first, middle, 1e-15) and has_shape(middle, last, 1e-14) {
-    has_shape(first, last, 6e-13)
-  }
-
-  claim if has_shape(first, middle, 7e-13) and has_shape(middle, last, 7e-13) {
-    has_shape(first, last, 1e-11)
-  }
 }
 
 proof fn side_stays_at_least(side: F64, least: F64, factor: F64) {
