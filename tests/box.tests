@@ -1,6 +1,6 @@
 import cropframe { Aspect, BoxTooSmall, Cropper, Output, Point, TooFewPixels }
 import vectors { vec2 }
-import ./helpers { crop_at, is_near, output_size, photo_in_view, pixels, whole_picture }
+import ./helpers { crop_at, is_near, large_photo, output_size, pixels, whole_picture }
 
 const slide = pixels(1920, 1080)
 
@@ -16,7 +16,7 @@ fn expect_corners(output: Output, top_left: Point, bottom_right: Point) {
 }
 
 test "a crop is scaled down until it just fits the box" {
-  cropper = photo_in_view()
+  cropper = large_photo()
   for (box, size) in [(pixels(2048, 2048), (2048, 1536)), (slide, (1440, 1080))] {
     output = cropper.output_in_box(box)
     expect size_of(output) == size
@@ -27,7 +27,7 @@ test "a crop is scaled down until it just fits the box" {
 }
 
 test "a 16:9 crop fills a slide at every angle" {
-  var cropper = photo_in_view()
+  var cropper = large_photo()
   cropper.set_aspect(:ratio(16, 9))
   for tenths in -450..=450 {
     cropper.set_angle(F64(tenths) / 10.0)
@@ -42,7 +42,7 @@ test "a 16:9 crop fills a slide at every angle" {
 }
 
 test "the box doesn't turn or flip with the picture" {
-  var cropper = photo_in_view()
+  var cropper = large_photo()
   cropper.turn(:clockwise)
   turned = cropper.output_in_box(slide)
   expect size_of(turned) == (810, 1080)
@@ -56,8 +56,7 @@ test "the box doesn't turn or flip with the picture" {
 }
 
 test "the other side is rounded down, about the crop's center" {
-  var cropper = photo_in_view()
-  cropper.set_crop(crop_at(2000.0, 1500.0, 3000.0, 2000.0))
+  var cropper = large_photo(crop_at(2000.0, 1500.0, 3000.0, 2000.0))
   output = cropper.output_in_box(pixels(1000, 1000))
   expect size_of(output) == (1000, 666)
   expect_corners(output, vec2(500.0, 501.0), vec2(3500.0, 2499.0))
@@ -65,28 +64,26 @@ test "the other side is rounded down, about the crop's center" {
 }
 
 test "a full-size output that fits is the answer, even if the crop is a little over the box" {
-  var cropper = photo_in_view()
-  cropper.set_crop(crop_at(2000.25, 1500.25, 1000.5, 800.5))
+  var cropper = large_photo(crop_at(2000.25, 1500.25, 1000.5, 800.5))
   output = cropper.output_in_box(each(pixels(1000, 800), pixels(5000, 5000)))
   expect output == cropper.output() and size_of(output) == (1000, 800)
   expect_corners(output, vec2(1500.0, 1100.0), vec2(2500.0, 1900.0))
 }
 
 test "a side that only fits once it's rounded down can still set the scale" {
-  var cropper = photo_in_view()
-  cropper.set_crop(crop_at(2000.0, 1500.0, 500.9, 2001.0))
+  var cropper = large_photo(crop_at(2000.0, 1500.0, 500.9, 2001.0))
   expect size_of(cropper.output_in_box(pixels(500, 2000))) == (500, 1997)
 }
 
 test "a square stays square in a box of another shape" {
-  var cropper = photo_in_view()
+  var cropper = large_photo()
   cropper.set_aspect(:ratio(1, 1))
   cropper.set_angle(10.0)
   expect size_of(cropper.output_in_box(pixels(800, 600))) == (600, 600)
 }
 
 test "an export during a pinch shows the pinch, which can still be canceled" {
-  var cropper = photo_in_view()
+  var cropper = large_photo()
   cropper.begin_pinch(vec2(750.0, 200.0), vec2(850.0, 200.0))
   cropper.pinch_to(vec2(700.0, 200.0), vec2(900.0, 200.0))
   output = cropper.output_in_box(pixels(1000, 1000))
@@ -97,7 +94,7 @@ test "an export during a pinch shows the pinch, which can still be canceled" {
 }
 
 test "a box that would take a side under the minimum is too small" {
-  var cropper = photo_in_view()
+  var cropper = large_photo()
   expect size_of(cropper.output_in_box(pixels(534, 400))) == (533, 400)
   expect cropper.output_in_box(pixels(533, 400)) fails BoxTooSmall { width: 533, height: 399, .. }
   expect cropper.output_in_box(pixels(200, 200)) fails BoxTooSmall { width: 200, height: 150, .. }

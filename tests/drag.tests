@@ -1,11 +1,11 @@
 import cropframe { BadNumber, Dial, Grip }
 import vectors { vec2 }
-import ./helpers { crop_at, drag_by, is_about, is_near, photo, photo_in_view, photo_with }
+import ./helpers { crop_at, drag_by, is_about, is_near, large_photo, small_photo }
 
 const small = crop_at(200.0, 150.0, 100.0, 100.0)
 
 test "what's dragged follows the pointer, and the rest stays still" {
-  var cropper = photo_with(small, 15.0)
+  var cropper = small_photo(small, 15.0)
   for _ in 0..each(0..4) { cropper.turn(:clockwise) }
   if each(false, true) { cropper.flip(:horizontal) }
   (grip, frame_share) = each((Grip.frame, 1.0), (Grip.picture, 0.0))
@@ -19,7 +19,7 @@ test "what's dragged follows the pointer, and the rest stays still" {
 }
 
 test "a frame slides along a slanted edge, and stops in the corner" {
-  var cropper = photo_with(small, 45.0)
+  var cropper = small_photo(small, 45.0)
   drag_by(edit cropper, :frame, 150.0, 0.0)
   expect is_about(cropper.crop(), crop_at(306.066, 70.711, 100.0, 100.0))
   drag_by(edit cropper, :frame, 1e9, 0.0)
@@ -27,17 +27,17 @@ test "a frame slides along a slanted edge, and stops in the corner" {
 }
 
 test "a move doesn't make the dial's zoom permanent" {
-  var cropper = photo()
+  var cropper = small_photo()
   cropper.set_angle(20.0)
   drag_by(edit cropper, :picture, 10.0, 0.0)
   expect cropper.crop().center.x < 195.0
   cropper.set_angle(0.0)
-  expect cropper.crop() == photo().crop()
+  expect cropper.crop() == small_photo().crop()
 }
 
 test "a drag that comes back or is canceled leaves the intent alone" {
   in_corner = crop_at(50.0, 50.0, 100.0, 100.0)
-  var cropper = photo_with(in_corner, 30.0)
+  var cropper = small_photo(in_corner, 30.0)
   cropper.begin_drag(each(Grip.frame, Grip.picture, Grip.dial(Dial {})), vec2(5.0, 5.0))
   cropper.drag_to(vec2(900.0, 700.0))
   if each(false, true) { cropper.cancel_drag() } else { cropper.drag_to(vec2(5.0, 5.0)) }
@@ -47,7 +47,7 @@ test "a drag that comes back or is canceled leaves the intent alone" {
 }
 
 test "the dial follows the pointer as far as its limit" {
-  var cropper = photo_with(small, 2.0)
+  var cropper = small_photo(small, 2.0)
   cropper.begin_drag(:dial(Dial {}), vec2(100.0, 0.0))
   cropper.drag_to(vec2(140.0, 33.0))
   expect cropper.angle() == 12.0
@@ -56,7 +56,7 @@ test "the dial follows the pointer as far as its limit" {
 }
 
 test "an upright dial that starts past its limit can only come back" {
-  var cropper = photo_with(small, 30.0)
+  var cropper = small_photo(small, 30.0)
   cropper.begin_drag(
     :dial(Dial { degrees_per_x: 0.0, degrees_per_y: 1.0, limit: 10.0 }),
     vec2(0.0, 0.0),
@@ -68,8 +68,7 @@ test "an upright dial that starts past its limit can only come back" {
 }
 
 test "a dial that's let go past its limit can't go back out" {
-  var cropper = photo_in_view()
-  cropper.set_angle(60.0)
+  var cropper = large_photo(degrees: 60.0)
   for right in [-40.0, 100.0] {
     cropper.begin_drag(:dial(Dial {}), vec2(0.0, 0.0))
     cropper.drag_to(vec2(right, 0.0))
@@ -79,7 +78,7 @@ test "a dial that's let go past its limit can't go back out" {
 }
 
 test "a dial with no limit stops at an angle that can be set again" {
-  var cropper = photo_with(small)
+  var cropper = small_photo(small)
   way = each(1.0, -1.0)
   cropper.begin_drag(:dial(Dial { degrees_per_x: 1e15, limit: F64.infinity() }), vec2(0.0, 0.0))
   cropper.drag_to(vec2(10.0 * way, 0.0))
@@ -88,7 +87,7 @@ test "a dial with no limit stops at an angle that can be set again" {
 }
 
 test "a turn in the middle of a drag isn't undone by the next move" {
-  var cropper = photo_with(small)
+  var cropper = small_photo(small)
   cropper.begin_drag(:frame, vec2(0.0, 0.0))
   cropper.turn(:clockwise)
   cropper.drag_to(vec2(50.0, 50.0))
@@ -96,7 +95,7 @@ test "a turn in the middle of a drag isn't undone by the next move" {
 }
 
 test "a bad pointer or dial is refused, and the drag goes on" {
-  var cropper = photo_with(small)
+  var cropper = small_photo(small)
   origin = vec2(0.0, 0.0)
   cropper.begin_drag(:frame, origin)
   expect cropper.drag_to(vec2(F64.nan(), 0.0)) fails BadNumber { .. }

@@ -7,7 +7,7 @@ import ../demo/gestures {
   on_fingers_changed, on_fingers_moved, on_slider, on_wheel, slider_position,
 }
 import ./helpers {
-  crop_at, has_enough_pixels, is_near, middle_half, output_size, photo_in_view, pick, pixels,
+  crop_at, has_enough_pixels, is_near, large_photo, middle_half, output_size, pick, pixels,
   rounds_to, screen, whole_picture,
 }
 
@@ -59,7 +59,7 @@ test "README.md shows the gestures that are tested" {
 }
 
 test "a face stays under two fingers, then the one that's left, and then the wheel" {
-  var cropper = photo_in_view()
+  var cropper = large_photo()
   face = vec2(3200.0, 800.0)
   on_fingers_changed(edit cropper, :landed, [vec2(750.0, 200.0)])
   on_fingers_changed(edit cropper, :landed, [vec2(750.0, 200.0), vec2(850.0, 200.0)])
@@ -75,7 +75,7 @@ test "a face stays under two fingers, then the one that's left, and then the whe
 }
 
 test "the finger left on a handle moves the picture, and a fresh press takes the handle" {
-  var cropper = photo_in_view()
+  var cropper = large_photo()
   pinch(edit cropper, near_middle, [vec2(8.0, 375.0), vec2(992.0, 375.0)])
   on_fingers_changed(edit cropper, :lifted, [vec2(8.0, 375.0)])
   on_fingers_moved(edit cropper, [vec2(300.0, 375.0)])
@@ -89,8 +89,7 @@ test "the finger left on a handle moves the picture, and a fresh press takes the
 }
 
 test "the finger left inside the frame moves the picture, where the view fits the picture" {
-  var cropper = photo_in_view(:picture)
-  cropper.set_crop(middle_half)
+  var cropper = large_photo(middle_half, fit: :picture)
   pinch(edit cropper, near_middle, [vec2(300.0, 375.0), vec2(700.0, 375.0)])
   on_fingers_changed(edit cropper, :lifted, [vec2(300.0, 375.0)])
   on_fingers_moved(edit cropper, [vec2(400.0, 375.0)])
@@ -123,7 +122,7 @@ test "the finger left after any pinch drags the picture, with no jump" (seed: u3
 }
 
 test "a third finger changes nothing until it's one of the oldest two" {
-  var cropper = photo_in_view()
+  var cropper = large_photo()
   (first, second) = (vec2(300.0, 375.0), vec2(700.0, 375.0))
   pinch(edit cropper, near_middle, [first, second])
   expect cropper.crop() == middle_half
@@ -173,7 +172,7 @@ test "twists go as far as 45 degrees or the widest angle, and keep a working out
 }
 
 test "a notch of the wheel zooms in, and moves the slider" {
-  var cropper = photo_in_view()
+  var cropper = large_photo()
   expect slider_position(cropper) == 0.0
   on_wheel(edit cropper, 1.0, vec2(500.0, 375.0))
   expect rounds_to(cropper.crop(), crop_at(2000.0, 1500.0, 3619.35, 2714.51))
@@ -181,7 +180,7 @@ test "a notch of the wheel zooms in, and moves the slider" {
 }
 
 test "a slider's position gives the same size, wherever it was before" {
-  var cropper = photo_in_view()
+  var cropper = large_photo()
   slide(edit cropper, [each(0.0, 0.3, 1.0)])
   (position, size) = each((0.0, (4000, 3000)), (0.5, (1460, 1095)), (1.0, (533, 400)))
   slide(edit cropper, [position])
@@ -192,16 +191,14 @@ test "a slider that's held comes back to the face" {
   positions = [0.0, 1.0, 5.0.ln() / 7.5.ln()]
   crops = [whole_picture, crop_at(3400.0, 500.0, 533.33, 400.0), face_in_corner]
   for index, crop in crops {
-    var cropper = photo_in_view()
-    cropper.set_crop(face_in_corner)
+    var cropper = large_photo(face_in_corner)
     slide(edit cropper, positions[..index + 1])
     expect rounds_to(cropper.crop(), crop)
   }
 }
 
 test "a held slider starts from the edit as it was, but keeps a new view" {
-  var cropper = photo_in_view()
-  cropper.set_crop(face_in_corner)
+  var cropper = large_photo(face_in_corner)
   start = copy cropper
   view = View { area: Rect { ..screen, width: 400.0 }, fit: :picture }
   cropper.set_view(view)
@@ -211,7 +208,7 @@ test "a held slider starts from the edit as it was, but keeps a new view" {
 }
 
 test "a slider's bad position changes nothing" {
-  start = photo_in_view()
+  start = large_photo()
   var cropper = copy start
   on_slider(edit cropper, start, 1.0)
   expect on_slider(edit cropper, start, 0.0 / 0.0) fails BadNumber { .. }
@@ -219,8 +216,7 @@ test "a slider's bad position changes nothing" {
 }
 
 test "letting go of the slider keeps its zoom, and so does each notch of the wheel" {
-  var cropper = photo_in_view()
-  cropper.set_crop(face_in_corner)
+  var cropper = large_photo(face_in_corner)
   var wheeled = copy cropper
   for position in [0.0, 1.0] { slide(edit cropper, [position]) }
   expect rounds_to(cropper.crop(), crop_at(2000.0, 1500.0, 533.33, 400.0))

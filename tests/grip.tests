@@ -1,22 +1,18 @@
 // What a press takes hold of, on frames of every size.
 
-import cropframe { Crop, Cropper, Fit, Grip, Point, Rect, View }
+import cropframe { Grip, Point, Rect }
 import random
 import vectors { vec2 }
-import ./helpers { crop_at, large_photo, pick }
+import ./helpers { crop_at, large_photo, pick, pixels }
 
 // On screen, this runs from (490, 365) to (510, 385).
 const face = crop_at(2000.0, 1500.0, 80.0, 80.0)
 
-fn showing(crop: Crop, fit: Fit) -> Cropper {
-  var cropper = large_photo()
-  cropper.set_view(View { area: Rect { x: 0.0, y: 0.0, width: 1000.0, height: 750.0 }, fit })
-  cropper.set_crop(crop)
-  cropper
-}
+// This lets a frame be smaller on screen than a handle's reach.
+const low_minimum = pixels(40, 40)
 
 test "a small frame is moved by its middle" {
-  var cropper = showing(face, :picture)
+  var cropper = large_photo(face, fit: :picture, minimum: low_minimum)
   press = vec2(500.0, 375.0)
   cropper.begin_drag(cropper.grip_at(press), press)
   cropper.drag_to(vec2(550.0, 375.0))
@@ -24,7 +20,7 @@ test "a small frame is moved by its middle" {
 }
 
 test "a small frame's handles reach a quarter of the way in, and the whole reach out" {
-  cropper = showing(face, :picture)
+  cropper = large_photo(face, fit: :picture, minimum: low_minimum)
   expect cropper.grip_at(vec2(500.0, 375.0)) == :frame
   expect cropper.grip_at(vec2(504.0, 379.0)) == :frame
   expect cropper.grip_at(vec2(505.0, 375.0)) == :handle(:right)
@@ -35,14 +31,14 @@ test "a small frame's handles reach a quarter of the way in, and the whole reach
 }
 
 test "a wide, low frame's left and right keep the whole reach" {
-  cropper = showing(crop_at(2000.0, 1500.0, 2000.0, 80.0), :picture)
+  cropper = large_photo(crop_at(2000.0, 1500.0, 2000.0, 80.0), fit: :picture, minimum: low_minimum)
   expect cropper.grip_at(vec2(263.0, 375.0)) == :frame
   expect cropper.grip_at(vec2(262.0, 375.0)) == :handle(:left)
   expect cropper.grip_at(vec2(262.0, 370.0)) == :handle(:top_left)
 }
 
 test "the middle of a low frame that fills the view takes the picture" {
-  cropper = showing(crop_at(2000.0, 1500.0, 4000.0, 40.0), :frame)
+  cropper = large_photo(crop_at(2000.0, 1500.0, 4000.0, 40.0), fit: :frame, minimum: low_minimum)
   expect cropper.grip_at(vec2(500.0, 375.0)) == :picture
   expect cropper.grip_at(vec2(500.0, 372.0)) == :handle(:top)
 }
@@ -51,7 +47,11 @@ test "the middle of a low frame that fills the view takes the picture" {
 test "a press takes what a plain reading of the rule says" (seed: u32) {
   var rng = random.new(seed)
   size = vec2(F64(rng.between(10, 80)), F64(rng.between(10, 80))) * 4
-  cropper = showing(crop_at(F64(rng.between(500, 3500)), 1000.0, size.x, size.y), :picture)
+  cropper = large_photo(
+    crop_at(F64(rng.between(500, 3500)), 1000.0, size.x, size.y),
+    fit: :picture,
+    minimum: low_minimum,
+  )
   frame = cropper.overlay().frame
   reach = pick(edit rng, [0.0, 3.0, 12.0, 12.0, 44.0])
   for x in presses_across(frame.x, frame.width, reach) {

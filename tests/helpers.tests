@@ -12,28 +12,32 @@ pub fn crop_at(x: F64, y: F64, width: F64, height: F64) -> Crop {
   Crop { center: vec2(x, y), width, height }
 }
 
-// A picture of 400 by 300, with a minimum of 40 by 30.
-pub fn photo() -> Cropper { Cropper(pixels(400, 300), pixels(40, 30)) }
-
-pub fn large_photo() -> Cropper { Cropper(pixels(4000, 3000), pixels(40, 40)) }
+// A picture of 400 by 300, with a minimum of 40 by 30, in a view of the picture's size.
+pub fn small_photo(crop: Crop? = none, degrees: F64? = none) -> Cropper {
+  edited(Cropper(pixels(400, 300), pixels(40, 30)), crop, degrees)
+}
 
 pub const screen = Rect { x: 0.0, y: 0.0, width: 1000.0, height: 750.0 }
 
-// A picture of 4000 by 3000, with a minimum of 400 by 400, on that screen.
-pub fn photo_in_view(fit: Fit = :frame) -> Cropper {
-  var cropper = Cropper(pixels(4000, 3000), pixels(400, 400))
+// A picture of 4000 by 3000, on that screen.
+pub fn large_photo(
+  crop: Crop? = none,
+  degrees: F64? = none,
+  fit: Fit = :frame,
+  minimum: PixelSize = PixelSize { width: 400, height: 400 },
+) -> Cropper {
+  var cropper = Cropper(pixels(4000, 3000), minimum)
   cropper.set_view(View { area: screen, fit })
-  cropper
+  edited(cropper, crop, degrees)
 }
 
 // Two crops of that picture.
 pub const whole_picture = crop_at(2000.0, 1500.0, 4000.0, 3000.0)
 pub const middle_half = crop_at(2000.0, 1500.0, 2000.0, 1500.0)
 
-pub fn photo_with(crop: Crop, degrees: F64 = 0.0) -> Cropper {
-  var cropper = photo()
-  cropper.set_crop(crop)
-  cropper.set_angle(degrees)
+fn edited(take cropper: Cropper, crop: Crop?, degrees: F64?) -> Cropper {
+  if crop is some(intended) { cropper.set_crop(intended) }
+  if degrees is some(angle) { cropper.set_angle(angle) }
   cropper
 }
 

@@ -2,7 +2,7 @@ import cropframe { Aspect, Cropper, Dial, Pixels, TooFewPixels, Transform, ZoomR
 import random { Rng }
 import vectors { vec2 }
 import ./helpers {
-  crop_at, has_enough_pixels, is_near, output_size, photo, photo_with, pick, pixels, rounds_to,
+  crop_at, has_enough_pixels, is_near, output_size, pick, pixels, rounds_to, small_photo,
 }
 
 // Resamples a picture of letters, as an editor would. A slash ends each row.
@@ -49,13 +49,13 @@ test "the dial turns clockwise, even in a mirror" {
 }
 
 test "a level crop falls on whole source pixels" {
-  output = photo_with(crop_at(100.3, 80.9, 50.7, 40.2)).output()
+  output = small_photo(crop_at(100.3, 80.9, 50.7, 40.2)).output()
   expect (output.width, output.height) == (50, 40)
   expect output.to_source == Transform { a: 1.0, b: 0.0, c: 0.0, d: 1.0, e: 75.0, f: 61.0 }
 }
 
 test "a horizon that rises to the right comes out level" {
-  var cropper = photo()
+  var cropper = small_photo()
   cropper.set_angle(0.1.atan().to_degrees())
   from_source = cropper.output().from_source
   expect from_source.apply(vec2(100.0, 110.0)).y
@@ -143,5 +143,5 @@ fn any_minimum(edit rng: Rng, side: Pixels) -> Pixels {
   pick(edit rng, [1, rng.between(1, side), max(1, side - 1), side])
 }
 
-expect photo().widest_angle() == 180.0
+expect small_photo().widest_angle() == 180.0
 expect Cropper(pixels(100, 50), pixels(256, 256)).widest_angle() == 0.0

@@ -1,11 +1,11 @@
 import cropframe { BadNumber, Rect, View }
 import vectors { vec2 }
-import ./helpers { crop_at, is_near, photo, photo_in_view, photo_with }
+import ./helpers { crop_at, is_near, large_photo, small_photo }
 
 const area = Rect { x: 10.0, y: 20.0, width: 800.0, height: 800.0 }
 
 test "the frame fills the view" {
-  var cropper = photo_with(crop_at(100.0, 100.0, 200.0, 100.0))
+  var cropper = small_photo(crop_at(100.0, 100.0, 200.0, 100.0))
   cropper.set_view(View { area })
   overlay = cropper.overlay()
   expect overlay.frame == Rect { x: 10.0, y: 220.0, width: 800.0, height: 400.0 }
@@ -15,7 +15,7 @@ test "the frame fills the view" {
 }
 
 test "the whole picture fills the view" {
-  var cropper = photo_with(crop_at(100.0, 100.0, 200.0, 100.0))
+  var cropper = small_photo(crop_at(100.0, 100.0, 200.0, 100.0))
   cropper.set_view(View { area, fit: :picture })
   expect cropper.overlay().frame == Rect { x: 10.0, y: 220.0, width: 400.0, height: 200.0 }
   cropper.set_angle(20.0)
@@ -25,7 +25,7 @@ test "the whole picture fills the view" {
 }
 
 test "the dial enlarges the picture behind a frame that stays put" {
-  var cropper = photo()
+  var cropper = small_photo()
   cropper.set_angle(10.0)
   overlay = cropper.overlay()
   expect is_near(overlay.handle(:top_left), vec2(0.0, 0.0))
@@ -34,7 +34,7 @@ test "the dial enlarges the picture behind a frame that stays put" {
 }
 
 test "a held handle keeps to the old view, and the new one is fitted when it's let go" {
-  var cropper = photo_in_view()
+  var cropper = large_photo()
   press = vec2(1000.0, 375.0)
   cropper.begin_drag(cropper.grip_at(press), press)
   cropper.drag_to(vec2(900.0, 375.0))
@@ -48,14 +48,14 @@ test "a held handle keeps to the old view, and the new one is fitted when it's l
 }
 
 test "the grid splits the frame evenly" {
-  overlay = photo().overlay()
+  overlay = small_photo().overlay()
   expect overlay.grid(2)
     == [(vec2(200.0, 0.0), vec2(200.0, 300.0)), (vec2(0.0, 150.0), vec2(400.0, 150.0))]
   expect overlay.grid().size == 4 and overlay.grid(each(0, 1)).is_empty()
 }
 
 test "an empty view is refused" {
-  var cropper = photo()
+  var cropper = small_photo()
   expect cropper.set_view(View { area: Rect { ..area, height: 0.0 } }) fails BadNumber { .. }
-  expect cropper.overlay() == photo().overlay()
+  expect cropper.overlay() == small_photo().overlay()
 }

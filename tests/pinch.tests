@@ -3,11 +3,11 @@
 import cropframe { BadNumber, Dial, Fit, Grip, Rect, View }
 import vectors { vec2 }
 import ./helpers {
-  crop_at, is_about, is_near, middle_half, output_size, photo_in_view, screen, whole_picture,
+  crop_at, is_about, is_near, large_photo, middle_half, output_size, screen, whole_picture,
 }
 
 test "a pinch zooms and moves as far as the picture's edge, and comes back exactly" {
-  var cropper = photo_in_view()
+  var cropper = large_photo()
   cropper.begin_pinch(vec2(750.0, 200.0), vec2(850.0, 200.0))
   cropper.pinch_to(vec2(700.0, 200.0), vec2(900.0, 200.0))
   expect cropper.crop() == crop_at(2600.0, 1150.0, 2000.0, 1500.0)
@@ -20,8 +20,7 @@ test "a pinch zooms and moves as far as the picture's edge, and comes back exact
 }
 
 test "the frame stays put during a pinch, and the view is fitted when it ends" {
-  var cropper = photo_in_view(:picture)
-  cropper.set_crop(middle_half)
+  var cropper = large_photo(middle_half, fit: :picture)
   frame = Rect { x: 250.0, y: 187.5, width: 500.0, height: 375.0 }
   expect cropper.overlay().frame == frame
   cropper.begin_pinch(vec2(650.0, 375.0), vec2(750.0, 375.0))
@@ -33,8 +32,7 @@ test "the frame stays put during a pinch, and the view is fitted when it ends" {
 }
 
 test "canceling a pinch goes back to where it took over from a drag" {
-  var cropper = photo_in_view()
-  cropper.set_crop(middle_half)
+  var cropper = large_photo(middle_half)
   cropper.begin_drag(:picture, vec2(500.0, 375.0))
   cropper.drag_to(vec2(600.0, 375.0))
   cropper.begin_pinch(vec2(600.0, 375.0), vec2(800.0, 375.0))
@@ -45,8 +43,7 @@ test "canceling a pinch goes back to where it took over from a drag" {
 }
 
 test "nothing jumps when a pinch takes over from a drag, or a drag from it" {
-  var cropper = photo_in_view(each(Fit.all))
-  cropper.set_crop(middle_half)
+  var cropper = large_photo(middle_half, fit: each(Fit.all))
   grip = each(Grip.frame, Grip.picture, Grip.handle(:top_left), Grip.dial(Dial {}))
   cropper.begin_drag(grip, vec2(500.0, 375.0))
   cropper.drag_to(vec2(600.0, 400.0))
@@ -61,7 +58,7 @@ test "nothing jumps when a pinch takes over from a drag, or a drag from it" {
 }
 
 test "a dial that took over from a pinch keeps the frame in place until it's let go" {
-  var cropper = photo_in_view(:picture)
+  var cropper = large_photo(fit: :picture)
   cropper.begin_pinch(vec2(450.0, 375.0), vec2(550.0, 375.0))
   cropper.pinch_to(vec2(400.0, 375.0), vec2(600.0, 375.0))
   for _ in 0..2 {
@@ -76,7 +73,7 @@ test "a dial that took over from a pinch keeps the frame in place until it's let
 }
 
 test "pinches and resizes can shrink the frame on screen without end" {
-  var cropper = photo_in_view()
+  var cropper = large_photo()
   cropper.set_aspect(each(:free, :ratio(1, 1)))
   for _ in 0..1000 {
     cropper.begin_drag(:handle(:bottom_right), vec2(1000.0, 750.0))
@@ -88,16 +85,14 @@ test "pinches and resizes can shrink the frame on screen without end" {
 }
 
 test "fingers that begin on one spot only move the picture" {
-  var cropper = photo_in_view()
-  cropper.set_crop(middle_half)
+  var cropper = large_photo(middle_half)
   cropper.begin_pinch(vec2(500.0, 375.0), vec2(500.0, 375.0))
   cropper.pinch_to(vec2(500.0, 275.0), vec2(700.0, 475.0))
   expect cropper.crop() == crop_at(1800.0, 1500.0, 2000.0, 1500.0)
 }
 
 test "fingers that meet zoom all the way out, and ones that begin a hair apart all the way in" {
-  var cropper = photo_in_view()
-  cropper.set_crop(middle_half)
+  var cropper = large_photo(middle_half)
   origin = vec2(0.0, 0.0)
   cropper.begin_pinch(origin, vec2(each(1e-9, 1e-200, 5e-324), 0.0))
   cropper.pinch_to(origin, origin)
@@ -107,8 +102,7 @@ test "fingers that meet zoom all the way out, and ones that begin a hair apart a
 }
 
 test "fingers whose distance only changes by rounding don't make the dial's zoom permanent" {
-  var cropper = photo_in_view()
-  cropper.set_angle(20.0)
+  var cropper = large_photo(degrees: 20.0)
   (first, second) = (vec2(400.1, 300.7), vec2(520.3, 390.9))
   step = vec2(3.3, 0.7) * F64(each(1..40))
   cropper.begin_pinch(first, second)
@@ -119,8 +113,7 @@ test "fingers whose distance only changes by rounding don't make the dial's zoom
 }
 
 test "a pinch ignores one pointer's moves, and a drag ignores two's" {
-  var cropper = photo_in_view()
-  cropper.set_crop(middle_half)
+  var cropper = large_photo(middle_half)
   cropper.begin_pinch(vec2(0.0, 0.0), vec2(100.0, 0.0))
   cropper.drag_to(vec2(50.0, 50.0))
   cropper.begin_drag(:picture, vec2(0.0, 0.0))
@@ -129,7 +122,7 @@ test "a pinch ignores one pointer's moves, and a drag ignores two's" {
 }
 
 test "a new view doesn't end a pinch, and a new angle does" {
-  var cropper = photo_in_view()
+  var cropper = large_photo()
   cropper.begin_pinch(vec2(450.0, 375.0), vec2(550.0, 375.0))
   cropper.set_view(View { area: Rect { ..screen, width: 300.0 } })
   cropper.pinch_to(vec2(400.0, 375.0), vec2(600.0, 375.0))
@@ -140,7 +133,7 @@ test "a new view doesn't end a pinch, and a new angle does" {
 }
 
 test "a bad finger is refused, and the pinch goes on" {
-  var cropper = photo_in_view()
+  var cropper = large_photo()
   cropper.begin_pinch(vec2(450.0, 375.0), vec2(550.0, 375.0))
   (good, bad) = (vec2(0.0, 0.0), each(vec2(F64.nan(), 0.0), vec2(0.0, 1.1e15)))
   (first, second) = each((good, bad), (bad, good))

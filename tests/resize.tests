@@ -1,12 +1,12 @@
 import cropframe { Aspect, Cropper, Handle, Pixels, Rect, Transform, View }
 import random
 import vectors { vec2 }
-import ./helpers { crop_at, drag_by, is_about, is_corner, is_near, photo, photo_with, pick, pixels }
+import ./helpers { crop_at, drag_by, is_about, is_corner, is_near, pick, pixels, small_photo }
 
 const small = crop_at(200.0, 150.0, 100.0, 100.0)
 
 test "a handle follows the pointer, and the opposite one stays still" {
-  var cropper = photo_with(small, 15.0)
+  var cropper = small_photo(small, 15.0)
   for _ in 0..each(0..4) { cropper.turn(:clockwise) }
   if each(false, true) { cropper.flip(:horizontal) }
   handle = each(Handle.all)
@@ -21,7 +21,7 @@ test "a handle follows the pointer, and the opposite one stays still" {
 }
 
 test "a corner slides along a slanted edge, to the point nearest the pointer" {
-  var cropper = photo_with(small, 10.0)
+  var cropper = small_photo(small, 10.0)
   before = cropper.overlay()
   cropper.begin_drag(:handle(:top_right), before.handle(:top_right))
   x = each(220.0, 260.0, 300.0)
@@ -30,13 +30,13 @@ test "a corner slides along a slanted edge, to the point nearest the pointer" {
 }
 
 test "an edge stops when one of its corners meets the picture's edge" {
-  var cropper = photo_with(small, 45.0)
+  var cropper = small_photo(small, 45.0)
   drag_by(edit cropper, :handle(:right), 1000.0, 0.0)
   expect is_about(cropper.crop(), crop_at(239.645, 110.355, 212.132, 100.0))
 }
 
 test "a handle stops at the minimum" {
-  var cropper = photo_with(small)
+  var cropper = small_photo(small)
   drag_by(edit cropper, :handle(:bottom_right), -500.0, -500.0)
   expect is_about(cropper.crop(), crop_at(170.0, 115.0, 40.0, 30.0))
 }
@@ -55,7 +55,7 @@ test "a frame that's short of the minimum isn't moved by its handles" {
 }
 
 test "a locked corner keeps the ratio at both limits" {
-  var cropper = photo_with(small)
+  var cropper = small_photo(small)
   cropper.set_aspect(:ratio(1, 1))
   drag_by(edit cropper, :handle(:bottom_right), 900.0, 10.0)
   expect is_about(cropper.crop(), crop_at(250.0, 200.0, 200.0, 200.0))
@@ -64,7 +64,7 @@ test "a locked corner keeps the ratio at both limits" {
 }
 
 test "a locked edge grows away from a side that's blocked" {
-  var cropper = photo_with(crop_at(100.0, 60.0, 100.0, 100.0))
+  var cropper = small_photo(crop_at(100.0, 60.0, 100.0, 100.0))
   cropper.set_aspect(:ratio(1, 1))
   drag_by(edit cropper, :handle(:right), 10.0, 0.0)
   expect is_about(cropper.crop(), crop_at(105.0, 60.0, 110.0, 110.0))
@@ -73,11 +73,11 @@ test "a locked edge grows away from a side that's blocked" {
 }
 
 test "a resize becomes the intent, but a push against a limit doesn't" {
-  var cropper = photo()
+  var cropper = small_photo()
   cropper.set_angle(F64(each(1..30)))
   drag_by(edit cropper, :handle(:top), 0.0, -50.0)
   cropper.set_angle(0.0)
-  expect cropper.crop() == photo().crop()
+  expect cropper.crop() == small_photo().crop()
 
   cropper.set_angle(10.0)
   drag_by(edit cropper, :handle(:top), 0.0, 50.0)
@@ -130,7 +130,7 @@ test "no blocked handle changes the intent, however slight the angle" (seed: u32
 }
 
 test "a press finds a handle, the frame or the picture" {
-  var cropper = photo_with(small)
+  var cropper = small_photo(small)
   expect cropper.grip_at(vec2(200.0, 150.0)) == :picture
   cropper.set_view(View {
     area: Rect { x: 0.0, y: 0.0, width: 400.0, height: 300.0 },

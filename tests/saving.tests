@@ -1,9 +1,7 @@
 import cropframe { Cropper, Flip, Turn }
 import vectors { vec2 }
 import ../demo/saving { SavedEdit, rebuild, save }
-import ./helpers {
-  crop_at, drag_by, is_about, large_photo, output_size, photo_with, pixels, reopened,
-}
+import ./helpers { crop_at, drag_by, is_about, output_size, pixels, reopened, small_photo }
 
 const readme: [u8] = embed "../README.md"
 const recipe: [u8] = embed "../demo/saving.stet"
@@ -13,12 +11,13 @@ test "README.md shows the code that's tested and proved" {
   expect readme.contains(recipe[after_imports..])
 }
 
-fn reopened_photo(cropper: Cropper) -> Cropper {
-  reopened(cropper, pixels(4000, 3000), pixels(40, 40))
-}
+const photo_size = pixels(4000, 3000)
+const photo_minimum = pixels(40, 40)
+
+fn reopened_photo(cropper: Cropper) -> Cropper { reopened(cropper, photo_size, photo_minimum) }
 
 test "a saved edit zooms out again when the dial goes back" {
-  var cropper = large_photo()
+  var cropper = Cropper(photo_size, photo_minimum)
   cropper.set_angle(10.0)
   expect cropper.crop().width.is_near(3288.56, 0.01)
     and cropper.crop().height.is_near(2466.42, 0.01)
@@ -30,7 +29,7 @@ test "a saved edit zooms out again when the dial goes back" {
 }
 
 test "a saved edit that's turned and flipped slides back when the dial goes back" {
-  var cropper = large_photo()
+  var cropper = Cropper(photo_size, photo_minimum)
   cropper.set_crop(crop_at(1000.0, 750.0, 2000.0, 1500.0))
   cropper.turn(:clockwise)
   cropper.flip(:horizontal)
@@ -47,7 +46,7 @@ test "a saved edit that's turned and flipped slides back when the dial goes back
 }
 
 test "a saved edit gets back what a ratio cut off" {
-  var cropper = large_photo()
+  var cropper = Cropper(photo_size, photo_minimum)
   cropper.set_aspect(:ratio(16, 9))
   expect output_size(cropper) == (4000, 2250)
   expect cropper.intended_crop() == crop_at(2000.0, 1500.0, 4000.0, 3000.0)
@@ -58,16 +57,16 @@ test "a saved edit gets back what a ratio cut off" {
 }
 
 test "during a drag, the intended crop is what ending it would keep" {
-  var cropper = large_photo()
+  var cropper = Cropper(photo_size, photo_minimum)
   cropper.begin_drag(:handle(:right), vec2(4000.0, 1500.0))
   cropper.drag_to(vec2(3000.0, 1500.0))
   expect cropper.intended_crop() == crop_at(1500.0, 1500.0, 3000.0, 3000.0)
   cropper.cancel_drag()
-  expect cropper.intended_crop() == large_photo().intended_crop()
+  expect cropper.intended_crop() == Cropper(photo_size, photo_minimum).intended_crop()
 }
 
 test "a saved edit is rebuilt after any turn and flip, even if it was saved with crop()" {
-  var cropper = photo_with(crop_at(150.0, 120.0, 300.0, 240.0), 12.0)
+  var cropper = small_photo(crop_at(150.0, 120.0, 300.0, 240.0), 12.0)
   cropper.set_aspect(each(:free, :ratio(3, 2), :fixed(3, 2)))
   cropper.turn(each(Turn.all))
   cropper.flip(each(Flip.all))
@@ -80,7 +79,7 @@ test "a saved edit is rebuilt after any turn and flip, even if it was saved with
 }
 
 test "a saved edit is rebuilt after a ratio has stretched its intended crop" {
-  var cropper = large_photo()
+  var cropper = Cropper(photo_size, photo_minimum)
   cropper.set_crop(crop_at(2000.0, 1500.0, 1e15, 1e15))
   cropper.set_aspect(:ratio(16, 9))
   cropper.set_aspect(:free)

@@ -1,20 +1,12 @@
 // A handle slides the frame clear of the picture's edges that aren't ahead of it.
 
-import cropframe { Aspect, Crop, Cropper, Handle }
+import cropframe { Cropper, Handle }
 import vectors { vec2 }
 import ./helpers {
-  crop_at, drag_by, is_about, output_size, photo_in_view, pixels, rounds_to, whole_picture,
+  crop_at, drag_by, is_about, large_photo, output_size, pixels, rounds_to, whole_picture,
 }
 
 const against_top = crop_at(2000.0, 450.0, 1200.0, 900.0)
-
-fn tilted(degrees: F64, crop: Crop = against_top, aspect: Aspect = :free) -> Cropper {
-  var cropper = photo_in_view(:picture)
-  cropper.set_aspect(aspect)
-  cropper.set_crop(crop)
-  cropper.set_angle(degrees)
-  cropper
-}
 
 // Drags a handle right and down by so many of the screen's units, and keeps hold of it.
 fn pulled(take cropper: Cropper, handle: Handle, x: F64, y: F64 = 0.0) -> Cropper {
@@ -25,19 +17,24 @@ fn pulled(take cropper: Cropper, handle: Handle, x: F64, y: F64 = 0.0) -> Croppe
 }
 
 test "a slight tilt doesn't freeze a handle" {
-  rightward = pulled(tilted(0.1), each(Handle.right, Handle.bottom_right), 200.0)
+  rightward = pulled(
+    large_photo(against_top, 0.1, fit: :picture),
+    each(Handle.right, Handle.bottom_right),
+    200.0,
+  )
   expect rounds_to(rightward.crop(), crop_at(2400.93, 451.75, 2001.86, 900.0))
-  leftward = pulled(tilted(-0.1), :left, -200.0)
+  leftward = pulled(large_photo(against_top, -0.1, fit: :picture), :left, -200.0)
   expect rounds_to(leftward.crop(), crop_at(1599.07, 451.75, 2001.86, 900.0))
 }
 
 test "a frame doesn't run along the edge ahead" {
-  cropper = pulled(tilted(0.1), :right, each(500.0, 5000.0))
+  cropper = pulled(large_photo(against_top, 0.1, fit: :picture), :right, each(500.0, 5000.0))
   expect rounds_to(cropper.crop(), crop_at(2699.61, 452.27, 2599.21, 900.0))
 }
 
 test "a frame slides under a ratio too" {
-  cropper = tilted(0.1, aspect: :ratio(4, 3))
+  var cropper = large_photo(against_top, 0.1, fit: :picture)
+  cropper.set_aspect(:ratio(4, 3))
   by_edge = pulled(cropper, :right, 200.0)
   expect rounds_to(by_edge.crop(), crop_at(2401.46, 752.44, 2001.86, 1501.40))
   by_corner = pulled(cropper, :bottom_right, 200.0)
@@ -45,7 +42,7 @@ test "a frame slides under a ratio too" {
 }
 
 test "a frame slides along the side that's opposite the handle" {
-  cropper = tilted(10.0)
+  cropper = large_photo(against_top, 10.0, fit: :picture)
   by_edge = pulled(cropper, :right, 200.0)
   expect rounds_to(by_edge.crop(), crop_at(2508.94, 631.84, 2173.07, 900.0))
   expect by_edge.overlay().frame.x.is_near(cropper.overlay().frame.x, 1e-9)
@@ -54,15 +51,18 @@ test "a frame slides along the side that's opposite the handle" {
 }
 
 test "a frame never slides to clear an edge that's ahead" {
-  by_corner = pulled(tilted(10.0), :top_right, 200.0)
+  by_corner = pulled(large_photo(against_top, 10.0, fit: :picture), :top_right, 200.0)
   expect rounds_to(by_corner.crop(), crop_at(2479.14, 547.35, 2143.73, 733.60))
-  expect pulled(tilted(45.0), :right, 200.0).intended_crop() == against_top
+  expect pulled(large_photo(against_top, 45.0, fit: :picture), :right, 200.0).intended_crop()
+    == against_top
 }
 
 test "a side has two edges ahead only within a ten-billionth of 45 degrees" {
-  blocked = pulled(tilted(45.0 + each(-9e-11, 9e-11)), :right, 200.0)
+  blocked =
+    pulled(large_photo(against_top, 45.0 + each(-9e-11, 9e-11), fit: :picture), :right, 200.0)
   expect blocked.intended_crop() == against_top
-  expect pulled(tilted(45.0 - 11e-11), :right, 200.0).crop().width > 2000.0
+  expect pulled(large_photo(against_top, 45.0 - 11e-11, fit: :picture), :right, 200.0).crop().width
+    > 2000.0
 }
 
 test "a push at the edge ahead leaves the intent alone, just where a slide would begin" {
@@ -80,17 +80,19 @@ test "a push at the edge ahead leaves the intent alone, just where a slide would
 }
 
 test "a frame slides until it meets the far edge too" {
-  tall = pulled(tilted(10.0, crop_at(2000.0, 0.0, 1200.0, 2750.0)), :right, 200.0)
+  tall =
+    pulled(large_photo(crop_at(2000.0, 0.0, 1200.0, 2750.0), 10.0, fit: :picture), :right, 200.0)
   expect rounds_to(tall.crop(), crop_at(2251.20, 1500.0, 1680.29, 2750.0))
 
-  var whole = pulled(tilted(10.0, whole_picture), :right, 200.0)
+  var whole = pulled(large_photo(whole_picture, 10.0, fit: :picture), :right, 200.0)
   expect whole.intended_crop() == whole_picture
   whole.set_angle(0.0)
   expect output_size(whole) == (4000, 3000)
 }
 
 test "under a ratio, a picture's corner can block an edge handle, as README.md warns" {
-  cropper = tilted(-0.1, crop_at(600.0, 450.0, 1200.0, 900.0), :ratio(4, 3))
+  var cropper = large_photo(crop_at(600.0, 450.0, 1200.0, 900.0), -0.1, fit: :picture)
+  cropper.set_aspect(:ratio(4, 3))
   blocked = pulled(cropper, :right, 200.0)
   expect blocked.crop() == cropper.crop() and blocked.intended_crop() == cropper.intended_crop()
 
@@ -100,7 +102,7 @@ test "under a ratio, a picture's corner can block an edge handle, as README.md w
 }
 
 test "either corner of a side trades height for width, where the dial has wedged the frame" {
-  cropper = tilted(3.0, whole_picture)
+  cropper = large_photo(whole_picture, 3.0, fit: :picture)
   expect rounds_to(cropper.crop(), crop_at(2000.0, 1500.0, 3743.88, 2807.91))
 
   (corner, down) = each((Handle.bottom_right, 20.0), (Handle.top_right, -20.0))

@@ -3,7 +3,7 @@
 import cropframe { BadNumber, Cropper, Fit, Point, Twist }
 import vectors { vec2 }
 import ./helpers {
-  crop_at, is_about, is_near, middle_half, output_size, photo_in_view, whole_picture,
+  crop_at, is_about, is_near, large_photo, middle_half, output_size, whole_picture,
 }
 
 const unlimited = Twist { limit: F64.infinity(), slack: 0.0 }
@@ -16,23 +16,22 @@ fn turn_fingers(edit cropper: Cropper, twist: Twist?) {
 
 // One finger stays at the screen's origin, and the other goes `from` one place `to` another.
 fn angle_after(from: Point, to: Point, twist: Twist = unlimited, start: F64 = 0.0) -> F64 {
-  var cropper = photo_in_view()
-  cropper.set_angle(start)
+  var cropper = large_photo(degrees: start)
   cropper.begin_pinch(vec2(0.0, 0.0), from, twist)
   cropper.pinch_to(vec2(0.0, 0.0), to)
   cropper.angle()
 }
 
 test "a turn changes nothing if no twist is asked for, or it's within the slack" {
-  var cropper = photo_in_view()
+  var cropper = large_photo()
   twist = Twist { limit: 45.0, slack: each(20.0, F64.infinity()) }
   turn_fingers(edit cropper, if each(false, true) { twist } else { none })
   expect cropper.angle() == 0.0 and cropper.intended_crop() == whole_picture
-  expect cropper.overlay() == photo_in_view().overlay()
+  expect cropper.overlay() == large_photo().overlay()
 }
 
 test "a twist stops at its limit" {
-  var cropper = photo_in_view()
+  var cropper = large_photo()
   turn_fingers(edit cropper, Twist { limit: 10.0, slack: 5.0 })
   expect cropper.angle() == 10.0
 }
@@ -44,7 +43,7 @@ test "a twist that starts past its limit can only come back" {
 }
 
 test "only the turn beyond the slack counts, and dialing back undoes the zoom that it forced" {
-  var cropper = photo_in_view()
+  var cropper = large_photo()
   turn_fingers(edit cropper, Twist { limit: 45.0, slack: 5.0 })
   expect cropper.angle().is_near(11.26, 1e-3)
   expect cropper.crop().width.is_near(3222.94, 0.01) and cropper.crop().height.is_near(2417.2, 0.01)
@@ -54,7 +53,7 @@ test "only the turn beyond the slack counts, and dialing back undoes the zoom th
 }
 
 test "a twist that slides the crop leaves the intended center alone" {
-  var cropper = photo_in_view()
+  var cropper = large_photo()
   in_corner = crop_at(500.0, 500.0, 1000.0, 1000.0)
   cropper.set_crop(in_corner)
   turn_fingers(edit cropper, unlimited)
@@ -62,16 +61,14 @@ test "a twist that slides the crop leaves the intended center alone" {
 }
 
 test "a zoom is remembered as it was before the twist" {
-  var cropper = photo_in_view()
-  cropper.set_crop(middle_half)
+  var cropper = large_photo(middle_half)
   cropper.begin_pinch(vec2(375.0, 375.0), vec2(625.0, 375.0), unlimited)
   cropper.pinch_to(vec2(476.0, 368.0), vec2(524.0, 382.0))
   expect cropper.crop().width < 3001.0 and is_about(cropper.intended_crop(), whole_picture)
 }
 
 test "a mirrored picture turns the way that the fingers do" {
-  var cropper = photo_in_view()
-  cropper.set_crop(middle_half)
+  var cropper = large_photo(middle_half)
   cropper.flip(:horizontal)
   cropper.begin_pinch(vec2(575.0, 375.0), vec2(825.0, 375.0), Twist { limit: 45.0, slack: 0.0 })
   cropper.pinch_to(vec2(460.0, 305.0), vec2(940.0, 445.0))
@@ -97,8 +94,7 @@ test "fingers that begin on one spot, or meet, don't twist" {
 }
 
 test "a frame whose shape a twist changes is centered where it was, and as large as fits" {
-  var cropper = photo_in_view(each(Fit.all))
-  cropper.set_crop(crop_at(2000.0, 1500.0, 400.0, 3000.0))
+  var cropper = large_photo(crop_at(2000.0, 1500.0, 400.0, 3000.0), fit: each(Fit.all))
   cropper.begin_pinch(vec2(400.0, 375.0), vec2(600.0, 375.0), Twist { limit: 5.0, slack: 0.0 })
   cropper.pinch_to(vec2(500.0, 275.0), vec2(500.0, 475.0))
   crop = cropper.crop()
@@ -109,7 +105,7 @@ test "a frame whose shape a twist changes is centered where it was, and as large
 }
 
 test "a bad limit or slack is refused, and the pinch goes on" {
-  var cropper = photo_in_view()
+  var cropper = large_photo()
   turn_fingers(edit cropper, unlimited)
   bad = each(-1.0, -F64.infinity(), F64.nan())
   twist = each(Twist { limit: bad, slack: 0.0 }, Twist { limit: 45.0, slack: bad })
