@@ -1,7 +1,7 @@
 import cropframe { Aspect, BadNumber, Cropper, Dial, Handle }
 import random
 import vectors { vec2 }
-import ./helpers { crop_at, drag_by, is_about, is_near, pick, pixels, small_photo }
+import ./helpers { crop_at, drag_in_source_pixels, is_about, is_near, pick, pixels, small_photo }
 
 expect small_photo().crop() == crop_at(200.0, 150.0, 400.0, 300.0)
 
@@ -50,8 +50,8 @@ test "it makes no difference that the dial came back in steps" (seed: u32) {
     expect_same_output(stepped, direct)
 
     handle = pick(edit rng, Handle.all)
-    drag_by(edit stepped, :handle(handle), 50.0 * handle.side.x, 50.0 * handle.side.y)
-    drag_by(edit direct, :handle(handle), 50.0 * handle.side.x, 50.0 * handle.side.y)
+    drag_in_source_pixels(edit stepped, :handle(handle), 50.0 * handle.side.x, 50.0 * handle.side.y)
+    drag_in_source_pixels(edit direct, :handle(handle), 50.0 * handle.side.x, 50.0 * handle.side.y)
     expect_same_output(stepped, direct)
   }
 }

@@ -1,10 +1,8 @@
 import cropframe { Aspect, BoxTooSmall, Cropper, Output, Point, TooFewPixels }
 import vectors { vec2 }
-import ./helpers { crop_at, is_near, large_photo, output_size, pixels, whole_picture }
+import ./helpers { crop_at, is_near, large_photo, output_size, pixels, size_of, whole_picture }
 
-const slide = pixels(1920, 1080)
-
-fn size_of(output: Output) -> (Int, Int) { (output.width, output.height) }
+const full_hd = pixels(1920, 1080)
 
 // Checks where two opposite corners are in the source, by both maps.
 fn expect_corners(output: Output, top_left: Point, bottom_right: Point) {
@@ -17,7 +15,7 @@ fn expect_corners(output: Output, top_left: Point, bottom_right: Point) {
 
 test "a crop is scaled down until it just fits the box" {
   cropper = large_photo()
-  for (box, size) in [(pixels(2048, 2048), (2048, 1536)), (slide, (1440, 1080))] {
+  for (box, size) in [(pixels(2048, 2048), (2048, 1536)), (full_hd, (1440, 1080))] {
     output = cropper.output_in_box(box)
     expect size_of(output) == size
     expect_corners(output, vec2(0.0, 0.0), vec2(4000.0, 3000.0))
@@ -26,17 +24,17 @@ test "a crop is scaled down until it just fits the box" {
   expect output_size(cropper) == (4000, 3000)
 }
 
-test "a 16:9 crop fills a slide at every angle" {
+test "a 16:9 crop fills a full HD box at every angle" {
   var cropper = large_photo()
   cropper.set_aspect(:ratio(16, 9))
   for tenths in -450..=450 {
     cropper.set_angle(F64(tenths) / 10.0)
-    expect size_of(cropper.output_in_box(slide)) == (1920, 1080)
+    expect size_of(cropper.output_in_box(full_hd)) == (1920, 1080)
   }
 
   cropper.set_angle(3.5)
   expect output_size(cropper) == (3874, 2179)
-  to_source = cropper.output_in_box(slide).to_source
+  to_source = cropper.output_in_box(full_hd).to_source
   expect (to_source.apply(vec2(0.0, 0.0)) - vec2(0.0, 530.67)).length() <= 0.005
   expect (to_source.apply(vec2(1920.0, 1080.0)) - vec2(4000.0, 2469.33)).length() <= 0.005
 }
@@ -44,12 +42,12 @@ test "a 16:9 crop fills a slide at every angle" {
 test "the box doesn't turn or flip with the picture" {
   var cropper = large_photo()
   cropper.turn(:clockwise)
-  turned = cropper.output_in_box(slide)
+  turned = cropper.output_in_box(full_hd)
   expect size_of(turned) == (810, 1080)
   expect_corners(turned, vec2(0.0, 3000.0), vec2(4000.0, 0.0))
 
   cropper.flip(:horizontal)
-  flipped = cropper.output_in_box(slide)
+  flipped = cropper.output_in_box(full_hd)
   expect size_of(flipped) == (810, 1080)
   expect_corners(flipped, vec2(0.0, 0.0), vec2(4000.0, 3000.0))
   expect is_near(flipped.to_source.apply(vec2(810.0, 0.0)), vec2(0.0, 3000.0))
@@ -119,7 +117,7 @@ test "a box that's just the minimum is filled by a crop of that shape" {
 test "the box isn't blamed for a crop with too few pixels" {
   var cropper = Cropper(pixels(300, 300), pixels(256, 256))
   cropper.set_angle(45.0)
-  box = each(pixels(100, 100), pixels(256, 256), slide)
+  box = each(pixels(100, 100), pixels(256, 256), full_hd)
   expect cropper.output_in_box(box) fails TooFewPixels { width: 212, height: 212, .. }
 }
 

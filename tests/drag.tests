@@ -1,6 +1,6 @@
 import cropframe { BadNumber, Dial, Grip }
 import vectors { vec2 }
-import ./helpers { crop_at, drag_by, is_about, is_near, large_photo, small_photo }
+import ./helpers { crop_at, drag_in_source_pixels, is_about, is_near, large_photo, small_photo }
 
 const small = crop_at(200.0, 150.0, 100.0, 100.0)
 
@@ -20,16 +20,16 @@ test "what's dragged follows the pointer, and the rest stays still" {
 
 test "a frame slides along a slanted edge, and stops in the corner" {
   var cropper = small_photo(small, 45.0)
-  drag_by(edit cropper, :frame, 150.0, 0.0)
+  drag_in_source_pixels(edit cropper, :frame, 150.0, 0.0)
   expect is_about(cropper.crop(), crop_at(306.066, 70.711, 100.0, 100.0))
-  drag_by(edit cropper, :frame, 1e9, 0.0)
+  drag_in_source_pixels(edit cropper, :frame, 1e9, 0.0)
   expect is_about(cropper.crop(), crop_at(329.289, 70.711, 100.0, 100.0))
 }
 
 test "a move doesn't make the dial's zoom permanent" {
   var cropper = small_photo()
   cropper.set_angle(20.0)
-  drag_by(edit cropper, :picture, 10.0, 0.0)
+  drag_in_source_pixels(edit cropper, :picture, 10.0, 0.0)
   expect cropper.crop().center.x < 195.0
   cropper.set_angle(0.0)
   expect cropper.crop() == small_photo().crop()

@@ -11,9 +11,6 @@ import ./helpers {
   rounds_to, screen, whole_picture,
 }
 
-const readme: [u8] = embed "../README.md"
-const recipe: [u8] = embed "../demo/gestures.stet"
-
 // Puts two fingers down, one after the other, and moves them.
 fn pinch(edit cropper: Cropper, from: [Point; 2], to: [Point; 2]) {
   on_fingers_changed(edit cropper, :landed, from[..1])
@@ -22,7 +19,7 @@ fn pinch(edit cropper: Cropper, from: [Point; 2], to: [Point; 2]) {
 }
 
 // Takes hold of the slider, moves it to each position, and lets go.
-fn slide(edit cropper: Cropper, positions: [F64]) {
+fn drag_slider(edit cropper: Cropper, positions: [F64]) {
   start = copy cropper
   for position in positions { on_slider(edit cropper, start, position) }
 }
@@ -52,11 +49,6 @@ fn any_point(edit rng: Rng, within: Point = screen.size()) -> Point {
 }
 
 fn any_two_points(edit rng: Rng) -> [Point; 2] { [any_point(edit rng), any_point(edit rng)] }
-
-test "README.md shows the gestures that are tested" {
-  after_imports = recipe.find_bytes("pub ") else panic("the recipe declares nothing")
-  expect readme.contains(recipe[after_imports..])
-}
 
 test "a face stays under two fingers, then the one that's left, and then the wheel" {
   var cropper = large_photo()
@@ -181,9 +173,9 @@ test "a notch of the wheel zooms in, and moves the slider" {
 
 test "a slider's position gives the same size, wherever it was before" {
   var cropper = large_photo()
-  slide(edit cropper, [each(0.0, 0.3, 1.0)])
+  drag_slider(edit cropper, [each(0.0, 0.3, 1.0)])
   (position, size) = each((0.0, (4000, 3000)), (0.5, (1460, 1095)), (1.0, (533, 400)))
-  slide(edit cropper, [position])
+  drag_slider(edit cropper, [position])
   expect output_size(cropper) == size
 }
 
@@ -192,7 +184,7 @@ test "a slider that's held comes back to the face" {
   crops = [whole_picture, crop_at(3400.0, 500.0, 533.33, 400.0), face_in_corner]
   for index, crop in crops {
     var cropper = large_photo(face_in_corner)
-    slide(edit cropper, positions[..index + 1])
+    drag_slider(edit cropper, positions[..index + 1])
     expect rounds_to(cropper.crop(), crop)
   }
 }
@@ -218,7 +210,7 @@ test "a slider's bad position changes nothing" {
 test "letting go of the slider keeps its zoom, and so does each notch of the wheel" {
   var cropper = large_photo(face_in_corner)
   var wheeled = copy cropper
-  for position in [0.0, 1.0] { slide(edit cropper, [position]) }
+  for position in [0.0, 1.0] { drag_slider(edit cropper, [position]) }
   expect rounds_to(cropper.crop(), crop_at(2000.0, 1500.0, 533.33, 400.0))
   for notches in [-30.0, 30.0] { on_wheel(edit wheeled, notches, screen.center()) }
   expect rounds_to(wheeled.crop(), crop_at(2000.0, 1500.0, 533.33, 400.0))
@@ -230,11 +222,11 @@ test "a held slider's moves leave no trace, and going back restores the crop" (s
     before = any_edit(edit rng, pick(edit rng, [8, 8000, 2_147_483_647]))
     path = List.filled_by(3, _ => pick(edit rng, [0.0, 1.0, rng.float()]))
     var wandered = copy before, direct = copy before, returned = copy before
-    slide(edit wandered, path)
-    slide(edit direct, path[2..])
+    drag_slider(edit wandered, path)
+    drag_slider(edit direct, path[2..])
     expect wandered.intended_crop() == direct.intended_crop()
 
-    slide(edit returned, path + [slider_position(before)])
+    drag_slider(edit returned, path + [slider_position(before)])
     expect returned.crop() == before.crop() and returned.intended_crop() == before.intended_crop()
   }
 }

@@ -1,4 +1,4 @@
-import cropframe { Crop, Cropper, Fit, Grip, PixelSize, Pixels, Point, Rect, View }
+import cropframe { Crop, Cropper, Fit, Grip, Output, PixelSize, Pixels, Point, Rect, View }
 import json
 import random { Rng }
 import vectors { vec2 }
@@ -41,10 +41,15 @@ fn edited(take cropper: Cropper, crop: Crop?, degrees: F64?) -> Cropper {
   cropper
 }
 
-// Makes a whole drag, right and down the screen by so many of the source's pixels.
-pub fn drag_by(edit cropper: Cropper, grip: Grip, x: F64, y: F64) {
-  cropper.begin_drag(grip, vec2(0.0, 0.0))
-  cropper.drag_to(vec2(x, y) * cropper.overlay().scale)
+// Moves the pointer by an offset on screen, and keeps it down.
+pub fn press_and_move(edit cropper: Cropper, grip: Grip, press: Point, offset: Point) {
+  cropper.begin_drag(grip, press)
+  cropper.drag_to(press + offset)
+}
+
+// Makes a whole drag, right and down the screen by so many of the source's pixels, and lets go.
+pub fn drag_in_source_pixels(edit cropper: Cropper, grip: Grip, x: F64, y: F64) {
+  press_and_move(edit cropper, grip, vec2(0.0, 0.0), vec2(x, y) * cropper.overlay().scale)
   cropper.end_drag()
 }
 
@@ -53,14 +58,15 @@ pub fn reopened(cropper: Cropper, picture: PixelSize, minimum: PixelSize) -> Cro
   rebuild(json.decode<SavedEdit>(json.encode(save(cropper, picture, minimum))))
 }
 
-pub fn output_size(cropper: Cropper) -> (Int, Int) {
-  (cropper.output().width, cropper.output().height)
+pub fn size_of(output: Output) -> (Int, Int) { (output.width, output.height) }
+
+pub fn output_size(cropper: Cropper) -> (Int, Int) { size_of(cropper.output()) }
+
+pub fn full_size_output(cropper: Cropper) -> Output? {
+  cropper.output() catch _ { return none }
 }
 
-pub fn has_enough_pixels(cropper: Cropper) -> Bool {
-  _ = cropper.output() catch _ { return false }
-  true
-}
+pub fn has_enough_pixels(cropper: Cropper) -> Bool { full_size_output(cropper) is not none }
 
 pub fn is_near(a: Point, b: Point) -> Bool { (a - b).length() <= 1e-3 }
 

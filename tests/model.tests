@@ -7,7 +7,9 @@ import cropframe {
 }
 import random { Rng }
 import vectors { vec2 }
-import ./helpers { crop_at, is_about, is_ahead, is_corner, pick, pixels, ways_to_slide }
+import ./helpers {
+  crop_at, is_about, is_ahead, is_corner, pick, pixels, press_and_move, ways_to_slide,
+}
 
 data Frame { center: Point, size: Point }
 
@@ -28,8 +30,8 @@ test "a moved frame goes to the allowed place that's nearest the pointer" (seed:
   for _ in 0..5 {
     (cropper, scene) = any_editor(edit rng, pick(edit rng, [Aspect.free, Aspect.ratio(3, 2)]))
     offset = any_offset(edit rng)
-    expect_same(dragged(cropper, :frame, offset), scene.moved(offset))
-    expect_same(dragged(cropper, :picture, offset), scene.moved(-offset))
+    expect_same(frame_after_drag(cropper, :frame, offset), scene.moved(offset))
+    expect_same(frame_after_drag(cropper, :picture, offset), scene.moved(-offset))
   }
 }
 
@@ -44,7 +46,7 @@ test "a free corner goes to the nearest allowed place, and an edge as far as all
       scene.with_growth(handle.side, offset * handle.side)
     }
 
-    expect_same(dragged(cropper, :handle(handle), offset), expected)
+    expect_same(frame_after_drag(cropper, :handle(handle), offset), expected)
   }
 }
 
@@ -55,7 +57,7 @@ test "a locked handle goes toward the size asked for, as far as is allowed" (see
     for handle in Handle.all {
       offset = any_offset(edit rng)
       expected = scene.with_locked_handle(handle.side, offset)
-      expect_same(dragged(cropper, :handle(handle), offset), expected)
+      expect_same(frame_after_drag(cropper, :handle(handle), offset), expected)
     }
   }
 }
@@ -67,7 +69,7 @@ test "the frame never jumps as a handle is dragged" (seed: u32) {
     step = any_offset(edit rng) / 100
     var last = scene.frame
     for count in 1..=100 {
-      frame = dragged(cropper, :handle(handle), step * F64(count))
+      frame = frame_after_drag(cropper, :handle(handle), step * F64(count))
       expect (frame.size - last.size).max_abs_component() <= step.length() + tolerance
       expect (frame.center - last.center).max_abs_component() <= 1.5 * step.length() + tolerance
       last = frame
@@ -202,12 +204,11 @@ fn any_offset(edit rng: Rng) -> Point {
   (vec2(rng.float(), rng.float()) * 2 - 1) * pick(edit rng, [30.0, 300.0, 1000.0])
 }
 
-// Returns where the drag leaves the crop, on the screen as it was before.
-fn dragged(take cropper: Cropper, grip: Grip, offset: Point) -> Frame {
+// Drags by an offset on screen, and lets go. Returns where the crop is on the screen as it was
+// before.
+fn frame_after_drag(take cropper: Cropper, grip: Grip, offset: Point) -> Frame {
   before = cropper.overlay()
-  press = vec2(200.0, 100.0)
-  cropper.begin_drag(grip, press)
-  cropper.drag_to(press + offset)
+  press_and_move(edit cropper, grip, vec2(200.0, 100.0), offset)
   cropper.end_drag()
   crop = cropper.crop()
   size = vec2(crop.width, crop.height) * before.scale

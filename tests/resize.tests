@@ -1,7 +1,9 @@
 import cropframe { Aspect, Cropper, Handle, Pixels, Rect, Transform, View }
 import random
 import vectors { vec2 }
-import ./helpers { crop_at, drag_by, is_about, is_corner, is_near, pick, pixels, small_photo }
+import ./helpers {
+  crop_at, drag_in_source_pixels, is_about, is_corner, is_near, pick, pixels, small_photo,
+}
 
 const small = crop_at(200.0, 150.0, 100.0, 100.0)
 
@@ -31,56 +33,56 @@ test "a corner slides along a slanted edge, to the point nearest the pointer" {
 
 test "an edge stops when one of its corners meets the picture's edge" {
   var cropper = small_photo(small, 45.0)
-  drag_by(edit cropper, :handle(:right), 1000.0, 0.0)
+  drag_in_source_pixels(edit cropper, :handle(:right), 1000.0, 0.0)
   expect is_about(cropper.crop(), crop_at(239.645, 110.355, 212.132, 100.0))
 }
 
 test "a handle stops at the minimum" {
   var cropper = small_photo(small)
-  drag_by(edit cropper, :handle(:bottom_right), -500.0, -500.0)
+  drag_in_source_pixels(edit cropper, :handle(:bottom_right), -500.0, -500.0)
   expect is_about(cropper.crop(), crop_at(170.0, 115.0, 40.0, 30.0))
 }
 
 test "a corner still slides when the picture is just as high as the minimum" {
   width: Pixels = each(700..760)
   var cropper = Cropper(pixels(width, 300), pixels(41, 300))
-  drag_by(edit cropper, :handle(:bottom_right), -100.0, each(-7.0, 7.0))
+  drag_in_source_pixels(edit cropper, :handle(:bottom_right), -100.0, each(-7.0, 7.0))
   expect cropper.output().width == width - 100
 }
 
 test "a frame that's short of the minimum isn't moved by its handles" {
   var cropper = Cropper(pixels(200, 100), pixels(256, 256))
-  drag_by(edit cropper, :handle(each(Handle.all)), 30.0, 0.0)
+  drag_in_source_pixels(edit cropper, :handle(each(Handle.all)), 30.0, 0.0)
   expect cropper.crop() == crop_at(100.0, 50.0, 100.0, 100.0)
 }
 
 test "a locked corner keeps the ratio at both limits" {
   var cropper = small_photo(small)
   cropper.set_aspect(:ratio(1, 1))
-  drag_by(edit cropper, :handle(:bottom_right), 900.0, 10.0)
+  drag_in_source_pixels(edit cropper, :handle(:bottom_right), 900.0, 10.0)
   expect is_about(cropper.crop(), crop_at(250.0, 200.0, 200.0, 200.0))
-  drag_by(edit cropper, :handle(:bottom_right), -900.0, 10.0)
+  drag_in_source_pixels(edit cropper, :handle(:bottom_right), -900.0, 10.0)
   expect is_about(cropper.crop(), crop_at(170.0, 120.0, 40.0, 40.0))
 }
 
 test "a locked edge grows away from a side that's blocked" {
   var cropper = small_photo(crop_at(100.0, 60.0, 100.0, 100.0))
   cropper.set_aspect(:ratio(1, 1))
-  drag_by(edit cropper, :handle(:right), 10.0, 0.0)
+  drag_in_source_pixels(edit cropper, :handle(:right), 10.0, 0.0)
   expect is_about(cropper.crop(), crop_at(105.0, 60.0, 110.0, 110.0))
-  drag_by(edit cropper, :handle(:right), 90.0, 0.0)
+  drag_in_source_pixels(edit cropper, :handle(:right), 90.0, 0.0)
   expect is_about(cropper.crop(), crop_at(150.0, 100.0, 200.0, 200.0))
 }
 
 test "a resize becomes the intent, but a push against a limit doesn't" {
   var cropper = small_photo()
   cropper.set_angle(F64(each(1..30)))
-  drag_by(edit cropper, :handle(:top), 0.0, -50.0)
+  drag_in_source_pixels(edit cropper, :handle(:top), 0.0, -50.0)
   cropper.set_angle(0.0)
   expect cropper.crop() == small_photo().crop()
 
   cropper.set_angle(10.0)
-  drag_by(edit cropper, :handle(:top), 0.0, 50.0)
+  drag_in_source_pixels(edit cropper, :handle(:top), 0.0, 50.0)
   chosen = cropper.crop()
   cropper.set_angle(0.0)
   expect is_about(cropper.crop(), chosen)
@@ -90,7 +92,7 @@ test "a push against a limit leaves the intent alone at a very slight angle" {
   var cropper = Cropper(pixels(each(4000..4050), 3000))
   whole = cropper.crop()
   cropper.set_angle(0.001)
-  drag_by(edit cropper, :handle(:right), 50.0, 0.0)
+  drag_in_source_pixels(edit cropper, :handle(:right), 50.0, 0.0)
   cropper.set_angle(0.0)
   expect cropper.crop() == whole
 }
@@ -120,7 +122,7 @@ test "no blocked handle changes the intent, however slight the angle" (seed: u32
       push = handle.side * 50
         * if can_trade and is_corner(handle.side) { wedged } else { vec2(1.0, 1.0) }
       var pushed = copy cropper
-      drag_by(edit pushed, :handle(handle), push.x, push.y)
+      drag_in_source_pixels(edit pushed, :handle(handle), push.x, push.y)
       pushed.set_angle(0.0)
       var left_alone = copy cropper
       left_alone.set_angle(0.0)

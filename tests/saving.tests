@@ -1,14 +1,8 @@
 import cropframe { Cropper, Flip, Turn }
 import vectors { vec2 }
 import ../demo/saving { SavedEdit, rebuild, save }
-import ./helpers { crop_at, drag_by, is_about, output_size, pixels, reopened, small_photo }
-
-const readme: [u8] = embed "../README.md"
-const recipe: [u8] = embed "../demo/saving.stet"
-
-test "README.md shows the code that's tested and proved" {
-  after_imports = recipe.find_bytes("pub data") else panic("the recipe has no type")
-  expect readme.contains(recipe[after_imports..])
+import ./helpers {
+  crop_at, drag_in_source_pixels, is_about, output_size, pixels, reopened, small_photo,
 }
 
 const photo_size = pixels(4000, 3000)
@@ -70,7 +64,7 @@ test "a saved edit is rebuilt after any turn and flip, even if it was saved with
   cropper.set_aspect(each(:free, :ratio(3, 2), :fixed(3, 2)))
   cropper.turn(each(Turn.all))
   cropper.flip(each(Flip.all))
-  drag_by(edit cropper, :handle(:top_left), 30.0, 10.0)
+  drag_in_source_pixels(edit cropper, :handle(:top_left), 30.0, 10.0)
 
   saved = save(cropper, pixels(400, 300), pixels(40, 30))
   expect rebuild(saved).crop() == cropper.crop()

@@ -7,7 +7,10 @@ import cropframe {
 }
 import random { Rng }
 import vectors { vec2 }
-import ./helpers { crop_at, is_ahead, is_corner, pick, pixels, reopened, ways_to_slide }
+import ./helpers {
+  crop_at, full_size_output, has_enough_pixels, is_ahead, is_corner, pick, pixels, reopened,
+  ways_to_slide,
+}
 
 const longest_side = 2_147_483_647
 
@@ -341,7 +344,7 @@ fn Session.screen_rounding(self) -> F64 {
   @rounding() + 4.0 * F64.epsilon() * overlay.frame.center().length() / overlay.scale
 }
 
-fn size_of(cropper: Cropper) -> Point { vec2(cropper.crop().width, cropper.crop().height) }
+fn crop_size(cropper: Cropper) -> Point { vec2(cropper.crop().width, cropper.crop().height) }
 
 fn corners_of(size: Point) -> [Point; 4] {
   [vec2(0.0, 0.0), vec2(size.x, 0.0), size, vec2(0.0, size.y)]
@@ -388,7 +391,7 @@ fn Session.edges(self) -> List<Edge> {
   right = vec2(overlay.from_source.a, overlay.from_source.b) / overlay.scale
   down = vec2(overlay.from_source.c, overlay.from_source.d) / overlay.scale
   (near, far) = (@cropper.crop().center, @bounds() - @cropper.crop().center)
-  size = size_of(@cropper)
+  size = crop_size(@cropper)
   [(-right, near.x), (right, far.x), (-down, near.y), (down, far.y)].map(
     ((outward, distance)) => Edge { outward, room: distance - outward.abs().dot(size) / 2.0 }
   )
@@ -412,11 +415,11 @@ fn Session.check_resize(self, pressed: Cropper, handle: Handle) {
 fn Session.check_handle_goes_all_the_way(self, pressed: Cropper, handle: Handle, offset: Point) {
   if @overhang(@least(), @cropper.angle()) >= -@rounding() { return }
 
-  before = size_of(pressed)
+  before = crop_size(pressed)
   line = before * handle.side
   is_free = @ratio() is none
   aim = if is_free { offset * handle.side } else { before * offset.dot(line) / line.dot(line) }
-  short = before + aim - size_of(@cropper)
+  short = before + aim - crop_size(@cropper)
   ways: List<Point> = if is_free { [vec2(short.x, 0.0), vec2(0.0, short.y)] } else { [short] }
   for way in ways {
     for share in [1.0, 1e-2, 1e-4, 1e-6, 1e-9, 1e-12] {
@@ -430,7 +433,7 @@ fn Session.check_handle_goes_all_the_way(self, pressed: Cropper, handle: Handle,
 // Says that growing by a handle takes a side to the minimum, or the frame to the picture's edge
 // whichever way it slides.
 fn Session.meets_limit(self, handle: Handle, growth: Point) -> Bool {
-  spare = size_of(@cropper) - @least()
+  spare = crop_size(@cropper) - @least()
   if @excess(-growth.x, spare.x) > 0.0 or @excess(-growth.y, spare.y) > 0.0 { return true }
 
   edges = @edges()
@@ -455,9 +458,9 @@ fn Session.excess(self, step: F64, room: F64) -> F64 { step - max(room - @roundi
 
 fn Session.check_only_zoomed(self, before: Cropper) {
   expect @cropper.angle() == before.angle()
-  growth = size_of(@cropper) / size_of(before)
+  growth = crop_size(@cropper) / crop_size(before)
   expect growth.x.is_near(growth.y, 1e-11 * growth.y)
-  if full_size_output(before) is not none { expect full_size_output(@cropper) is not none }
+  if has_enough_pixels(before) { expect has_enough_pixels(@cropper) }
 }
 
 // The frame has the same center, is no larger either way, and is as large one way.
@@ -489,8 +492,8 @@ fn Session.check_point_is_held(self, pressed: Session, from: Point, to: Point) {
 fn Session.check_zoom_is_needed(edit self) {
   var other = copy @cropper
   other.set_angle(@any_angle())
-  lost = size_of(other) - size_of(@cropper)
-  overhang = @overhang(size_of(@cropper), @cropper.angle())
+  lost = crop_size(other) - crop_size(@cropper)
+  overhang = @overhang(crop_size(@cropper), @cropper.angle())
   expect overhang <= @rounding()
   if max(lost.x, lost.y) > @rounding() { expect overhang >= -@rounding() }
 }
@@ -524,17 +527,13 @@ fn expect_same_results(cropper: Cropper, other: Cropper) {
   expect full_size_output(cropper) == full_size_output(other)
 }
 
-fn full_size_output(cropper: Cropper) -> Output? {
-  cropper.output() catch _ { return none }
-}
-
 fn exported(cropper: Cropper, box: PixelSize) -> Output? {
   cropper.output_in_box(box) catch _ { return none }
 }
 
 fn Session.check_shape(self) {
   ratio = @ratio() else return
-  size = size_of(@cropper)
+  size = crop_size(@cropper)
   expect size.cross(vec2(ratio, 1.0).normalize_or_zero()).abs() <= @rounding()
 }
 
@@ -575,7 +574,7 @@ fn Session.any_box_of_ratio(edit self) -> PixelSize? {
   }
 
   unit = pixels(width / width.gcd(height), height / width.gcd(height))
-  room = size_of(@cropper) / vec2(F64(unit.width), F64(unit.height))
+  room = crop_size(@cropper) / vec2(F64(unit.width), F64(unit.height))
   most = min(room.x, room.y).floor().to_int_clamped(0, longest_side / max(unit.width, unit.height))
   if most == 0 { return none }
   counts = [1, most, @rng.between(1, most), @rng.between(1, most)]
@@ -595,12 +594,12 @@ fn Session.check_export(self, box: PixelSize) {
     @check_output(output)
     expect output.width <= box.width and output.height <= box.height
     expect output.width == box.width or output.height == box.height
-    filled = size_of(@cropper) / pixel_width(output) / vec2(F64(box.width), F64(box.height))
+    filled = crop_size(@cropper) / pixel_width(output) / vec2(F64(box.width), F64(box.height))
     expect pixel_width(output) > 1.0 and filled.max_abs_component().is_near(1.0, 1e-14)
   } else {
     // It may only fail if the crop overflows the box even when it just meets the minimum.
     expect @cropper.output_in_box(box) fails BoxTooSmall { .. }
-    needed = size_of(@cropper) / pixel_width(@cropper.output_at_minimum())
+    needed = crop_size(@cropper) / pixel_width(@cropper.output_at_minimum())
     expect (needed / vec2(F64(box.width), F64(box.height))).max_abs_component() > 1.0 + 1e-13
   }
 }
@@ -613,7 +612,7 @@ fn pixel_width(output: Output) -> F64 { vec2(output.to_source.a, output.to_sourc
 fn Session.check_whole_pixels(self, output: Output) {
   whole = vec2(F64(output.width), F64(output.height))
   (low, high) = (whole * (1.0 - 1e-11), (whole + 1) * (1.0 + 1e-11))
-  exact = size_of(@cropper) / pixel_width(output)
+  exact = crop_size(@cropper) / pixel_width(output)
   expect low.x <= exact.x < high.x and low.y <= exact.y < high.y
   if @ratio() is some(ratio) { expect low.x / high.y < ratio < high.x / low.y }
 
@@ -637,7 +636,7 @@ fn Session.check_overlay(self) {
     }
   }
 
-  expect (overlay.frame.size() / overlay.scale - size_of(@cropper)).length() <= @rounding()
+  expect (overlay.frame.size() / overlay.scale - crop_size(@cropper)).length() <= @rounding()
 }
 
 // The frame's middle never resizes it, and each handle is taken where it's drawn. A side can be too

@@ -3,65 +3,64 @@
 import cropframe { Cropper, Handle }
 import vectors { vec2 }
 import ./helpers {
-  crop_at, drag_by, is_about, large_photo, output_size, pixels, rounds_to, whole_picture,
+  crop_at, drag_in_source_pixels, is_about, large_photo, output_size, pixels, press_and_move,
+  rounds_to, whole_picture,
 }
 
 const against_top = crop_at(2000.0, 450.0, 1200.0, 900.0)
 
-// Drags a handle right and down by so many of the screen's units, and keeps hold of it.
-fn pulled(take cropper: Cropper, handle: Handle, x: F64, y: F64 = 0.0) -> Cropper {
-  press = cropper.overlay().handle(handle)
-  cropper.begin_drag(:handle(handle), press)
-  cropper.drag_to(press + vec2(x, y))
+// Moves a handle right and down by so many of the screen's units, and keeps hold of it.
+fn holding(take cropper: Cropper, handle: Handle, x: F64, y: F64 = 0.0) -> Cropper {
+  press_and_move(edit cropper, :handle(handle), cropper.overlay().handle(handle), vec2(x, y))
   cropper
 }
 
 test "a slight tilt doesn't freeze a handle" {
-  rightward = pulled(
+  rightward = holding(
     large_photo(against_top, 0.1, fit: :picture),
     each(Handle.right, Handle.bottom_right),
     200.0,
   )
   expect rounds_to(rightward.crop(), crop_at(2400.93, 451.75, 2001.86, 900.0))
-  leftward = pulled(large_photo(against_top, -0.1, fit: :picture), :left, -200.0)
+  leftward = holding(large_photo(against_top, -0.1, fit: :picture), :left, -200.0)
   expect rounds_to(leftward.crop(), crop_at(1599.07, 451.75, 2001.86, 900.0))
 }
 
 test "a frame doesn't run along the edge ahead" {
-  cropper = pulled(large_photo(against_top, 0.1, fit: :picture), :right, each(500.0, 5000.0))
+  cropper = holding(large_photo(against_top, 0.1, fit: :picture), :right, each(500.0, 5000.0))
   expect rounds_to(cropper.crop(), crop_at(2699.61, 452.27, 2599.21, 900.0))
 }
 
 test "a frame slides under a ratio too" {
   var cropper = large_photo(against_top, 0.1, fit: :picture)
   cropper.set_aspect(:ratio(4, 3))
-  by_edge = pulled(cropper, :right, 200.0)
+  by_edge = holding(cropper, :right, 200.0)
   expect rounds_to(by_edge.crop(), crop_at(2401.46, 752.44, 2001.86, 1501.40))
-  by_corner = pulled(cropper, :bottom_right, 200.0)
+  by_corner = holding(cropper, :bottom_right, 200.0)
   expect rounds_to(by_corner.crop(), crop_at(2256.93, 643.94, 1713.19, 1284.89))
 }
 
 test "a frame slides along the side that's opposite the handle" {
   cropper = large_photo(against_top, 10.0, fit: :picture)
-  by_edge = pulled(cropper, :right, 200.0)
+  by_edge = holding(cropper, :right, 200.0)
   expect rounds_to(by_edge.crop(), crop_at(2508.94, 631.84, 2173.07, 900.0))
   expect by_edge.overlay().frame.x.is_near(cropper.overlay().frame.x, 1e-9)
-  by_corner = pulled(cropper, :bottom_right, 500.0, 100.0)
+  by_corner = holding(cropper, :bottom_right, 500.0, 100.0)
   expect rounds_to(by_corner.crop(), crop_at(2684.80, 797.88, 2461.79, 1186.30))
 }
 
 test "a frame never slides to clear an edge that's ahead" {
-  by_corner = pulled(large_photo(against_top, 10.0, fit: :picture), :top_right, 200.0)
+  by_corner = holding(large_photo(against_top, 10.0, fit: :picture), :top_right, 200.0)
   expect rounds_to(by_corner.crop(), crop_at(2479.14, 547.35, 2143.73, 733.60))
-  expect pulled(large_photo(against_top, 45.0, fit: :picture), :right, 200.0).intended_crop()
+  expect holding(large_photo(against_top, 45.0, fit: :picture), :right, 200.0).intended_crop()
     == against_top
 }
 
 test "a side has two edges ahead only within a ten-billionth of 45 degrees" {
   blocked =
-    pulled(large_photo(against_top, 45.0 + each(-9e-11, 9e-11), fit: :picture), :right, 200.0)
+    holding(large_photo(against_top, 45.0 + each(-9e-11, 9e-11), fit: :picture), :right, 200.0)
   expect blocked.intended_crop() == against_top
-  expect pulled(large_photo(against_top, 45.0 - 11e-11, fit: :picture), :right, 200.0).crop().width
+  expect holding(large_photo(against_top, 45.0 - 11e-11, fit: :picture), :right, 200.0).crop().width
     > 2000.0
 }
 
@@ -70,7 +69,7 @@ test "a push at the edge ahead leaves the intent alone, just where a slide would
   cropper.set_crop(crop_at(0.0, 0.0, 5309.0, 2936.1014041546823))
   cropper.set_angle(-0.5656141481109975)
   intended = cropper.intended_crop()
-  drag_by(
+  drag_in_source_pixels(
     edit cropper,
     :handle(:bottom_left),
     -49.99756369450136,
@@ -81,10 +80,10 @@ test "a push at the edge ahead leaves the intent alone, just where a slide would
 
 test "a frame slides until it meets the far edge too" {
   tall =
-    pulled(large_photo(crop_at(2000.0, 0.0, 1200.0, 2750.0), 10.0, fit: :picture), :right, 200.0)
+    holding(large_photo(crop_at(2000.0, 0.0, 1200.0, 2750.0), 10.0, fit: :picture), :right, 200.0)
   expect rounds_to(tall.crop(), crop_at(2251.20, 1500.0, 1680.29, 2750.0))
 
-  var whole = pulled(large_photo(whole_picture, 10.0, fit: :picture), :right, 200.0)
+  var whole = holding(large_photo(whole_picture, 10.0, fit: :picture), :right, 200.0)
   expect whole.intended_crop() == whole_picture
   whole.set_angle(0.0)
   expect output_size(whole) == (4000, 3000)
@@ -93,12 +92,12 @@ test "a frame slides until it meets the far edge too" {
 test "under a ratio, a picture's corner can block an edge handle, as README.md warns" {
   var cropper = large_photo(crop_at(600.0, 450.0, 1200.0, 900.0), -0.1, fit: :picture)
   cropper.set_aspect(:ratio(4, 3))
-  blocked = pulled(cropper, :right, 200.0)
+  blocked = holding(cropper, :right, 200.0)
   expect blocked.crop() == cropper.crop() and blocked.intended_crop() == cropper.intended_crop()
 
   grown = crop_at(1002.24, 752.45, 2001.86, 1501.40)
-  expect rounds_to(pulled(cropper, :bottom, 0.0, 150.0).crop(), grown)
-  expect rounds_to(pulled(cropper, :bottom_right, 200.0, 150.0).crop(), grown)
+  expect rounds_to(holding(cropper, :bottom, 0.0, 150.0).crop(), grown)
+  expect rounds_to(holding(cropper, :bottom_right, 200.0, 150.0).crop(), grown)
 }
 
 test "either corner of a side trades height for width, where the dial has wedged the frame" {
@@ -106,7 +105,7 @@ test "either corner of a side trades height for width, where the dial has wedged
   expect rounds_to(cropper.crop(), crop_at(2000.0, 1500.0, 3743.88, 2807.91))
 
   (corner, down) = each((Handle.bottom_right, 20.0), (Handle.top_right, -20.0))
-  traded = pulled(cropper, corner, 20.0, down)
+  traded = holding(cropper, corner, 20.0, down)
   expect rounds_to(traded.crop(), crop_at(2028.65, 1500.0, 3801.11, 2804.91))
   expect is_about(traded.intended_crop(), traded.crop())
 }

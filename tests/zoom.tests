@@ -3,7 +3,8 @@
 import cropframe { BadNumber, Cropper, Rect, View, ZoomRange }
 import vectors { vec2 }
 import ./helpers {
-  crop_at, drag_by, is_about, large_photo, middle_half, output_size, pixels, screen, whole_picture,
+  crop_at, drag_in_source_pixels, is_about, large_photo, middle_half, output_size, pixels, screen,
+  whole_picture,
 }
 
 const no_zoom = ZoomRange { smallest: 1.0, largest: 1.0 }
@@ -63,7 +64,7 @@ test "a zoom against a limit forgets nothing, and any other becomes the intent" 
 test "a crop that a handle took to the minimum can't zoom in, even by rounding" {
   var cropper = Cropper(pixels(40_000, 30_000))
   cropper.set_crop(crop_at(20_000.0, 2500.0, 30_000.0 + F64(each(0..50)) * 97.3, 5000.0))
-  drag_by(edit cropper, :handle(:right), -50_000.0, 0.0)
+  drag_in_source_pixels(edit cropper, :handle(:right), -50_000.0, 0.0)
   cropper.set_angle(0.01)
   intended = cropper.intended_crop()
   expect cropper.zoom_range().largest == 1.0
