@@ -1,15 +1,32 @@
 // What a press takes hold of, on frames of every size.
 
-import cropframe { Grip, Point, Rect }
+import cropframe { Grip, Handle, Point, Rect, View }
 import random
 import vectors { vec2 }
-import ./helpers { crop_at, large_photo, pick, pixels }
+import ./helpers { crop_at, large_photo, pick, pixels, small_photo }
 
 // On screen, this runs from (490, 365) to (510, 385).
 const face = crop_at(2000.0, 1500.0, 80.0, 80.0)
 
 // This lets a frame be smaller on screen than a handle's reach.
 const low_minimum = pixels(40, 40)
+
+test "a press finds a handle, the frame or the picture" {
+  var cropper = small_photo(crop_at(200.0, 150.0, 100.0, 100.0))
+  expect cropper.grip_at(vec2(200.0, 150.0)) == :picture
+  cropper.set_view(View {
+    area: Rect { x: 0.0, y: 0.0, width: 400.0, height: 300.0 },
+    fit: :picture,
+  })
+
+  for handle in Handle.all {
+    expect cropper.grip_at(cropper.overlay().handle(handle) + 5) == :handle(handle)
+  }
+
+  expect cropper.grip_at(vec2(170.0, 95.0)) == :handle(:top)
+  expect cropper.grip_at(vec2(200.0, 150.0)) == :frame
+  expect cropper.grip_at(vec2(100.0, 100.0)) == :picture
+}
 
 test "a small frame is moved by its middle" {
   var cropper = large_photo(face, fit: :picture, minimum: low_minimum)

@@ -1,5 +1,5 @@
-import cropframe { Aspect, Cropper, Handle, Pixels, Rect, Transform, View }
-import random
+import cropframe { Aspect, Crop, Cropper, Handle, PixelSize, Pixels, Point, Transform }
+import random { Rng }
 import vectors { vec2 }
 import ./helpers {
   crop_at, drag_in_source_pixels, is_about, is_corner, is_near, pick, pixels, small_photo,
@@ -97,53 +97,53 @@ test "a push against a limit leaves the intent alone at a very slight angle" {
   expect cropper.crop() == whole
 }
 
-// A tilted frame that's zoomed is wedged between two of the picture's edges. A free corner may
-// trade the length between them for the other one, unless it's pushed straight at the limit. No
-// other handle can go outward.
 test "no blocked handle changes the intent, however slight the angle" (seed: u32) {
   var rng = random.new(seed)
   for _ in 0..50 {
-    (width, height) = (rng.between(300, 8000), rng.between(300, 8000))
-    minimum = pixels(200, pick(edit rng, [200, height - 1]))
-    var cropper = Cropper(pixels(width, height), minimum)
-    cropper.set_aspect(pick(edit rng, [Aspect.free, Aspect.free, Aspect.ratio(16, 9)]))
-    cropper.set_crop(crop_at(0.0, 0.0, 2e4, 2e4 * (rng.float() + 0.5)))
-    tilt = pick(edit rng, [4.0, -4.0]) * (rng.float() + 1.0) * 0.1.powi(rng.below(9))
-    cropper.set_angle(pick(edit rng, [0.0, 90.0]) + tilt)
-
-    overlay = cropper.overlay()
-    xs = Handle.all.map(handle => overlay.to_source.apply(overlay.handle(handle)).x)
-    spans_width = xs.any(x => x < 1e-9) and xs.any(x => x > F64(width) - 1e-9)
-    Transform { a, b, c, d, .. } = overlay.from_source
-    wedged = (if spans_width { vec2(a, b) } else { vec2(c, d) }).abs() / overlay.scale
-    spare = overlay.frame.size() / overlay.scale - vec2(F64(minimum.width), F64(minimum.height))
-    can_trade = cropper.aspect() is :free and spare.component(wedged.dominant_axis()) > 1e-9
+    wedged = any_wedged_frame(edit rng)
     for handle in Handle.all {
-      push = handle.side * 50
-        * if can_trade and is_corner(handle.side) { wedged } else { vec2(1.0, 1.0) }
-      var pushed = copy cropper
+      var pushed = copy wedged.cropper
+      push = wedged.blocked_direction(handle) * 50
       drag_in_source_pixels(edit pushed, :handle(handle), push.x, push.y)
-      pushed.set_angle(0.0)
-      var left_alone = copy cropper
-      left_alone.set_angle(0.0)
-      expect pushed.crop() == left_alone.crop()
+      expect crop_when_level(pushed) == crop_when_level(wedged.cropper)
     }
   }
 }
 
-test "a press finds a handle, the frame or the picture" {
-  var cropper = small_photo(small)
-  expect cropper.grip_at(vec2(200.0, 150.0)) == :picture
-  cropper.set_view(View {
-    area: Rect { x: 0.0, y: 0.0, width: 400.0, height: 300.0 },
-    fit: :picture,
-  })
+fn crop_when_level(take cropper: Cropper) -> Crop {
+  cropper.set_angle(0.0)
+  cropper.crop()
+}
 
-  for handle in Handle.all {
-    expect cropper.grip_at(cropper.overlay().handle(handle) + 5) == :handle(handle)
-  }
+// A tilted frame that's been zoomed, so that it's wedged between two of the picture's edges.
+data WedgedFrame { cropper: Cropper, picture: PixelSize, minimum: PixelSize }
 
-  expect cropper.grip_at(vec2(170.0, 95.0)) == :handle(:top)
-  expect cropper.grip_at(vec2(200.0, 150.0)) == :frame
-  expect cropper.grip_at(vec2(100.0, 100.0)) == :picture
+fn any_wedged_frame(edit rng: Rng) -> WedgedFrame {
+  picture = pixels(rng.between(300, 8000), rng.between(300, 8000))
+  minimum = pixels(200, pick(edit rng, [200, picture.height - 1]))
+  var cropper = Cropper(picture, minimum)
+  cropper.set_aspect(pick(edit rng, [Aspect.free, Aspect.free, Aspect.ratio(16, 9)]))
+  cropper.set_crop(crop_at(0.0, 0.0, 2e4, 2e4 * (rng.float() + 0.5)))
+  tilt = pick(edit rng, [4.0, -4.0]) * (rng.float() + 1.0) * 0.1.powi(rng.below(9))
+  cropper.set_angle(pick(edit rng, [0.0, 90.0]) + tilt)
+  WedgedFrame { cropper, picture, minimum }
+}
+
+// Returns a way outward that a handle can't go. A free corner may trade the wedged length for the
+// other one, unless it's pushed straight at the limit. No other handle can go outward at all.
+fn WedgedFrame.blocked_direction(self, handle: Handle) -> Point {
+  overlay = @cropper.overlay()
+  across = @across_the_wedge()
+  spare = overlay.frame.size() / overlay.scale - vec2(F64(@minimum.width), F64(@minimum.height))
+  can_trade = @cropper.aspect() is :free and spare.component(across.dominant_axis()) > 1e-9
+  if can_trade and is_corner(handle.side) { handle.side * across } else { handle.side }
+}
+
+// Returns the direction on screen from one of the two edges to the other, without its signs.
+fn WedgedFrame.across_the_wedge(self) -> Point {
+  overlay = @cropper.overlay()
+  xs = Handle.all.map(handle => overlay.to_source.apply(overlay.handle(handle)).x)
+  spans_width = xs.any(x => x < 1e-9) and xs.any(x => x > F64(@picture.width) - 1e-9)
+  Transform { a, b, c, d, .. } = overlay.from_source
+  (if spans_width { vec2(a, b) } else { vec2(c, d) }).abs() / overlay.scale
 }
