@@ -16,13 +16,11 @@ fn holding(take cropper: Cropper, handle: Handle, x: F64, y: F64 = 0.0) -> Cropp
 }
 
 test "a slight tilt doesn't freeze a handle" {
-  rightward = holding(
-    large_photo(against_top, 0.1, fit: :picture),
-    each(Handle.right, Handle.bottom_right),
-    200.0,
-  )
+  var cropper = large_photo(against_top, 0.1, fit: :picture)
+  rightward = holding(cropper, each(Handle.right, Handle.bottom_right), 200.0)
   expect rounds_to(rightward.crop(), crop_at(2400.93, 451.75, 2001.86, 900.0))
-  leftward = holding(large_photo(against_top, -0.1, fit: :picture), :left, -200.0)
+  cropper.set_angle(-0.1)
+  leftward = holding(cropper, :left, -200.0)
   expect rounds_to(leftward.crop(), crop_at(1599.07, 451.75, 2001.86, 900.0))
 }
 
@@ -50,18 +48,18 @@ test "a frame slides along the side that's opposite the handle" {
 }
 
 test "a frame never slides to clear an edge that's ahead" {
-  by_corner = holding(large_photo(against_top, 10.0, fit: :picture), :top_right, 200.0)
+  var cropper = large_photo(against_top, 10.0, fit: :picture)
+  by_corner = holding(cropper, :top_right, 200.0)
   expect rounds_to(by_corner.crop(), crop_at(2479.14, 547.35, 2143.73, 733.60))
-  expect holding(large_photo(against_top, 45.0, fit: :picture), :right, 200.0).intended_crop()
-    == against_top
+  cropper.set_angle(45.0)
+  expect holding(cropper, :right, 200.0).intended_crop() == against_top
 }
 
 test "a side has two edges ahead only within a ten-billionth of 45 degrees" {
-  blocked =
-    holding(large_photo(against_top, 45.0 + each(-9e-11, 9e-11), fit: :picture), :right, 200.0)
-  expect blocked.intended_crop() == against_top
-  expect holding(large_photo(against_top, 45.0 - 11e-11, fit: :picture), :right, 200.0).crop().width
-    > 2000.0
+  var cropper = large_photo(against_top, 45.0 + each(-9e-11, 9e-11), fit: :picture)
+  expect holding(cropper, :right, 200.0).intended_crop() == against_top
+  cropper.set_angle(45.0 - 11e-11)
+  expect holding(cropper, :right, 200.0).crop().width > 2000.0
 }
 
 test "a push at the edge ahead leaves the intent alone, just where a slide would begin" {
