@@ -55,9 +55,8 @@ test "a saved edit goes through any session just as the original does" (seed: u3
 }
 
 test "the largest and smallest numbers that are accepted give an output inside the picture" {
-  sizes = [pixels(1, 1), pixels(2_147_483_647, 1), pixels(2_147_483_647, 2_147_483_647)]
-  (picture, minimum) = (sizes[each(0..3)], sizes[each(0..3)])
-  var cropper = Cropper(picture, minimum)
+  start = each_extreme_session()
+  var cropper = copy start.cropper
   cropper.set_view(View {
     area: Rect { x: 1e15, y: -1e15, width: each(1e-15, 1e15), height: 1e15 },
   })
@@ -69,7 +68,7 @@ test "the largest and smallest numbers that are accepted give an output inside t
     cropper.begin_drag(grip, vec2(-1e15, 1e15))
     cropper.drag_to(vec2(1e15, -1e15))
     cropper.end_drag()
-    var session = Session { cropper, picture, minimum, rng: random.new(0) }
+    var session = Session { ..start, cropper }
     session.check_grips()
     session.check_minimum_output()
     session.check_full_size_output()
@@ -78,9 +77,7 @@ test "the largest and smallest numbers that are accepted give an output inside t
 }
 
 test "a pinch or a wheel keeps the rules on the largest and smallest numbers" {
-  sizes = [pixels(1, 1), pixels(2_147_483_647, 1), pixels(2_147_483_647, 2_147_483_647)]
-  (picture, minimum) = (sizes[each(0..3)], sizes[each(0..3)])
-  var session = Session { cropper: Cropper(picture, minimum), picture, minimum, rng: random.new(0) }
+  var session = each_extreme_session()
   area = Rect { x: 1e15, y: -1e15, width: each(1e-15, 1e15), height: 1e15 }
   session.cropper.set_view(View { area, fit: each(Fit.all) })
   session.cropper.set_aspect(each(Aspect.free, Aspect.fixed(1, 2_147_483_647)))
@@ -98,9 +95,7 @@ test "a pinch or a wheel keeps the rules on the largest and smallest numbers" {
 }
 
 test "an edit is rebuilt after ratios are unlocked, on the largest and smallest numbers" {
-  sizes = [pixels(1, 1), pixels(2_147_483_647, 1), pixels(2_147_483_647, 2_147_483_647)]
-  (picture, minimum) = (sizes[each(0..3)], sizes[each(0..3)])
-  var session = Session { cropper: Cropper(picture, minimum), picture, minimum, rng: random.new(0) }
+  var session = each_extreme_session()
   session.cropper.set_crop(crop_at(-1e15, 1e15, each(1e-15, 1e15), each(1e-15, 1e15)))
   for aspect in [Aspect.fixed(1, 2_147_483_647), Aspect.ratio(7, 3), Aspect.original] {
     session.cropper.set_aspect(aspect)
@@ -115,6 +110,13 @@ fn any_session(seed: u32, sizes: Sizes) -> Session {
   picture = any_size(edit rng, sizes.picture)
   minimum = any_size(edit rng, sizes.minimum)
   Session { cropper: Cropper(picture, minimum), picture, minimum, rng }
+}
+
+// The test that calls this runs once for each pair of an extreme picture and minimum.
+fn each_extreme_session() -> Session {
+  sizes = [pixels(1, 1), pixels(longest_side, 1), pixels(longest_side, longest_side)]
+  (picture, minimum) = (sizes[each(0..3)], sizes[each(0..3)])
+  Session { cropper: Cropper(picture, minimum), picture, minimum, rng: random.new(0) }
 }
 
 fn any_size(edit rng: Rng, largest: Int) -> PixelSize {
@@ -436,21 +438,29 @@ fn Session.meets_limit(self, handle: Handle, growth: Point) -> Bool {
   spare = crop_size(@cropper) - @least()
   if @excess(-growth.x, spare.x) > 0.0 or @excess(-growth.y, spare.y) > 0.0 { return true }
 
-  edges = @edges()
-  ways_to_slide(handle.side).all(way => {
-    var slide = 0.0, others = List<(F64, F64)>()
-    for edge in edges {
-      step = (edge.outward.abs() + edge.outward * handle.side).dot(growth) / 2.0
-      (excess, approach) = (@excess(step, edge.room), edge.outward.dot(way))
-      if approach < 0.0 and not is_ahead(edge.outward, handle.side) {
-        slide = max(slide, excess / -approach)
-      } else {
-        others.push((excess, approach))
-      }
-    }
+  ways_to_slide(handle.side).all(way => is_blocked(@crossings(handle, growth, way)))
+}
 
-    others.any(((excess, approach)) => excess + slide * approach > 0.0)
+// A growth takes the frame past an edge by `excess`, and each pixel of a slide adds `approach`.
+data Crossing { excess: F64, approach: F64, is_cleared_by_slide: Bool }
+
+fn Session.crossings(self, handle: Handle, growth: Point, way: Point) -> List<Crossing> {
+  @edges().map(edge => {
+    step = (edge.outward.abs() + edge.outward * handle.side).dot(growth) / 2.0
+    approach = edge.outward.dot(way)
+    is_cleared_by_slide = approach < 0.0 and not is_ahead(edge.outward, handle.side)
+    Crossing { excess: @excess(step, edge.room), approach, is_cleared_by_slide }
   })
+}
+
+// Says that once the frame has slid clear of the edges that it may, it still crosses another.
+fn is_blocked(edges: [Crossing]) -> Bool {
+  var slide = 0.0
+  for edge in edges {
+    if edge.is_cleared_by_slide { slide = max(slide, edge.excess / -edge.approach) }
+  }
+
+  edges.any(edge => not edge.is_cleared_by_slide and edge.excess + slide * edge.approach > 0.0)
 }
 
 // Returns how much longer a step is than the room that it's sure to have.
