@@ -2,30 +2,18 @@
 // pointer is down. The checks do their own geometry, from what the public calls return.
 
 import cropframe {
-  Aspect, BoxTooSmall, Cropper, Dial, Fit, Flip, Grip, Handle, Orientation, Output, PixelSize,
-  Pixels, Point, Rect, TooFewPixels, Turn, Twist, View,
+  Aspect, BoxTooSmall, Cropper, Fit, Flip, Grip, Handle, Orientation, Output, PixelSize, Point,
+  Rect, TooFewPixels, Turn, Twist, View,
 }
-import random { Rng }
 import vectors { vec2 }
 import ./helpers {
   crop_at, full_size_output, has_enough_pixels, is_ahead, is_corner, pick, pixels, reopened,
   ways_to_slide,
 }
-
-const longest_side = 2_147_483_647
-
-data Session { cropper: Cropper, picture: PixelSize, minimum: PixelSize, rng: Rng }
-
-// One of the picture's edges: which way it faces on screen, and how many pixels it's from the crop.
-data Edge { outward: Point, room: F64 }
-
-// The largest side of the picture, of the minimum and of a ratio.
-table Sizes | picture: Int  | minimum: Int  | ratio: Int {
-  tiny      | 4             | 3             | 3
-  usual     | 8000          | 600           | 16
-  tight     | 1000          | 1000          | 16
-  huge      | 2_147_483_647 | 100           | 16
-  extreme   | 2_147_483_647 | 2_147_483_647 | 2_147_483_647
+import ./sessions/geometry { Session, corners_of, crop_size }
+import ./sessions/inputs {
+  Sizes, any_angle, any_aspect, any_box, any_box_of_ratio, any_crop, any_fingers, any_grip,
+  any_pointer, any_session, any_twist, each_extreme_session, up_to,
 }
 
 test "the rules hold through any session" (seed: u32) {
@@ -105,63 +93,6 @@ test "an edit is rebuilt after ratios are unlocked, on the largest and smallest 
   }
 }
 
-fn any_session(seed: u32, sizes: Sizes) -> Session {
-  var rng = random.stream(seed, Int(sizes))
-  picture = any_size(edit rng, sizes.picture)
-  minimum = any_size(edit rng, sizes.minimum)
-  Session { cropper: Cropper(picture, minimum), picture, minimum, rng }
-}
-
-// The test that calls this runs once for each pair of an extreme picture and minimum.
-fn each_extreme_session() -> Session {
-  sizes = [pixels(1, 1), pixels(longest_side, 1), pixels(longest_side, longest_side)]
-  (picture, minimum) = (sizes[each(0..3)], sizes[each(0..3)])
-  Session { cropper: Cropper(picture, minimum), picture, minimum, rng: random.new(0) }
-}
-
-fn any_size(edit rng: Rng, largest: Int) -> PixelSize {
-  sides = [1, largest, rng.between(1, largest), rng.between(1, largest), rng.between(1, largest)]
-  pixels(pick(edit rng, sides), pick(edit rng, sides))
-}
-
-fn Session.up_to(edit self, limit: F64) -> F64 { (@rng.float() * 2.0 - 1.0) * limit }
-
-fn Session.any_angle(edit self) -> F64 {
-  angles = [0.0, 45.0, -90.0, @up_to(1e-9), @up_to(3.0), @up_to(45.0), @up_to(1e15)]
-  pick(edit @rng, angles)
-}
-
-fn Session.any_pointer(edit self) -> Point {
-  reach = pick(edit @rng, [1.0, 100.0, 1000.0, 1e15])
-  vec2(@up_to(reach), @up_to(reach))
-}
-
-fn Session.any_fingers(edit self) -> (Point, Point) {
-  first = @any_pointer()
-  (first, if @rng.below(8) == 0 { first } else { @any_pointer() })
-}
-
-fn Session.any_twist(edit self) -> Twist? {
-  if @rng.below(2) == 0 { return none }
-  Twist { limit: pick(edit @rng, [0.0, 45.0, F64.infinity()]), slack: pick(edit @rng, [0.0, 5.0]) }
-}
-
-fn Session.any_grip(edit self) -> Grip {
-  if @rng.below(3) > 0 { return :handle(pick(edit @rng, Handle.all)) }
-  pick(edit @rng, [Grip.frame, Grip.picture, Grip.dial(Dial {})])
-}
-
-fn Session.any_box(edit self) -> PixelSize {
-  crop = @cropper.crop()
-  pixels(@any_box_side(crop.width, @minimum.width), @any_box_side(crop.height, @minimum.height))
-}
-
-// It's often within a pixel of the crop's side or the minimum's, where the answer changes in kind.
-fn Session.any_box_side(edit self, crop: F64, minimum: Pixels) -> Pixels {
-  sides = [1.0, F64(minimum), crop * @rng.float(), crop * @rng.float(), crop, F64(longest_side)]
-  (pick(edit @rng, sides) + @up_to(2.0)).to_int_clamped(1, longest_side)
-}
-
 fn Session.take_step(edit self, sizes: Sizes) {
   match @rng.below(13) {
     0..=4 => @change_framing(sizes)
@@ -174,43 +105,32 @@ fn Session.take_step(edit self, sizes: Sizes) {
 
 fn Session.change_framing(edit self, sizes: Sizes) {
   match @rng.below(5) {
-    0 => @cropper.set_angle(@any_angle())
+    0 => @cropper.set_angle(any_angle(edit @rng))
     1 => @cropper.turn(pick(edit @rng, Turn.all))
     2 => @cropper.flip(pick(edit @rng, Flip.all))
-    3 => {
-      PixelSize { width, height } = any_size(edit @rng, sizes.ratio)
-      aspects: List<Aspect> = [
-        :free,
-        :free,
-        :original,
-        :ratio(width, height),
-        :fixed(width, height),
-      ]
-      @cropper.set_aspect(pick(edit @rng, aspects))
-    }
-    else => {
-      at = @bounds() * vec2(@rng.float(), @rng.float())
-      size = @bounds() * vec2(@rng.float(), @rng.float()) + 0.01
-      @cropper.set_crop(crop_at(at.x, at.y, size.x, size.y))
-    }
+    3 => @cropper.set_aspect(any_aspect(edit @rng, sizes))
+    else => @cropper.set_crop(any_crop(edit @rng, @bounds()))
   }
 }
 
 fn Session.change_view(edit self) {
-  area = Rect { x: 16.0, y: 16.0, width: 900.0 + @up_to(800.0), height: 600.0 }
+  area = Rect { x: 16.0, y: 16.0, width: 900.0 + up_to(edit @rng, 800.0), height: 600.0 }
   @cropper.set_view(View { area, fit: pick(edit @rng, Fit.all) })
 }
 
 // Presses, makes a few moves, and then lets go in one of the ways that a drag can end.
 fn Session.drag(edit self, sizes: Sizes) {
   before = copy @cropper
-  (grip, start) = (@any_grip(), vec2(@up_to(500.0), @up_to(500.0)).map(x => x.round()))
+  (grip, start) = (
+    any_grip(edit @rng),
+    vec2(up_to(edit @rng, 500.0), up_to(edit @rng, 500.0)).map(x => x.round()),
+  )
   @cropper.begin_drag(grip, start)
   pressed = copy @cropper
   if grip is not :dial(_) { expect pressed.overlay() == before.overlay() }
   for _ in 0..@rng.between(1, 4) {
     if @rng.below(8) == 0 { @change_view() }
-    @move_pointer(pressed, grip, start, @any_pointer())
+    @move_pointer(pressed, grip, start, any_pointer(edit @rng))
     @check_rules()
   }
 
@@ -225,14 +145,14 @@ fn Session.drag(edit self, sizes: Sizes) {
 // Does the same with two fingers.
 fn Session.pinch(edit self, sizes: Sizes) {
   before = copy @cropper
-  start = @any_fingers()
-  twist = @any_twist()
+  start = any_fingers(edit @rng)
+  twist = any_twist(edit @rng)
   @cropper.begin_pinch(start.0, start.1, twist)
   pressed = copy self
   expect pressed.cropper.overlay() == before.overlay()
   for _ in 0..@rng.between(1, 4) {
     if @rng.below(8) == 0 { @change_view() }
-    (first, second) = @any_fingers()
+    (first, second) = any_fingers(edit @rng)
     @cropper.pinch_to(first, second)
     var direct = copy pressed.cropper
     direct.pinch_to(first, second)
@@ -255,9 +175,16 @@ fn Session.pinch(edit self, sizes: Sizes) {
 fn Session.roll_wheel(edit self) {
   before = copy @cropper
   range = before.zoom_range()
-  factors = [1e-15, 1e15, range.smallest, range.largest, 1.0 + @up_to(1e-11), @up_to(3.0).exp()]
+  factors = [
+    1e-15,
+    1e15,
+    range.smallest,
+    range.largest,
+    1.0 + up_to(edit @rng, 1e-11),
+    up_to(edit @rng, 3.0).exp(),
+  ]
   factor = pick(edit @rng, factors)
-  @cropper.zoom_by(factor, @any_pointer())
+  @cropper.zoom_by(factor, any_pointer(edit @rng))
   @check_only_zoomed(before)
   expected = before.crop().width / factor.clamp(range.smallest, range.largest)
   expect @cropper.crop().width.is_near(expected, 1e-11 * expected)
@@ -291,8 +218,8 @@ fn Session.let_go(edit self, before: Cropper, sizes: Sizes) {
 
   // The drag is over, so late events do nothing.
   ended = copy @cropper
-  @cropper.drag_to(@any_pointer())
-  @cropper.pinch_to(@any_pointer(), @any_pointer())
+  @cropper.drag_to(any_pointer(edit @rng))
+  @cropper.pinch_to(any_pointer(edit @rng), any_pointer(edit @rng))
   @check_same_framing(ended)
   @cropper.cancel_drag()
   @check_same_framing(ended)
@@ -329,74 +256,10 @@ fn Session.check_same_framing(edit self, take other: Cropper) {
   expect this.crop() == other.crop() and this.angle() == other.angle()
   expect this.orientation() == other.orientation() and this.aspect() == other.aspect()
   expect this.intended_crop() == other.intended_crop()
-  angle = @any_angle()
+  angle = any_angle(edit @rng)
   this.set_angle(angle)
   other.set_angle(angle)
   expect this.crop() == other.crop()
-}
-
-fn Session.bounds(self) -> Point { vec2(F64(@picture.width), F64(@picture.height)) }
-
-// What "within rounding" means, in source pixels.
-fn Session.rounding(self) -> F64 { @bounds().length() * 1e-11 }
-
-// A point that's read from the screen also has the rounding of the screen's coordinates.
-fn Session.screen_rounding(self) -> F64 {
-  overlay = @cropper.overlay()
-  @rounding() + 4.0 * F64.epsilon() * overlay.frame.center().length() / overlay.scale
-}
-
-fn crop_size(cropper: Cropper) -> Point { vec2(cropper.crop().width, cropper.crop().height) }
-
-fn corners_of(size: Point) -> [Point; 4] {
-  [vec2(0.0, 0.0), vec2(size.x, 0.0), size, vec2(0.0, size.y)]
-}
-
-fn Session.past_edge(self, from_middle: Point) -> F64 {
-  past = from_middle.abs() - @bounds() / 2
-  max(past.x, past.y)
-}
-
-// Returns how far a frame would stick out of the picture if it were in the middle. By symmetry, no
-// other place does better.
-fn Session.overhang(self, size: Point, degrees: F64) -> F64 {
-  radians = (degrees % 360.0 + 90.0 * F64(@cropper.orientation().quarter_turns)).to_radians()
-  across = vec2(radians.cos(), radians.sin())
-  var worst = -F64.infinity()
-  for corner in corners_of(size) {
-    offset = corner - size / 2
-    worst = max(worst, @past_edge(vec2(across.dot(offset), across.cross(offset))))
-  }
-
-  worst
-}
-
-// Returns the width divided by the height, if it's locked.
-fn Session.ratio(self) -> F64? {
-  upright = @bounds().x / @bounds().y
-  match @cropper.aspect() {
-    :free => none
-    :original => if @cropper.orientation().quarter_turns % 2 == 0 { upright } else { 1.0 / upright }
-    :ratio(width, height) | :fixed(width, height) => F64(width) / F64(height)
-  }
-}
-
-// Returns the size of the smallest frame of an allowed shape.
-fn Session.least(self) -> Point {
-  minimum = vec2(F64(@minimum.width), F64(@minimum.height))
-  ratio = @ratio() else return minimum
-  vec2(ratio, 1.0) * max(minimum.x / ratio, minimum.y)
-}
-
-fn Session.edges(self) -> List<Edge> {
-  overlay = @cropper.overlay()
-  right = vec2(overlay.from_source.a, overlay.from_source.b) / overlay.scale
-  down = vec2(overlay.from_source.c, overlay.from_source.d) / overlay.scale
-  (near, far) = (@cropper.crop().center, @bounds() - @cropper.crop().center)
-  size = crop_size(@cropper)
-  [(-right, near.x), (right, far.x), (-down, near.y), (down, far.y)].map(
-    ((outward, distance)) => Edge { outward, room: distance - outward.abs().dot(size) / 2.0 }
-  )
 }
 
 // The sides across from a handle stay where they were. But one of a corner's may have slid toward
@@ -501,7 +364,7 @@ fn Session.check_point_is_held(self, pressed: Session, from: Point, to: Point) {
 // If the crop is larger at another angle, then here it has no room to spare.
 fn Session.check_zoom_is_needed(edit self) {
   var other = copy @cropper
-  other.set_angle(@any_angle())
+  other.set_angle(any_angle(edit @rng))
   lost = crop_size(other) - crop_size(@cropper)
   overhang = @overhang(crop_size(@cropper), @cropper.angle())
   expect overhang <= @rounding()
@@ -510,7 +373,7 @@ fn Session.check_zoom_is_needed(edit self) {
 
 fn Session.check_round_trips(edit self) {
   var other = copy @cropper
-  other.set_angle(@any_angle())
+  other.set_angle(any_angle(edit @rng))
   other.set_angle(@cropper.angle())
   turn = pick(edit @rng, Turn.all)
   for _ in 0..4 { other.turn(turn) }
@@ -526,7 +389,7 @@ fn Session.reopened(self) -> Cropper { reopened(@cropper, @picture, @minimum) }
 fn Session.check_saving(edit self) {
   rebuilt = @reopened()
   expect_same_results(rebuilt, @cropper)
-  box = @any_box()
+  box = any_box(edit self)
   expect exported(rebuilt, box) == exported(@cropper, box)
   @check_same_framing(rebuilt)
 }
@@ -565,31 +428,13 @@ fn Session.check_minimum_output(self) {
 }
 
 fn Session.check_exports(edit self) {
-  any_box = @any_box()
+  any_box = any_box(edit self)
   @check_export(any_box)
-  if @any_box_of_ratio() is some(box) {
+  if any_box_of_ratio(edit self) is some(box) {
     is_allowed = box.width >= @minimum.width and box.height >= @minimum.height
     expected: PixelSize? = if is_allowed { box } else { none }
     expect exported(@cropper, box).map(output => pixels(output.width, output.height)) == expected
   }
-}
-
-// Returns a box that has exactly the chosen ratio, and is no larger than the crop.
-fn Session.any_box_of_ratio(edit self) -> PixelSize? {
-  (width, height) = match @cropper.aspect() {
-    :free => return none
-    :original if @cropper.orientation().quarter_turns % 2 == 0 => (@picture.width, @picture.height)
-    :original => (@picture.height, @picture.width)
-    :ratio(across, down) | :fixed(across, down) => (across, down)
-  }
-
-  unit = pixels(width / width.gcd(height), height / width.gcd(height))
-  room = crop_size(@cropper) / vec2(F64(unit.width), F64(unit.height))
-  most = min(room.x, room.y).floor().to_int_clamped(0, longest_side / max(unit.width, unit.height))
-  if most == 0 { return none }
-  counts = [1, most, @rng.between(1, most), @rng.between(1, most)]
-  count = pick(edit @rng, counts)
-  pixels(unit.width * count, unit.height * count)
 }
 
 fn Session.check_export(self, box: PixelSize) {
