@@ -1,20 +1,18 @@
 // Plays random editing sessions, and checks the rules in NOTES.md after each call, even while the
 // pointer is down. The checks do their own geometry, from what the public calls return.
 
-import cropframe {
-  Aspect, BoxTooSmall, Cropper, Fit, Flip, Grip, Handle, Orientation, Output, PixelSize, Point,
-  Rect, TooFewPixels, Turn, Twist, View,
-}
+import cropframe { Aspect, Cropper, Fit, Flip, Grip, Handle, Point, Rect, Turn, Twist, View }
 import vectors { vec2 }
-import ./helpers {
-  crop_at, full_size_output, has_enough_pixels, is_ahead, is_corner, pick, pixels, reopened,
-  ways_to_slide,
-}
-import ./sessions/geometry { Session, corners_of, crop_size }
+import ./helpers { crop_at, has_enough_pixels, is_ahead, is_corner, pick, reopened, ways_to_slide }
+import ./sessions/crops { check_round_trips, check_same_framing, check_shape, check_zoom_is_needed }
+import ./sessions/geometry { Session, crop_size }
 import ./sessions/inputs {
-  Sizes, any_angle, any_aspect, any_box, any_box_of_ratio, any_crop, any_fingers, any_grip,
-  any_pointer, any_session, any_twist, each_extreme_session, up_to,
+  Sizes, any_angle, any_aspect, any_crop, any_fingers, any_grip, any_pointer, any_session,
+  any_twist, each_extreme_session, up_to,
 }
+import ./sessions/outputs { check_exports, check_full_size_output, check_minimum_output }
+import ./sessions/overlays { check_grips, check_overlay }
+import ./sessions/saving { check_saving, expect_same_results }
 
 test "the rules hold through any session" (seed: u32) {
   for sizes in Sizes.all {
@@ -30,7 +28,11 @@ test "a saved edit goes through any session just as the original does" (seed: u3
   for sizes in Sizes.all {
     var original = any_session(seed, sizes)
     for _ in 0..original.rng.below(20) { original.take_step(sizes) }
-    var rebuilt = Session { ..original, cropper: original.reopened() }
+    var rebuilt = Session {
+      ..original,
+      cropper: reopened(original.cropper, original.picture, original.minimum),
+    }
+
     original.change_view()
     rebuilt.change_view()
     for _ in 0..10 {
@@ -57,10 +59,10 @@ test "the largest and smallest numbers that are accepted give an output inside t
     cropper.drag_to(vec2(1e15, -1e15))
     cropper.end_drag()
     var session = Session { ..start, cropper }
-    session.check_grips()
-    session.check_minimum_output()
-    session.check_full_size_output()
-    session.check_exports()
+    check_grips(session)
+    check_minimum_output(session)
+    check_full_size_output(session)
+    check_exports(edit session)
   }
 }
 
@@ -88,7 +90,7 @@ test "an edit is rebuilt after ratios are unlocked, on the largest and smallest 
   for aspect in [Aspect.fixed(1, 2_147_483_647), Aspect.ratio(7, 3), Aspect.original] {
     session.cropper.set_aspect(aspect)
     session.cropper.set_aspect(:free)
-    session.check_saving()
+    check_saving(edit session)
     session.cropper.turn(:clockwise)
   }
 }
@@ -136,7 +138,7 @@ fn Session.drag(edit self, sizes: Sizes) {
 
   if @rng.below(10) == 0 {
     @move_pointer(pressed, grip, start, start)
-    @check_same_framing(before)
+    check_same_framing(edit self, before)
   }
 
   @let_go(before, sizes)
@@ -156,7 +158,7 @@ fn Session.pinch(edit self, sizes: Sizes) {
     @cropper.pinch_to(first, second)
     var direct = copy pressed.cropper
     direct.pinch_to(first, second)
-    @check_same_framing(direct)
+    check_same_framing(edit self, direct)
 
     if twist is none { @check_only_zoomed(before) }
     @check_frame_stays(pressed)
@@ -166,7 +168,7 @@ fn Session.pinch(edit self, sizes: Sizes) {
 
   if @rng.below(10) == 0 {
     @cropper.pinch_to(start.0, start.1)
-    @check_same_framing(before)
+    check_same_framing(edit self, before)
   }
 
   @let_go(before, sizes)
@@ -188,7 +190,7 @@ fn Session.roll_wheel(edit self) {
   @check_only_zoomed(before)
   expected = before.crop().width / factor.clamp(range.smallest, range.largest)
   expect @cropper.crop().width.is_near(expected, 1e-11 * expected)
-  if expected == before.crop().width { @check_same_framing(before) }
+  if expected == before.crop().width { check_same_framing(edit self, before) }
   if factor <= range.smallest { expect @cropper.zoom_range().smallest == 1.0 }
   if factor >= range.largest { expect @cropper.zoom_range().largest == 1.0 }
 }
@@ -197,7 +199,7 @@ fn Session.let_go(edit self, before: Cropper, sizes: Sizes) {
   match @rng.below(10) {
     0 => {
       @cropper.cancel_drag()
-      @check_same_framing(before)
+      check_same_framing(edit self, before)
     }
     1 => {
       var released = copy self
@@ -205,14 +207,14 @@ fn Session.let_go(edit self, before: Cropper, sizes: Sizes) {
       released.change_framing(sizes)
       @change_framing(sizes)
       expect @cropper.overlay() == released.cropper.overlay()
-      @check_same_framing(released.cropper)
+      check_same_framing(edit self, released.cropper)
     }
     2 => @pinch(sizes)
     3 => @drag(sizes)  // A second press, as when the editor missed the release.
     else => {
       held = copy @cropper
       @cropper.end_drag()
-      @check_same_framing(held)
+      check_same_framing(edit self, held)
     }
   }
 
@@ -220,9 +222,9 @@ fn Session.let_go(edit self, before: Cropper, sizes: Sizes) {
   ended = copy @cropper
   @cropper.drag_to(any_pointer(edit @rng))
   @cropper.pinch_to(any_pointer(edit @rng), any_pointer(edit @rng))
-  @check_same_framing(ended)
+  check_same_framing(edit self, ended)
   @cropper.cancel_drag()
-  @check_same_framing(ended)
+  check_same_framing(edit self, ended)
 }
 
 fn Session.move_pointer(edit self, pressed: Cropper, grip: Grip, start: Point, pointer: Point) {
@@ -231,7 +233,7 @@ fn Session.move_pointer(edit self, pressed: Cropper, grip: Grip, start: Point, p
   // The moves on the way there leave no trace.
   var direct = copy pressed
   direct.drag_to(pointer)
-  @check_same_framing(direct)
+  check_same_framing(edit self, direct)
   if grip is :handle(handle) {
     @check_resize(pressed, handle)
     @check_handle_goes_all_the_way(pressed, handle, (pointer - start) / pressed.overlay().scale)
@@ -239,27 +241,15 @@ fn Session.move_pointer(edit self, pressed: Cropper, grip: Grip, start: Point, p
 }
 
 fn Session.check_rules(edit self) {
-  @check_zoom_is_needed()
-  @check_round_trips()
-  @check_saving()
-  @check_shape()
-  @check_overlay()
-  @check_grips()
-  @check_minimum_output()
-  @check_full_size_output()
-  @check_exports()
-}
-
-// A difference in the intent may only show in the crop at another angle.
-fn Session.check_same_framing(edit self, take other: Cropper) {
-  var this = copy @cropper
-  expect this.crop() == other.crop() and this.angle() == other.angle()
-  expect this.orientation() == other.orientation() and this.aspect() == other.aspect()
-  expect this.intended_crop() == other.intended_crop()
-  angle = any_angle(edit @rng)
-  this.set_angle(angle)
-  other.set_angle(angle)
-  expect this.crop() == other.crop()
+  check_zoom_is_needed(edit self)
+  check_round_trips(edit self)
+  check_saving(edit self)
+  check_shape(self)
+  check_overlay(self)
+  check_grips(self)
+  check_minimum_output(self)
+  check_full_size_output(self)
+  check_exports(edit self)
 }
 
 // The sides across from a handle stay where they were. But one of a corner's may have slid toward
@@ -359,170 +349,4 @@ fn Session.check_point_is_held(self, pressed: Session, from: Point, to: Point) {
   short = held - under
   unused = short.min(@bounds() - high).max((-short).min(low))
   expect unused.x <= rounding and unused.y <= rounding
-}
-
-// If the crop is larger at another angle, then here it has no room to spare.
-fn Session.check_zoom_is_needed(edit self) {
-  var other = copy @cropper
-  other.set_angle(any_angle(edit @rng))
-  lost = crop_size(other) - crop_size(@cropper)
-  overhang = @overhang(crop_size(@cropper), @cropper.angle())
-  expect overhang <= @rounding()
-  if max(lost.x, lost.y) > @rounding() { expect overhang >= -@rounding() }
-}
-
-fn Session.check_round_trips(edit self) {
-  var other = copy @cropper
-  other.set_angle(any_angle(edit @rng))
-  other.set_angle(@cropper.angle())
-  turn = pick(edit @rng, Turn.all)
-  for _ in 0..4 { other.turn(turn) }
-  flip = pick(edit @rng, Flip.all)
-  for _ in 0..2 { other.flip(flip) }
-  var released = copy @cropper
-  released.end_drag()
-  expect other.crop() == @cropper.crop() and other.overlay() == released.overlay()
-}
-
-fn Session.reopened(self) -> Cropper { reopened(@cropper, @picture, @minimum) }
-
-fn Session.check_saving(edit self) {
-  rebuilt = @reopened()
-  expect_same_results(rebuilt, @cropper)
-  box = any_box(edit self)
-  expect exported(rebuilt, box) == exported(@cropper, box)
-  @check_same_framing(rebuilt)
-}
-
-fn expect_same_results(cropper: Cropper, other: Cropper) {
-  expect cropper.crop() == other.crop() and cropper.widest_angle() == other.widest_angle()
-  expect cropper.output_at_minimum() == other.output_at_minimum()
-  expect full_size_output(cropper) == full_size_output(other)
-}
-
-fn exported(cropper: Cropper, box: PixelSize) -> Output? {
-  cropper.output_in_box(box) catch _ { return none }
-}
-
-fn Session.check_shape(self) {
-  ratio = @ratio() else return
-  size = crop_size(@cropper)
-  expect size.cross(vec2(ratio, 1.0).normalize_or_zero()).abs() <= @rounding()
-}
-
-fn Session.check_full_size_output(self) {
-  output = @cropper.output() catch _ {
-    // It may only fail if the smallest frame of an allowed shape fits nowhere.
-    expect @overhang(@least(), @cropper.angle()) >= -@rounding()
-    return
-  }
-
-  @check_output(output)
-  expect pixel_width(output).is_near(1.0, 1e-14)
-}
-
-fn Session.check_minimum_output(self) {
-  output = @cropper.output_at_minimum()
-  @check_output(output)
-  expect output.width == @minimum.width or output.height == @minimum.height
-}
-
-fn Session.check_exports(edit self) {
-  any_box = any_box(edit self)
-  @check_export(any_box)
-  if any_box_of_ratio(edit self) is some(box) {
-    is_allowed = box.width >= @minimum.width and box.height >= @minimum.height
-    expected: PixelSize? = if is_allowed { box } else { none }
-    expect exported(@cropper, box).map(output => pixels(output.width, output.height)) == expected
-  }
-}
-
-fn Session.check_export(self, box: PixelSize) {
-  full = full_size_output(@cropper) else {
-    expect @cropper.output_in_box(box) fails TooFewPixels { .. }
-    return
-  }
-
-  if full.width <= box.width and full.height <= box.height {
-    expect @cropper.output_in_box(box) == full
-  } else if exported(@cropper, box) is some(output) {
-    @check_output(output)
-    expect output.width <= box.width and output.height <= box.height
-    expect output.width == box.width or output.height == box.height
-    filled = crop_size(@cropper) / pixel_width(output) / vec2(F64(box.width), F64(box.height))
-    expect pixel_width(output) > 1.0 and filled.max_abs_component().is_near(1.0, 1e-14)
-  } else {
-    // It may only fail if the crop overflows the box even when it just meets the minimum.
-    expect @cropper.output_in_box(box) fails BoxTooSmall { .. }
-    needed = crop_size(@cropper) / pixel_width(@cropper.output_at_minimum())
-    expect (needed / vec2(F64(box.width), F64(box.height))).max_abs_component() > 1.0 + 1e-13
-  }
-}
-
-// Returns the width of one of the output's pixels, in the source's.
-fn pixel_width(output: Output) -> F64 { vec2(output.to_source.a, output.to_source.b).length() }
-
-// The output is the frame with less than a pixel cut from each side's length. So some rectangle of
-// exactly the chosen ratio rounds down to it.
-fn Session.check_whole_pixels(self, output: Output) {
-  whole = vec2(F64(output.width), F64(output.height))
-  (low, high) = (whole * (1.0 - 1e-11), (whole + 1) * (1.0 + 1e-11))
-  exact = crop_size(@cropper) / pixel_width(output)
-  expect low.x <= exact.x < high.x and low.y <= exact.y < high.y
-  if @ratio() is some(ratio) { expect low.x / high.y < ratio < high.x / low.y }
-
-  // The cut is even on both sides, but for the move onto the source's grid.
-  is_on_grid = pixel_width(output) == 1.0 and output.to_source.a * output.to_source.b == 0.0
-  shift = (output.to_source.apply(whole / 2) - @cropper.crop().center).max_abs_component()
-  expect shift <= @rounding() + if is_on_grid { 0.5 } else { 0.0 }
-}
-
-// The frame on screen is the crop, and the picture is drawn behind it as the dial and turns say.
-fn Session.check_overlay(self) {
-  overlay = @cropper.overlay()
-  Orientation { is_mirrored, quarter_turns } = @cropper.orientation()
-  radians = (@cropper.angle() % 360.0 + 90.0 * F64(quarter_turns)).to_radians()
-  for index, corner in corners_of(@bounds()) {
-    offset = (corner - @cropper.crop().center) * vec2(if is_mirrored { -1.0 } else { 1.0 }, 1.0)
-    expected =
-      overlay.frame.center() + offset.rotate(vec2(radians.cos(), radians.sin())) * overlay.scale
-    for drawn in [overlay.from_source.apply(corner), overlay.picture_corners[index]] {
-      expect (drawn - expected).length() / overlay.scale <= @screen_rounding()
-    }
-  }
-
-  expect (overlay.frame.size() / overlay.scale - crop_size(@cropper)).length() <= @rounding()
-}
-
-// The frame's middle never resizes it, and each handle is taken where it's drawn. A side can be too
-// short for the screen's floats, and its handles are then drawn on the middle line.
-fn Session.check_grips(self) {
-  overlay = @cropper.overlay()
-  middle = overlay.frame.center()
-  expect @cropper.grip_at(middle) is :frame | :picture
-  for handle in Handle.all {
-    at = overlay.handle(handle)
-    if (handle.side.x == 0.0 or at.x != middle.x) and (handle.side.y == 0.0 or at.y != middle.y) {
-      expect @cropper.grip_at(at) == :handle(handle)
-    }
-  }
-}
-
-// Each corner of the output is inside the picture, and at the same corner of the frame on screen.
-fn Session.check_output(self, output: Output) {
-  expect output.width >= @minimum.width and output.height >= @minimum.height
-  @check_whole_pixels(output)
-
-  overlay = @cropper.overlay()
-  pixel = pixel_width(output)
-  for index, corner in corners_of(vec2(F64(output.width), F64(output.height))) {
-    sampled = output.to_source.apply(corner)
-    shown = overlay.to_source.apply(
-      vec2(overlay.frame.x, overlay.frame.y) + corners_of(overlay.frame.size())[index]
-    )
-    expect (sampled - shown).length() <= 1.5 * pixel + @screen_rounding()
-    expect (output.from_source.apply(sampled) - corner).length() * pixel <= @rounding()
-    expect @past_edge(sampled - @bounds() / 2) <= @rounding()
-    expect @past_edge(shown - @bounds() / 2) <= @screen_rounding()
-  }
 }
