@@ -1,7 +1,17 @@
 # cropframe
-Keeps a draggable crop frame inside a rotated picture, with aspect ratios, quarter turns, flips and just enough zoom to avoid empty corners. Your editor passes in sizes and pointer positions, and gets back what to draw and what to save. The package never touches pixels.
+This Stet package does the geometry of cropping and straightening, for a photo, scan or avatar editor. Straightening a tilted horizon swings the picture's corners into the crop. The package keeps a draggable crop frame inside the picture, and zooms just enough to avoid empty corners. It handles aspect ratios, quarter turns, flips and pinches too.
 
-Add it with `stet add DIR local/cropframe`, where DIR is this folder.
+Your editor passes in sizes and pointer positions, and gets back what to draw and what to save. The package never touches pixels. Its main promises are proved, and [the last part of this page](#whats-proved) says which are only tested.
+
+## A first program
+In an empty folder, create a program and add the package. Replace `../cropframe` with the folder that holds this README.
+
+```sh
+stet new . tool empty
+stet add ../cropframe local/cropframe
+```
+
+Replace src/main.stet with this code. It straightens a photo by 3.5 degrees, holds the frame to 16:9, and drags a corner inward.
 
 ```stet
 import local/cropframe { Cropper, PixelSize, Rect, View }
@@ -20,42 +30,61 @@ fn main() {
   cropper.drag_to(vec2(202.0, 131.0))
   cropper.end_drag()
 
+  // An editor draws the picture through `overlay.from_source`, and the frame on top.
   overlay = cropper.overlay()
-  Console.print("Draw the picture through {overlay.from_source}, and then {overlay.frame}")
+  Console.print("The frame is {overlay.frame.width} by {overlay.frame.height} on screen.")
 
+  // It saves by drawing the picture through `output.from_source`, into an image of this size.
   output = cropper.output()  // This fails if the picture has too few pixels.
-  Console.print("Save {output.width} by {output.height} pixels, from {output.to_source}")
+  Console.print("The output is {output.width} by {output.height} pixels.")
 
   // So does this, and also if the box would take the crop under the minimum.
-  slide = cropper.output_in_box(PixelSize { width: 1920, height: 1080 })
-  Console.print("Or save {slide.width} by {slide.height} pixels, from {slide.to_source}")
+  boxed = cropper.output_in_box(PixelSize { width: 1920, height: 1080 })
+  Console.print("In the box, it's {boxed.width} by {boxed.height} pixels.")
 }
 ```
 
-demo/main.stet is a longer example, which prints an editing session as an SVG. Build it with `stet build demo/main.stet -o tmp/demo`, and run `tmp/demo > demo.svg`.
+Run it with `stet run`, and it prints these sizes.
+
+```text
+The frame is 800 by 450 on screen.
+The output is 3099 by 1743 pixels.
+In the box, it's 1920 by 1080 pixels.
+```
+
+demo/main.stet is a longer example, which prints an editing session as an SVG. In this package's folder, build it with `stet build demo/main.stet -o tmp/demo`, and run `tmp/demo > demo.svg`.
+
+## The main ideas
+A `Cropper` holds one edit of one picture, which is also called the *source*. It's a plain value, so keep copies for undo. On screen and in the source, x runs right and y runs down. The center of pixel (i, j) is (i + 0.5, j + 0.5).
+
+**The crop** is the part of the picture that will be saved, in source pixels. The *frame* is where it shows on screen, and has a *handle* at each corner and edge. The *dial* rotates the picture behind the frame.
+
+**The minimum** is the smallest output that you'll accept, in pixels. It's 1 by 1 unless you give one. Handles and zooms stop there, and no output is ever smaller. It belongs to the output, so it doesn't turn with the picture. If the picture has no room for it, `output()` fails, as "Too few pixels" explains below.
+
+**The intended crop** is the framing that the person asked for, which starts as the whole picture. The crop is worked out from it each time, by applying the ratio, the minimum and the picture's edges. So the crop always fits, and the intended crop needn't. A crop that would stick out slides inward first, and only shrinks if it fits nowhere.
+
+The dial leaves the intended crop alone. At 10 degrees, a whole picture of 4000 by 3000 is cropped to about 3289 by 2466, but the intended crop is still 4000 by 3000, so going back to 0 restores it all. Resizing or zooming replaces the intended crop, and moving changes only its center. Show people `crop()`, and save `intended_crop()`.
 
 ## Calls
 | Call | What it does |
 |-|-|
-| `set_view(view)`, `view()` | Sets the area on screen. With `fit: :frame`, the default, the frame fills it and the picture grows behind it, so leave a margin for dragging outward. With `fit: :picture`, the whole picture shows. |
-| `grip_at(pointer, reach)` | Says whether a press is on a handle, the frame or the picture. |
-| `begin_drag(grip, pointer)` | Takes hold of the `:frame`, the `:picture`, a `:handle(…)` or a `:dial(Dial {})`. |
-| `drag_to(pointer)`, `end_drag()`, `cancel_drag()` | Continue and end a drag. The frame slides along the picture's slanted edges. |
-| `begin_pinch(first, second, twist)`, `pinch_to(first, second)` | A drag with two pointers, which zooms and moves the picture behind the frame. With the optional `Twist { limit, slack }`, it turns the dial too. End or cancel it like any other. |
-| `zoom_by(factor, about)` | Zooms about a point on screen, which may be outside the frame. A factor of 2 shows things twice as large. |
-| `zoom_range()` | The `smallest` and `largest` factors by which the present crop can zoom. One that's at its limit is exactly 1. |
-| `set_angle(degrees)`, `angle()` | The dial, clockwise. Any angle works. |
-| `turn(:clockwise)`, `flip(:horizontal)`, `orientation()` | Quarter turns and flips of what's on screen. |
+| `set_view(view)`, `view()` | These set and return the area on screen. With `fit: :frame`, the default, the frame fills it and the picture grows behind it, so leave a margin for dragging outward. With `fit: :picture`, the whole picture shows. |
+| `grip_at(pointer, reach)` | It says whether a press is on a handle, the frame or the picture. |
+| `begin_drag(grip, pointer)` | It takes hold of the `:frame`, the `:picture`, a `:handle(…)` or a `:dial(Dial {})`. |
+| `drag_to(pointer)`, `end_drag()`, `cancel_drag()` | These continue a drag, end it and undo it. The frame slides along the picture's slanted edges. |
+| `begin_pinch(first, second, twist)`, `pinch_to(first, second)` | A pinch is a drag with two pointers, which zooms and moves the picture behind the frame. With the optional `Twist { limit, slack }`, it turns the dial too. End or cancel it like any other. |
+| `zoom_by(factor, about)` | It zooms about a point on screen, which may be outside the frame. A factor of 2 shows things twice as large. |
+| `zoom_range()` | It returns the `smallest` and `largest` factors by which the present crop can zoom. One that's at its limit is exactly 1. |
+| `set_angle(degrees)`, `angle()` | These set and return the dial's angle, clockwise. Any angle works. |
+| `turn(:clockwise)`, `flip(:horizontal)`, `orientation()` | These give what's on screen a quarter turn or a flip, and return the turns and flips so far. |
 | `set_aspect(aspect)`, `aspect()` | The aspect is `:free`, `:original` for the picture's own shape, `:ratio(16, 9)` or `:fixed(3, 1)`. `:original` and `:ratio` turn with the picture, and `:fixed` doesn't. |
-| `set_crop(crop)`, `crop()` | The crop's center and size in source pixels. |
-| `intended_crop()` | The framing that's remembered, in the same form, before any ratio, minimum or edge of the picture is applied. So it needn't fit, but it can always be set again. During a drag, it's what ending the drag would keep. |
-| `overlay()` | The frame, its handles and grid, the picture's corners, and the maps between screen and source. |
-| `output()` | The size in pixels at the source's resolution, and the maps between output and source. |
-| `output_at_minimum()` | The same, scaled down or up to just meet the minimum, as for an avatar. |
-| `output_in_box(box)` | Exactly `output()` if that fits the box. Otherwise the crop is scaled down until one side is the box's, and the other is rounded down. The box's width limits the output's width, however the picture is turned. |
-| `widest_angle()` | How far the dial can go before the minimum no longer fits. |
-
-x runs right and y runs down, and the center of pixel (i, j) is (i + 0.5, j + 0.5). A `Cropper` is a plain value, so keep copies for undo.
+| `set_crop(crop)`, `crop()` | The first sets the intended crop, and the second returns the crop. Each is a center and a size, in source pixels. |
+| `intended_crop()` | It returns the intended crop in the same form, which can always be set again. During a drag, it's what ending the drag would keep. |
+| `overlay()` | It returns the frame, its handles and grid, the picture's corners, and the maps between screen and source. |
+| `output()` | It returns the size in pixels at the source's resolution, and the maps between output and source. |
+| `output_at_minimum()` | It returns the same, scaled down or up to just meet the minimum, as for an avatar. |
+| `output_in_box(box)` | It *exports* the crop to a box, and returns exactly `output()` if that fits. Otherwise the crop is scaled down until one side is the box's, and the other is rounded down. The box's width limits the output's width, however the picture is turned. |
+| `widest_angle()` | It says how far the dial can go before the minimum no longer fits. |
 
 **Presses.** Each side of the frame reaches `reach` outward. Inward it reaches as far, or a quarter of the way across the frame if that's less, so a small frame keeps a middle to drag. A press exactly at that distance takes the handle, and one that two neighboring sides both reach takes their corner. Any other press takes the picture, or the frame if it's inside and the view has `fit: :picture`.
 
@@ -173,6 +202,11 @@ pub fn rebuild(saved: SavedEdit) -> Cropper {
 Store it with `json.encode(saved)`, and read it with `json.decode<SavedEdit>(text)`. Any other format will do, if it doesn't round the floats. Don't save `crop()` in place of `intended_crop()`, or the dial's zoom becomes permanent.
 
 ## What's proved
+In short, it's proved that the crop and every output stay inside the picture, and that straightening zooms no more than it has to, both within rounding. Turning the dial away and back, four quarter turns, the same flip twice, and saving and rebuilding each give back exactly the same crop. No output is under the minimum, larger than its box, or more than a pixel off the chosen ratio, though `output()` and `output_in_box` keep the minimum by checking it on every call.
+
+Where a drag or a pinch ends up, what's drawn on screen, that an output shows what the frame did, and that nothing panics are only tested.
+
+### The proofs in full
 The proofs include float rounding. "Within rounding" below means that a size or a ratio is off by at most a ten-billionth of itself, and a position by at most a ten-billionth of the picture's side.
 
 No call changes the picture's size or the minimum, and only `set_aspect` and `turn` change the aspect.
@@ -217,21 +251,49 @@ Under a ratio, these start from the size that the ratio asks for. That this keep
 ### Where the proofs stop
 They cover calls that return. Every call checks that its numbers stay in the ranges that the proofs need, and would panic if they didn't. That nothing panics is only tested.
 
-They hold for whatever sine and cosine an angle is given, so it's only tested that those are right. These are only tested too:
-- what a single turn or flip does to the picture, and which way the dial turns it
-- that `:ratio` turns with the picture, and `:fixed` doesn't
-- that every bad number is refused, which is proved for `set_angle` and `zoom_by`
-- that a dial which comes back to level in steps, and so misses 0 by rounding, restores the crop
-- that a push against a limit leaves the intended crop alone
-- that a saved edit comes through JSON unchanged
-- the overlay's positions and maps, and each output's `from_source`
-- the sizes that `TooFewPixels` and `BoxTooSmall` report
-- that an output shows the same part of the picture as the frame did
-- whether the middle takes the frame or the picture, what a press takes anywhere else, and that `grip_at` goes by the overlay that's drawn
-- that a handle slides the frame clear of an edge that isn't ahead, with no jump
-- where a drag or a pinch ends up, that a zoom goes by its factor, how far it can go, and `widest_angle()`
-- that what's between the fingers or under the wheel's pointer stays there, that the frame stays put during a pinch, and that nothing jumps when a pinch takes over or is taken over
-- what a pinch or a zoom leaves as the intended crop
-- with the gesture code above, that the picture follows the finger that's left, that a twist begun within the widest angle keeps `output()` working, and that a held slider comes back to the same crop
+They hold for whatever sine and cosine an angle is given, so it's only tested that those are right.
 
-tests/sessions.tests plays random sessions, on pictures with sides from 1 to 2,147,483,647 pixels. It checks the rules while the pointer is down too, cancels and interrupts drags and pinches, and after each call exports to boxes, and saves and rebuilds the edit. The tests and proofs of saving call demo/saving.stet, and tests check that this page shows the same code as that and demo/gestures.stet. tests/model.tests compares where pinches, zooms and drags of the frame, the picture and the handles end up with a slow model, on pictures of a usual size, and an export's size with a count of its pixels, on a small one. tests/grip.tests compares presses on each boundary with a plain reading of the rule. tests/gestures.tests tries the gesture code on random edits.
+### What's only tested
+**The dial, turns and ratios.**
+- A single turn or flip does the right thing to the picture, and the dial turns it clockwise.
+- A dial that comes back to level in steps, and so misses 0 by rounding, restores the crop.
+- `widest_angle()` is as far as the minimum fits.
+- `:ratio` turns with the picture, and `:fixed` doesn't. Choosing a ratio keeps the intended area.
+
+**The overlay and presses.**
+- The overlay's positions and maps are right.
+- `grip_at` goes by the overlay that's drawn.
+- The middle takes the frame or the picture as the view says, and any other press that isn't where a handle is drawn takes what "Presses" says.
+
+**Drags and handles.**
+- A drag ends up in the right place.
+- A handle slides the frame clear of an edge that isn't ahead, with no jump.
+- A push against a limit leaves the intended crop alone.
+
+**Pinches and zooms.**
+- A pinch ends up in the right place, and a zoom goes by its factor, as far as it's allowed.
+- What's between the fingers, or under the wheel's pointer, stays there.
+- The frame stays put during a pinch, and nothing jumps when a pinch takes over or is taken over.
+- A pinch or a zoom leaves the right intended crop.
+
+**The gesture code above.**
+- The picture follows the finger that's left.
+- A twist begun within the widest angle keeps `output()` working.
+- A held slider comes back to the same crop.
+
+**Outputs.**
+- An output shows the same part of the picture as the frame did, and its `from_source` is right.
+- `TooFewPixels` and `BoxTooSmall` report the right sizes.
+
+**Saving and bad numbers.**
+- A saved edit comes through JSON unchanged.
+- Every bad number is refused. That's proved only for `set_angle` and `zoom_by`.
+
+### How it's tested
+- tests/sessions.tests plays random sessions, on pictures with sides from 1 to 2,147,483,647 pixels. It checks the rules while the pointer is down too, cancels and interrupts drags and pinches, and after each call exports to boxes, and saves and rebuilds the edit. Its checks are in tests/sessions/, by subject.
+- tests/model.tests compares where pinches, zooms and drags of the frame, the picture and the handles end up with a slow model, on pictures of a usual size. On a small one, it compares an export's size with a count of its pixels.
+- tests/grip.tests compares presses on each boundary with a plain reading of the rule.
+- tests/gestures.tests tries demo/gestures.stet on random edits. The tests and proofs of saving call demo/saving.stet.
+- tests/readme.tests checks that this page shows the same code as those two and demo/straighten.stet, and the sizes that the first program prints.
+
+To check it all yourself, run `stet prove --thorough` and then `stet test --thorough` in this folder.
